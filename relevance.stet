@@ -2,12 +2,13 @@
 
 pub module
 
-part parts/judgments
+part parts/judgments, parts/results
 
 // Input that's refused, because any score that came from it would be a guess.
 pub type Problem =
   | grade_off_scale(query: Text, item: Text, grade: Int)
   | already_judged(query: Text, item: Text, grade: Int)
+  | query_repeated(query: Text)
 
 Problem is Shown {
   fn text(self) -> Text {
@@ -16,6 +17,7 @@ Problem is Shown {
         "the grade {grade} of \"{item}\" for \"{query}\" is outside the scale"
       :already_judged(query, item, grade) =>
         "\"{item}\" already has the grade {grade} for \"{query}\""
+      :query_repeated(query) => "the results for \"{query}\" were given twice"
     }
   }
 }

@@ -1,0 +1,48 @@
+part of relevance
+
+// What one version of a search feature returned for each query.
+pub type Results { rankings: Map<Text, Ranking> }
+
+// The item at each rank, best first. A repeat of an earlier item is stored as none, so that it
+// keeps its rank and no metric can give it credit.
+type Ranking = List<Text?>
+
+pub fn Results.new() -> Results { Results { rankings: Map() } }
+
+// Records what a query returned, best first. If it returned nothing, pass an empty list.
+pub fn Results.add(edit self, query: Str, items: [Text]) fails Problem {
+  claim fails == (old @rankings).has(query)
+  claim if fails { identical(self, old self) }
+  claim if succeeds {
+    @rankings.get(query) is some(ranking) and lists_once(ranking, items)
+  }
+
+  claim every other: Text {
+    other == query or @rankings.get(other) == (old @rankings).get(other)
+  }
+
+  if @rankings.has(query) { fail :query_repeated(query) }
+  @rankings[query] = without_repeats(items)
+}
+
+// Whether the ranking has each item where it first appears, and nothing at the other ranks.
+spec fn lists_once(ranking: [Text?], items: [Text]) -> Bool {
+  ranking.size == items.size and every at, item in items {
+    if items[..at].has(item) { ranking[at] is none } else { ranking[at] == item }
+  }
+}
+
+fn without_repeats(items: [Text]) -> Ranking {
+  claim lists_once(result, items)
+
+  var ranking: Ranking = [], seen = Set<Str>()
+  for at, item in items {
+    invariant lists_once(ranking, items[..at])
+    invariant every earlier in items[..at] { seen.has(earlier) }
+    invariant every earlier in seen { items[..at].has(earlier) }
+
+    ranking.push(if seen.add(item) { item } else { none })
+  }
+
+  ranking
+}
