@@ -2,13 +2,14 @@
 
 pub module
 
-part parts/judgments, parts/results
+part parts/judgments, parts/results, parts/bounds, parts/metrics, parts/evaluation
 
 // Input that's refused, because any score that came from it would be a guess.
 pub type Problem =
   | grade_off_scale(query: Text, item: Text, grade: Int)
   | already_judged(query: Text, item: Text, grade: Int)
   | query_repeated(query: Text)
+  | no_queries
 
 Problem is Shown {
   fn text(self) -> Text {
@@ -18,6 +19,7 @@ Problem is Shown {
       :already_judged(query, item, grade) =>
         "\"{item}\" already has the grade {grade} for \"{query}\""
       :query_repeated(query) => "the results for \"{query}\" were given twice"
+      :no_queries => "there are no queries to score"
     }
   }
 }

@@ -1,0 +1,34 @@
+part of relevance
+
+// The range that a score is in. It's at the low end if every unjudged item is irrelevant, and at
+// the high end if they all have the top grade.
+//
+// Each end is a whole number of points, of which `points_in_one` make a score of 1. Adding floats
+// would let the order of the queries decide a close comparison.
+pub type Bounds { low_points: i128, high_points: i128, points_in_one: i128 }
+  claim 0 <= @low_points <= @high_points and @points_in_one >= 1
+
+pub fn Bounds.low(self) -> F64 { F64(@low_points) / F64(@points_in_one) }
+
+pub fn Bounds.high(self) -> F64 { F64(@high_points) / F64(@points_in_one) }
+
+// Whether the score is known, so that no further judgment can move it.
+pub fn Bounds.is_exact(self) -> Bool { @low_points == @high_points }
+
+pub Bounds is Shown {
+  fn text(self) -> Text {
+    low = @low().to_fixed(3)
+    if @is_exact() { low } else { "{low} to {@high().to_fixed(3)}" }
+  }
+}
+
+// Averages the bounds of queries that were scored by the same metric.
+fn mean_of(all: [Bounds]) -> Bounds {
+  proved require not all.is_empty()
+
+  Bounds {
+    low_points: all.sum(bounds => bounds.low_points),
+    high_points: all.sum(bounds => bounds.high_points),
+    points_in_one: all.sum(bounds => bounds.points_in_one),
+  }
+}

@@ -1,0 +1,27 @@
+part of relevance
+
+// How one version did.
+pub type Evaluation {
+  // The mean of the queries' scores.
+  pub readonly mean: Bounds,
+  // In the order that they were added to the results.
+  pub readonly queries: List<QueryScore>,
+}
+
+pub type QueryScore { pub readonly query: Text, pub readonly score: Bounds }
+
+// Scores each query that the results have. Judgments for other queries are ignored.
+pub fn evaluate(results: Results, judgments: Judgments, metric: Metric) -> Evaluation
+    fails Problem {
+  claim fails == results.rankings.is_empty()
+
+  if results.rankings.is_empty() { fail :no_queries }
+
+  queries = results.rankings.map((query, ranking) => score_query(query, ranking, judgments, metric))
+  Evaluation { mean: mean_of(queries.map(row => row.score)), queries }
+}
+
+fn score_query(query: Str, ranking: Ranking, judgments: Judgments, metric: Metric) -> QueryScore {
+  grades = metric.grades(query, ranking, judgments)
+  QueryScore { query, score: metric.bounds(grades, judgments) }
+}

@@ -1,0 +1,15 @@
+import relevance { Judgments, Results }
+
+// Takes each query with its items as words, as in ("tea", "mug pot").
+pub fn results_of(rows: [(Str, Str)]) -> Results {
+  var results = Results.new()
+  for (query, items) in rows { results.add(query, items.words().map(item => copy item)) }
+  results
+}
+
+// Takes each judgment as its query, item and grade, on a scale from 0 to 3.
+pub fn judgments_of(rows: [(Str, Str, Int)], relevant_from: Int = 1) -> Judgments {
+  var judgments = Judgments.new(3, relevant_from)
+  for (query, item, grade) in rows { judgments.add(query, item, grade) }
+  judgments
+}
