@@ -6,18 +6,58 @@ pub type Depth = Int where it >= 1
 // A way to score one query's results, where higher is better.
 // - `precision` is the share of the first ranks that hold a relevant item. A rank that a short list
 //   leaves empty counts as a miss.
-pub type Metric = precision(Depth)
+// - `reciprocal_rank` is 1 / the rank of the first relevant item, or 0 if there isn't one.
+// - `discounted_gain` adds up each item's grade / log2(its rank + 1). It's also known as DCG.
+pub type Metric = precision(Depth) | reciprocal_rank(Depth) | discounted_gain(Depth)
+
+// The points that the first rank is worth, where ranks are weighted. Every number up to 30 divides
+// it, so the reciprocals of those ranks are exact.
+const full_weight = 2_329_089_562_800
+
+type Weight = Int where 0 <= it <= full_weight
 
 pub fn Metric.depth(self) -> Depth {
-  :precision(depth) = self
-  depth
+  match self {
+    :precision(depth) | :reciprocal_rank(depth) | :discounted_gain(depth) => depth
+  }
 }
 
-fn Metric.points_in_one(self) -> Int { @depth() }
+fn Metric.points_in_one(self) -> Int {
+  match self {
+    :precision(depth) => depth
+    :reciprocal_rank(_) | :discounted_gain(_) => full_weight
+  }
+}
 
 // Scores a list of grades, best rank first, supposing that each unjudged one is `unjudged_as`.
 fn Metric.points(self, grades: [Grade?], unjudged_as: Grade, relevant_from: Grade) -> i128 {
-  grades.count(grade => (grade else unjudged_as) >= relevant_from)
+  claim result == points_for(self, grades, unjudged_as, relevant_from)
+
+  match self {
+    :precision(_) => grades.count(grade => (grade else unjudged_as) >= relevant_from)
+    :reciprocal_rank(_) => {
+      first = grades.find_where(grade => (grade else unjudged_as) >= relevant_from)
+      if first is some(at) { reciprocal(at) } else { 0 }
+    }
+    :discounted_gain(_) => {
+      var total: i128 = 0
+      for at, grade in grades {
+        invariant total == gain_for(grades[..at], unjudged_as)
+
+        total += (grade else unjudged_as) * discount(at)
+      }
+
+      total
+    }
+  }
+}
+
+// These two take a position, which is one less than the rank, and are off by less than a point.
+fn reciprocal(at: Size) -> Weight { full_weight / (at + 1) }
+
+fn discount(at: Size) -> Weight {
+  weight = (F64(full_weight) / F64(at + 2).log2()).round()
+  weight.to_int(0, full_weight) else panic("the log2 of 2 or more is at least 1")
 }
 
 // Returns the grade at each rank that's scored, or none where the item is unjudged. A repeat
@@ -29,6 +69,15 @@ fn Metric.grades(self, query: Str, ranking: Ranking, judgments: Judgments) -> Li
 }
 
 fn Metric.bounds(self, grades: [Grade?], judgments: Judgments) -> Bounds {
+  proof higher_grades_score_higher(
+    self,
+    grades,
+    0,
+    grades,
+    judgments.top_grade,
+    judgments.relevant_from,
+  )
+
   Bounds {
     low_points: @points(grades, 0, judgments.relevant_from),
     high_points: @points(grades, judgments.top_grade, judgments.relevant_from),

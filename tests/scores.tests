@@ -1,5 +1,6 @@
 import relevance { Metric, Results, evaluate }
 import ./helpers { judgments_of, results_of }
+import ./model { World, is_close }
 
 // Scores one query. Its items are named for their grades, and any other item is unjudged.
 fn score(items: Str, metric: Metric, relevant_from: Int = 1) -> Text {
@@ -29,6 +30,40 @@ test "a repeat keeps its rank and adds nothing to precision" {
   expect score("new new", :precision(2)) == "0.000 to 0.500"
 }
 
+test "reciprocal rank goes by the first relevant item" {
+  expect score("bad bad fair best", :reciprocal_rank(10)) == "0.333"
+  expect score("bad bad fair best", :reciprocal_rank(10), relevant_from: 2) == "0.250"
+  expect score("bad bad fair best", :reciprocal_rank(2)) == "0.000"
+  expect score("", :reciprocal_rank(2)) == "0.000"
+}
+
+test "reciprocal rank is open only if an unjudged item is above the first relevant one" {
+  expect score("bad new bad good", :reciprocal_rank(10)) == "0.250 to 0.500"
+  expect score("bad new", :reciprocal_rank(10)) == "0.000 to 0.500"
+  expect score("bad good new", :reciprocal_rank(10)) == "0.500"
+}
+
+test "discounted gain rewards good items near the top" {
+  expect score("best good fair", :discounted_gain(3)) == "4.762"  // 3 + 2 / 1.585 + 1 / 2
+  expect score("fair good best", :discounted_gain(3)) == "3.762"
+  expect score("fair good best", :discounted_gain(2)) == "2.262"
+}
+
+test "an unjudged item may gain anything up to the top grade" {
+  expect score("fair bad new", :discounted_gain(3)) == "1.000 to 2.500"
+}
+
+test "a repeat gains nothing" {
+  expect score("best best best", :discounted_gain(3)) == "3.000"
+  expect score("new new new", :discounted_gain(3)) == "0.000 to 3.000"
+}
+
+test "a depth may be as large as an Int" {
+  expect score("bad good", :precision(Int.max_value())) == "0.000"
+  expect score("bad good", :reciprocal_rank(Int.max_value())) == "0.500"
+  expect score("bad good", :discounted_gain(Int.max_value())) == "1.262"
+}
+
 test "the mean is over the queries that have results" {
   results = results_of([("tea", "mug pot"), ("soup", "mug")])
   judgments = judgments_of([("tea", "mug", 2), ("tea", "pot", 1), ("cake", "tin", 3)])
@@ -40,4 +75,22 @@ test "the mean is over the queries that have results" {
 
 test "there's no mean of no queries" {
   expect evaluate(Results.new(), judgments_of([]), :precision(1)) fails :no_queries
+}
+
+test "the bounds are the worst and best that any grading could give" (world: World) {
+  for metric in world.metrics() {
+    evaluation = evaluate(world.results(case => case.baseline), world.judgments(), metric)
+    var low_sum = 0.0, high_sum = 0.0
+    for at, case in world.cases {
+      (lowest, highest) = world.extremes(case.baseline, case.grades, metric)
+      bounds = evaluation.queries[at].score
+      expect is_close(bounds.low(), lowest) and is_close(bounds.high(), highest)
+      expect bounds.is_exact() == (lowest == highest)
+      low_sum += lowest
+      high_sum += highest
+    }
+
+    expect is_close(evaluation.mean.low(), low_sum / 2.0)
+    expect is_close(evaluation.mean.high(), high_sum / 2.0)
+  }
 }
