@@ -6,7 +6,7 @@ part of relevance
 // Each end is a whole number of points, of which `points_in_one` make a score of 1. Adding floats
 // would let the order of the queries decide a close comparison.
 pub type Bounds { low_points: i128, high_points: i128, points_in_one: i128 }
-  claim 0 <= @low_points <= @high_points and @points_in_one >= 1
+  where 0 <= low_points <= high_points and points_in_one >= 1
 
 pub fn Bounds.low(self) -> F64 { F64(@low_points) / F64(@points_in_one) }
 
@@ -25,6 +25,8 @@ pub Bounds is Shown {
 // Averages the bounds of queries that were scored by the same metric.
 fn mean_of(all: [Bounds]) -> Bounds {
   proved require not all.is_empty()
+
+  claim result.are_mean_of(all)
 
   Bounds {
     low_points: all.sum(bounds => bounds.low_points),

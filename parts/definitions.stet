@@ -18,5 +18,54 @@ spec fn gain_for(grades: [Grade?], unjudged_as: Int) -> Int {
 
   last = grades.size - 1
   if last < 0 { return 0 }
-  gain_for(grades[..last], unjudged_as) + (grades[last] else unjudged_as) * discount(last)
+  gain_for(grades[..last], unjudged_as) + (grades[last] else unjudged_as) * discount_for(last)
+}
+
+// The proofs only need a rank's discount to be a fixed number that isn't negative.
+spec fn discount_for(at: Int) -> Int {
+  claim result >= 0
+
+  if 0 <= at <= Size.max_items() and discount(at) returns _ { discount(at) } else { 0 }
+}
+
+// The grade at each rank that's scored. It's none for an unjudged item, and 0 for a repeat.
+spec fn grades_for(metric: Metric, query: Str, ranking: Ranking, judgments: Judgments) -> [Grade?] {
+  ranking[..min(ranking.size, metric.depth())].map(slot => {
+    if slot is some(item) { judgments.grade(query, item) } else { some(0) }
+  })
+}
+
+// Whether these are the bounds on one query's score.
+spec fn Bounds.are_for(
+  self,
+  metric: Metric,
+  query: Str,
+  ranking: Ranking,
+  judgments: Judgments,
+) -> Bool {
+  grades = grades_for(metric, query, ranking, judgments)
+  @low_points == points_for(metric, grades, 0, judgments.relevant_from)
+    and @high_points == points_for(metric, grades, judgments.top_grade, judgments.relevant_from)
+    and @points_in_one == if metric is :precision(depth) { depth } else { full_weight }
+}
+
+spec fn Bounds.are_mean_of(self, all: [Bounds]) -> Bool {
+  @low_points == all.sum(bounds => bounds.low_points)
+    and @high_points == all.sum(bounds => bounds.high_points)
+    and @points_in_one == all.sum(bounds => bounds.points_in_one)
+}
+
+spec fn Bounds.are_within(self, outer: Bounds) -> Bool {
+  @points_in_one == outer.points_in_one
+    and outer.low_points <= @low_points
+    and @high_points <= outer.high_points
+}
+
+// Whether these judgments have all of the earlier ones, and maybe more, on the same scale.
+spec fn Judgments.includes(self, earlier: Judgments) -> Bool {
+  @top_grade == earlier.top_grade
+    and @relevant_from == earlier.relevant_from
+    and every query: Text, item: Text {
+      earlier.grade(query, item) is none or @grade(query, item) == earlier.grade(query, item)
+    }
 }

@@ -14,6 +14,16 @@ pub type QueryScore { pub readonly query: Text, pub readonly score: Bounds }
 pub fn evaluate(results: Results, judgments: Judgments, metric: Metric) -> Evaluation
     fails Problem {
   claim fails == results.rankings.is_empty()
+  claim if succeeds {
+    result.queries.size == results.rankings.size and every at, row in result.queries {
+      row.query == results.rankings.key_at(at)
+        and row.score.are_for(metric, row.query, results.rankings.value_at(at), judgments)
+    }
+  }
+
+  claim if succeeds {
+    result.mean.are_mean_of(result.queries.map(row => row.score))
+  }
 
   if results.rankings.is_empty() { fail :no_queries }
 
@@ -22,6 +32,8 @@ pub fn evaluate(results: Results, judgments: Judgments, metric: Metric) -> Evalu
 }
 
 fn score_query(query: Str, ranking: Ranking, judgments: Judgments, metric: Metric) -> QueryScore {
+  claim result.query == query and result.score.are_for(metric, query, ranking, judgments)
+
   grades = metric.grades(query, ranking, judgments)
   QueryScore { query, score: metric.bounds(grades, judgments) }
 }

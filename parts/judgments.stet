@@ -42,7 +42,7 @@ pub fn Judgments.add(edit self, query: Str, item: Str, grade: Int) fails Problem
   claim succeeds == (0 <= grade <= @top_grade and (earlier else grade) == grade)
   claim if succeeds { @grade(query, item) is some(kept) and kept == grade }
   claim if fails { identical(self, old self) }
-  claim @top_grade == old @top_grade and @relevant_from == old @relevant_from
+  claim @includes(old self)
   claim every other_query: Text, other_item: Text {
     (other_query == query and other_item == item)
       or @grade(other_query, other_item) == (old self).grade(other_query, other_item)

@@ -42,3 +42,39 @@ proof fn higher_grades_gain_more(a: [Grade?], a_fill: Int, b: [Grade?], b_fill: 
     higher_grades_gain_more(a[..a.size - 1], a_fill, b[..b.size - 1], b_fill)
   }
 }
+
+proof fn one_query_narrows(
+  before: Bounds,
+  after: Bounds,
+  metric: Metric,
+  query: Str,
+  ranking: Ranking,
+  earlier: Judgments,
+  later: Judgments,
+) {
+  require later.includes(earlier)
+  require before.are_for(metric, query, ranking, earlier),
+    after.are_for(metric, query, ranking, later)
+
+  claim after.are_within(before)
+
+  fewer = grades_for(metric, query, ranking, earlier)
+  more = grades_for(metric, query, ranking, later)
+  higher_grades_score_higher(metric, fewer, 0, more, 0, later.relevant_from)
+  higher_grades_score_higher(
+    metric, more, later.top_grade, fewer, later.top_grade, later.relevant_from,
+  )
+}
+
+// If each query's bounds narrow, then so do the sums that make their mean.
+proof fn sums_narrow(before: [Bounds], after: [Bounds]) {
+  require before.size == after.size, every at in 0..after.size { after[at].are_within(before[at]) }
+
+  claim before.sum(bounds => bounds.low_points) <= after.sum(bounds => bounds.low_points)
+  claim before.sum(bounds => bounds.high_points) >= after.sum(bounds => bounds.high_points)
+  claim before.sum(bounds => bounds.points_in_one) == after.sum(bounds => bounds.points_in_one)
+
+  if after.size > 0 {
+    sums_narrow(before[..before.size - 1], after[..after.size - 1])
+  }
+}

@@ -17,6 +17,10 @@ const full_weight = 2_329_089_562_800
 type Weight = Int where 0 <= it <= full_weight
 
 pub fn Metric.depth(self) -> Depth {
+  claim self == :precision(result)
+    or self == :reciprocal_rank(result)
+    or self == :discounted_gain(result)
+
   match self {
     :precision(depth) | :reciprocal_rank(depth) | :discounted_gain(depth) => depth
   }
@@ -63,21 +67,14 @@ fn discount(at: Size) -> Weight {
 // Returns the grade at each rank that's scored, or none where the item is unjudged. A repeat
 // earns what an irrelevant item does.
 fn Metric.grades(self, query: Str, ranking: Ranking, judgments: Judgments) -> List<Grade?> {
+  claim result == grades_for(self, query, ranking, judgments)
+
   ranking.first_items(@depth()).map(slot => {
     if slot is some(item) { judgments.grade(query, item) } else { 0 }
   })
 }
 
 fn Metric.bounds(self, grades: [Grade?], judgments: Judgments) -> Bounds {
-  proof higher_grades_score_higher(
-    self,
-    grades,
-    0,
-    grades,
-    judgments.top_grade,
-    judgments.relevant_from,
-  )
-
   Bounds {
     low_points: @points(grades, 0, judgments.relevant_from),
     high_points: @points(grades, judgments.top_grade, judgments.relevant_from),

@@ -1,6 +1,6 @@
 import relevance { Metric, Results, evaluate }
 import ./helpers { judgments_of, results_of }
-import ./model { World, is_close }
+import ./model { Item, Level, World, is_close }
 
 // Scores one query. Its items are named for their grades, and any other item is unjudged.
 fn score(items: Str, metric: Metric, relevant_from: Int = 1) -> Text {
@@ -92,5 +92,17 @@ test "the bounds are the worst and best that any grading could give" (world: Wor
 
     expect is_close(evaluation.mean.low(), low_sum / 2.0)
     expect is_close(evaluation.mean.high(), high_sum / 2.0)
+  }
+}
+
+test "a new judgment never widens the bounds" (world: World, item: Item, grade: Level) {
+  results = world.results(case => case.baseline)
+  earlier = world.judgments()
+  var later = world.judgments()
+  later.add("0", item.name, grade) catch :already_judged(_, _, _) {}
+  for metric in world.metrics() {
+    before = evaluate(results, earlier, metric).mean
+    after = evaluate(results, later, metric).mean
+    expect before.low() <= after.low() <= after.high() <= before.high()
   }
 }
