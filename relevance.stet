@@ -2,7 +2,7 @@
 
 pub module
 
-part parts/judgments, parts/results, parts/bounds, parts/metrics, parts/evaluation
+part parts/judgments, parts/results, parts/bounds, parts/metrics, parts/evaluation, parts/comparison
 part parts/definitions, parts/laws, parts/lemmas
 
 // Input that's refused, because any score that came from it would be a guess.
@@ -11,6 +11,8 @@ pub type Problem =
   | already_judged(query: Text, item: Text, grade: Int)
   | query_repeated(query: Text)
   | no_queries
+  | not_in_baseline(query: Text)
+  | not_in_candidate(query: Text)
 
 Problem is Shown {
   fn text(self) -> Text {
@@ -21,6 +23,8 @@ Problem is Shown {
         "\"{item}\" already has the grade {grade} for \"{query}\""
       :query_repeated(query) => "the results for \"{query}\" were given twice"
       :no_queries => "there are no queries to score"
+      :not_in_baseline(query) => "only the candidate has results for \"{query}\""
+      :not_in_candidate(query) => "only the baseline has results for \"{query}\""
     }
   }
 }

@@ -5,8 +5,13 @@ part of relevance
 //
 // Each end is a whole number of points, of which `points_in_one` make a score of 1. Adding floats
 // would let the order of the queries decide a close comparison.
-pub type Bounds { low_points: i128, high_points: i128, points_in_one: i128 }
-  where 0 <= low_points <= high_points and points_in_one >= 1
+pub type Bounds {
+  low_points: i128,
+  high_points: i128,
+  points_in_one: i128,
+  // The most that rounding the ranks' weights can have moved either end.
+  rounding_points: i128,
+} where 0 <= low_points <= high_points and points_in_one >= 1 and rounding_points >= 0
 
 pub fn Bounds.low(self) -> F64 { F64(@low_points) / F64(@points_in_one) }
 
@@ -14,6 +19,11 @@ pub fn Bounds.high(self) -> F64 { F64(@high_points) / F64(@points_in_one) }
 
 // Whether the score is known, so that no further judgment can move it.
 pub fn Bounds.is_exact(self) -> Bool { @low_points == @high_points }
+
+// Whether these lie wholly above the others, by more than rounding could explain.
+fn Bounds.are_above(self, other: Bounds) -> Bool {
+  @low_points - @rounding_points > other.high_points + other.rounding_points
+}
 
 pub Bounds is Shown {
   fn text(self) -> Text {
@@ -32,5 +42,6 @@ fn mean_of(all: [Bounds]) -> Bounds {
     low_points: all.sum(bounds => bounds.low_points),
     high_points: all.sum(bounds => bounds.high_points),
     points_in_one: all.sum(bounds => bounds.points_in_one),
+    rounding_points: all.sum(bounds => bounds.rounding_points),
   }
 }

@@ -47,18 +47,37 @@ spec fn Bounds.are_for(
   @low_points == points_for(metric, grades, 0, judgments.relevant_from)
     and @high_points == points_for(metric, grades, judgments.top_grade, judgments.relevant_from)
     and @points_in_one == if metric is :precision(depth) { depth } else { full_weight }
+    and @rounding_points == match metric {
+      :precision(_) => 0
+      :reciprocal_rank(_) => 1
+      :discounted_gain(_) => grades.size * judgments.top_grade
+    }
 }
 
 spec fn Bounds.are_mean_of(self, all: [Bounds]) -> Bool {
   @low_points == all.sum(bounds => bounds.low_points)
     and @high_points == all.sum(bounds => bounds.high_points)
     and @points_in_one == all.sum(bounds => bounds.points_in_one)
+    and @rounding_points == all.sum(bounds => bounds.rounding_points)
 }
 
 spec fn Bounds.are_within(self, outer: Bounds) -> Bool {
   @points_in_one == outer.points_in_one
+    and @rounding_points == outer.rounding_points
     and outer.low_points <= @low_points
     and @high_points <= outer.high_points
+}
+
+spec fn Verdict.fits(self, baseline: Bounds, candidate: Bounds) -> Bool {
+  rounding = baseline.rounding_points + candidate.rounding_points
+  least_gain = candidate.low_points - baseline.high_points
+  most_gain = candidate.high_points - baseline.low_points
+  match self {
+    :better => least_gain > rounding
+    :worse => most_gain < -rounding
+    :tied => least_gain == most_gain and -rounding <= most_gain <= rounding
+    :undecided => least_gain < most_gain and least_gain <= rounding and most_gain >= -rounding
+  }
 }
 
 // Whether these judgments have all of the earlier ones, and maybe more, on the same scale.

@@ -73,6 +73,7 @@ proof fn sums_narrow(before: [Bounds], after: [Bounds]) {
   claim before.sum(bounds => bounds.low_points) <= after.sum(bounds => bounds.low_points)
   claim before.sum(bounds => bounds.high_points) >= after.sum(bounds => bounds.high_points)
   claim before.sum(bounds => bounds.points_in_one) == after.sum(bounds => bounds.points_in_one)
+  claim before.sum(bounds => bounds.rounding_points) == after.sum(bounds => bounds.rounding_points)
 
   if after.size > 0 {
     sums_narrow(before[..before.size - 1], after[..after.size - 1])

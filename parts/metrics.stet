@@ -56,6 +56,16 @@ fn Metric.points(self, grades: [Grade?], unjudged_as: Grade, relevant_from: Grad
   }
 }
 
+// The most that rounded weights can move a score that has this many ranks. It doesn't depend on the
+// grades, so that a new judgment can't raise it and take back a verdict.
+fn Metric.rounding_points(self, ranks: Size, top_grade: Grade) -> i128 {
+  match self {
+    :precision(_) => 0
+    :reciprocal_rank(_) => 1
+    :discounted_gain(_) => i128(ranks) * top_grade
+  }
+}
+
 // These two take a position, which is one less than the rank, and are off by less than a point.
 fn reciprocal(at: Size) -> Weight { full_weight / (at + 1) }
 
@@ -79,5 +89,6 @@ fn Metric.bounds(self, grades: [Grade?], judgments: Judgments) -> Bounds {
     low_points: @points(grades, 0, judgments.relevant_from),
     high_points: @points(grades, judgments.top_grade, judgments.relevant_from),
     points_in_one: @points_in_one(),
+    rounding_points: @rounding_points(grades.size, judgments.top_grade),
   }
 }

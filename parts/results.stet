@@ -25,6 +25,20 @@ pub fn Results.add(edit self, query: Str, items: [Text]) fails Problem {
   @rankings[query] = without_repeats(items)
 }
 
+fn Results.query_not_in(self, other: Results) -> Str? {
+  claim (result is none) == other.has_queries_of(self)
+
+  for query, _ in @rankings {
+    if not other.rankings.has(query) { return query }
+  }
+
+  none
+}
+
+spec fn Results.has_queries_of(self, other: Results) -> Bool {
+  every query, _ in other.rankings { @rankings.has(query) }
+}
+
 // Whether the ranking has each item where it first appears, and nothing at the other ranks.
 spec fn lists_once(ranking: [Text?], items: [Text]) -> Bool {
   ranking.size == items.size and every at, item in items {

@@ -1,0 +1,86 @@
+part of relevance
+
+// How a candidate version stands against a baseline.
+// - `better` and `worse` are certain, since the bounds don't overlap.
+// - `tied` means that both scores are known, and are the same.
+// - `undecided` means that the bounds overlap or touch, and more judgments are needed.
+pub type Verdict = better | worse | tied | undecided
+
+// Two versions' mean scores, and the verdict on those.
+pub type Comparison {
+  pub readonly verdict: Verdict,
+  pub readonly baseline: Bounds,
+  pub readonly candidate: Bounds,
+  // In the order that they were added to the baseline.
+  pub readonly queries: List<QueryComparison>,
+}
+  claim @verdict.fits(@baseline, @candidate)
+
+pub type QueryComparison {
+  pub readonly query: Text,
+  pub readonly verdict: Verdict,
+  pub readonly baseline: Bounds,
+  pub readonly candidate: Bounds,
+}
+  claim @verdict.fits(@baseline, @candidate)
+
+// Compares two versions, query by query and by their means. Both need results for the same
+// queries: scoring one that was left out as 0 could turn a lost export into a certain verdict.
+pub fn compare(
+  baseline: Results,
+  candidate: Results,
+  judgments: Judgments,
+  metric: Metric,
+) -> Comparison fails Problem {
+  claim succeeds
+    == (not baseline.rankings.is_empty()
+      and baseline.has_queries_of(candidate)
+      and candidate.has_queries_of(baseline))
+  claim if succeeds {
+    result.queries.size == baseline.rankings.size and every at, row in result.queries {
+      row.query == baseline.rankings.key_at(at)
+        and row.baseline.are_for(metric, row.query, baseline.rankings.value_at(at), judgments)
+        and row.candidate.are_for(metric, row.query, candidate.rankings[row.query], judgments)
+    }
+  }
+
+  claim if succeeds {
+    result.baseline.are_mean_of(result.queries.map(row => row.baseline))
+      and result.candidate.are_mean_of(result.queries.map(row => row.candidate))
+  }
+
+  if baseline.query_not_in(candidate) is some(query) { fail :not_in_candidate(query) }
+  if candidate.query_not_in(baseline) is some(query) { fail :not_in_baseline(query) }
+  if baseline.rankings.is_empty() { fail :no_queries }
+
+  queries = baseline.rankings.map((query, ranking) => {
+    before = score_query(query, ranking, judgments, metric)
+    after = score_query(query, candidate.rankings[query], judgments, metric)
+    compare_query(before, after)
+  })
+
+  before = mean_of(queries.map(row => row.baseline))
+  after = mean_of(queries.map(row => row.candidate))
+  Comparison { verdict: Verdict.of(before, after), baseline: before, candidate: after, queries }
+}
+
+fn compare_query(baseline: QueryScore, candidate: QueryScore) -> QueryComparison {
+  QueryComparison {
+    query: baseline.query,
+    verdict: Verdict.of(baseline.score, candidate.score),
+    baseline: baseline.score,
+    candidate: candidate.score,
+  }
+}
+
+fn Verdict.of(baseline: Bounds, candidate: Bounds) -> Verdict {
+  claim result.fits(baseline, candidate)
+
+  // The harm to rule out is a certain verdict on bounds that overlap, or even touch.
+  claim if result is :better { candidate.low_points > baseline.high_points }
+  claim if result is :worse { baseline.low_points > candidate.high_points }
+
+  if candidate.are_above(baseline) { return :better }
+  if baseline.are_above(candidate) { return :worse }
+  if baseline.is_exact() and candidate.is_exact() { :tied } else { :undecided }
+}

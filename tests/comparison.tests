@@ -1,0 +1,108 @@
+import relevance { Bounds, Metric, Results, Verdict, compare, evaluate }
+import ./helpers { judgments_of, results_of }
+import ./model { World, is_close }
+
+// Compares one query. Its items are named for their grades, and any other item is unjudged.
+fn verdict(baseline: Str, candidate: Str, metric: Metric) -> Verdict {
+  judgments = judgments_of([("q", "bad", 0), ("q", "fair", 1), ("q", "good", 2), ("q", "best", 3)])
+  compare(results_of([("q", baseline)]), results_of([("q", candidate)]), judgments, metric).verdict
+}
+
+test "a verdict is certain when the bounds are apart, even with items unjudged" {
+  expect verdict("bad new", "good best other", :precision(3)) == :better
+  expect verdict("good best other", "bad new", :precision(3)) == :worse
+}
+
+test "bounds that overlap or touch leave it undecided" {
+  expect verdict("new other", "good new", :precision(2)) == :undecided
+  expect verdict("good bad", "good new", :precision(2)) == :undecided
+  expect verdict("good new", "good bad", :precision(2)) == :undecided
+}
+
+test "an unjudged item that both versions return doesn't cancel out" {
+  expect verdict("bad new", "good new", :precision(2)) == :undecided
+  expect verdict("new", "new", :precision(2)) == :undecided
+}
+
+test "the verdict depends on the metric" {
+  expect verdict("fair best", "best fair", :precision(2)) == :tied
+  expect verdict("fair best", "best fair", :reciprocal_rank(2)) == :tied
+  expect verdict("fair best", "best fair", :discounted_gain(2)) == :better
+}
+
+test "repeating a good result doesn't make a version better" {
+  metric: Metric = each(:precision(3), :reciprocal_rank(3), :discounted_gain(3))
+  expect verdict("best bad", "best best best", metric) == :tied
+}
+
+// Returns a ranking that has only this item, at this rank, after repeats of an irrelevant one.
+fn at_rank(rank: Int, item: Str) -> Text { "bad ".repeat(rank - 1) + item }
+
+test "rounding doesn't break a tie in reciprocal rank" {
+  judgments = judgments_of([("a", "bad", 0), ("a", "good", 2), ("b", "bad", 0), ("b", "good", 2)])
+
+  // One query at rank n scores the same as two at rank 2n.
+  n = each(31..50)
+  once = results_of([("a", at_rank(n, "good")), ("b", "bad")])
+  twice = results_of([("a", at_rank(2 * n, "good")), ("b", at_rank(2 * n, "good"))])
+  expect compare(once, twice, judgments, :reciprocal_rank(100)).verdict == :tied
+}
+
+test "rounding doesn't break a tie in discounted gain" {
+  // Squaring rank + 1 halves the discount, and cubing it leaves a third.
+  n = each(2..12)
+  metric: Metric = :discounted_gain(2000)
+  expect verdict(at_rank(n - 1, "fair"), at_rank(n * n - 1, "good"), metric) == :tied
+  expect verdict(at_rank(n - 1, "fair"), at_rank(n * n * n - 1, "best"), metric) == :tied
+}
+
+test "a small gain far down the list still counts" {
+  metric: Metric = each(:reciprocal_rank(1000), :discounted_gain(1000))
+  expect verdict(at_rank(1000, "fair"), at_rank(999, "fair"), metric) == :better
+}
+
+test "queries are paired by name, in the baseline's order" {
+  judgments = judgments_of([("tea", "mug", 1), ("tea", "tin", 0), ("soup", "mug", 0)])
+  baseline = results_of([("tea", "tin"), ("soup", "mug")])
+  candidate = results_of([("soup", ""), ("tea", "mug")])
+  comparison = compare(baseline, candidate, judgments, :precision(1))
+  expect comparison.queries.map(row => "{row.query} {row.verdict}") == ["tea better", "soup tied"]
+  expect comparison.verdict == :better and comparison.candidate.low() == 0.5
+}
+
+test "both versions need the same queries, and at least one" {
+  one = results_of([("tea", "mug")])
+  two = results_of([("tea", "mug"), ("soup", "pot")])
+  judgments = judgments_of([])
+  expect compare(two, one, judgments, :precision(1)) fails :not_in_candidate("soup")
+  expect compare(one, two, judgments, :precision(1)) fails :not_in_baseline("soup")
+  expect compare(Results.new(), Results.new(), judgments, :precision(1)) fails :no_queries
+}
+
+fn plain_verdict(baseline: (F64, F64), candidate: (F64, F64)) -> Verdict {
+  if candidate.0 > baseline.1 + 1e-9 { return :better }
+  if baseline.0 > candidate.1 + 1e-9 { return :worse }
+  if is_close(baseline.0, baseline.1) and is_close(candidate.0, candidate.1) { return :tied }
+  :undecided
+}
+
+fn ends(bounds: Bounds) -> (F64, F64) { (bounds.low(), bounds.high()) }
+
+test "verdicts agree with the plain model" (world: World) {
+  baseline = world.results(case => case.baseline)
+  candidate = world.results(case => case.candidate)
+  judgments = world.judgments()
+  for metric in world.metrics() {
+    comparison = compare(baseline, candidate, judgments, metric)
+    for at, case in world.cases {
+      before = world.extremes(case.baseline, case.grades, metric)
+      after = world.extremes(case.candidate, case.grades, metric)
+      expect comparison.queries[at].verdict == plain_verdict(before, after)
+    }
+
+    before = ends(evaluate(baseline, judgments, metric).mean)
+    after = ends(evaluate(candidate, judgments, metric).mean)
+    expect ends(comparison.baseline) == before and ends(comparison.candidate) == after
+    expect comparison.verdict == plain_verdict(before, after)
+  }
+}
