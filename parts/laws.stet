@@ -37,3 +37,60 @@ fn judging_only_narrows(
   proof sums_narrow(before.queries.map(row => row.score), after.queries.map(row => row.score))
   (before, after)
 }
+
+// Once a comparison is decided, no further judgments change its verdict, or a decided query's.
+fn verdicts_stand(
+  baseline: Results,
+  candidate: Results,
+  earlier: Judgments,
+  later: Judgments,
+  metric: Metric,
+) -> (Comparison, Comparison) {
+  proved require later.includes(earlier)
+
+  claim if succeeds {
+    result.0.verdict is :undecided or result.1.verdict == result.0.verdict
+  }
+
+  claim if succeeds {
+    (before, after) = result
+    after.queries.size == before.queries.size and every at, row in before.queries {
+      row.verdict is :undecided or after.queries[at].verdict == row.verdict
+    }
+  }
+
+  before = compare(baseline, candidate, earlier, metric)
+  after = compare(baseline, candidate, later, metric)
+  prove every at in 0..after.queries.size {
+    after.queries[at].baseline.are_within(before.queries[at].baseline)
+      and after.queries[at].candidate.are_within(before.queries[at].candidate)
+  } by {
+    was = before.queries[at]
+    now = after.queries[at]
+    one_query_narrows(
+      was.baseline,
+      now.baseline,
+      metric,
+      was.query,
+      baseline.rankings.value_at(at),
+      earlier,
+      later,
+    )
+    one_query_narrows(
+      was.candidate,
+      now.candidate,
+      metric,
+      was.query,
+      candidate.rankings[was.query],
+      earlier,
+      later,
+    )
+  }
+
+  proof sums_narrow(before.queries.map(row => row.baseline), after.queries.map(row => row.baseline))
+  proof sums_narrow(
+    before.queries.map(row => row.candidate),
+    after.queries.map(row => row.candidate),
+  )
+  (before, after)
+}
