@@ -20,6 +20,8 @@ pub fn Bounds.high(self) -> F64 { F64(@high_points) / F64(@points_in_one) }
 // Whether the score is known, so that no further judgment can move it.
 pub fn Bounds.is_exact(self) -> Bool { @low_points == @high_points }
 
+fn Bounds.width(self) -> i128 { @high_points - @low_points }
+
 // Whether these lie wholly above the others, by more than rounding could explain.
 fn Bounds.are_above(self, other: Bounds) -> Bool {
   @low_points - @rounding_points > other.high_points + other.rounding_points
