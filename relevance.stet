@@ -3,7 +3,7 @@
 pub module
 
 part parts/judgments, parts/results, parts/bounds, parts/metrics, parts/evaluation, parts/comparison
-part parts/highlights
+part parts/highlights, parts/suggestions
 part parts/definitions, parts/laws, parts/lemmas
 
 // Input that's refused, because any score that came from it would be a guess.

@@ -8,7 +8,7 @@ pub type Evaluation {
   pub readonly queries: List<QueryScore>,
 }
 
-pub type QueryScore { pub readonly query: Text, pub readonly score: Bounds }
+pub type QueryScore { pub readonly query: Text, pub readonly score: Bounds, gaps: List<Gap> }
 
 // Scores each query that the results have. Judgments for other queries are ignored.
 pub fn evaluate(results: Results, judgments: Judgments, metric: Metric) -> Evaluation
@@ -35,5 +35,6 @@ fn score_query(query: Str, ranking: Ranking, judgments: Judgments, metric: Metri
   claim result.query == query and result.score.are_for(metric, query, ranking, judgments)
 
   grades = metric.grades(query, ranking, judgments)
-  QueryScore { query, score: metric.bounds(grades, judgments) }
+  score = metric.bounds(grades, judgments)
+  QueryScore { query, score, gaps: find_gaps(ranking, grades, score, metric, judgments.top_grade) }
 }

@@ -1,0 +1,65 @@
+// The missing judgments that matter most.
+part of relevance
+
+// An unjudged item that's worth grading for a query.
+pub data Suggestion {
+  query: Text,
+  item: Text,
+  // Where it was returned, counting from 1.
+  rank: Int,
+  // The most that its grade could narrow the bounds that it was suggested for.
+  impact: F64,
+}
+
+// An unjudged item whose grade could narrow a query's bounds, by up to this many points.
+type Gap { item: Text, rank: Int, points: Int }
+
+// Suggests at most `count` items, starting with the one that could narrow the mean's bounds most.
+pub fn Evaluation.grade_next(self, count: Size) -> List<Suggestion> {
+  suggest(@queries.map(row => (row.query[..], row.gaps[..])), count, @mean)
+}
+
+fn find_gaps(
+  ranking: Ranking,
+  grades: [Grade?],
+  score: Bounds,
+  metric: Metric,
+  top_grade: Grade,
+) -> List<Gap> {
+  var gaps = List<Gap>()
+  for at, grade in grades {
+    if grade is none and ranking[at] is some(item) {
+      points = metric.points_at_stake(at, score, top_grade)
+      if points > 0 { gaps.push(Gap { item, rank: at + 1, points }) }
+    }
+  }
+
+  gaps
+}
+
+// The most that grading the unjudged item at this position could narrow a query's bounds.
+fn Metric.points_at_stake(self, at: Size, score: Bounds, top_grade: Grade) -> Int {
+  match self {
+    :precision(_) => 1
+    // If it's relevant, the low bound rises to its rank. Below a relevant item, it can't matter.
+    :reciprocal_rank(_) => Int(max(reciprocal(at) - score.low_points, 0))
+    :discounted_gain(_) => top_grade * discount(at)
+  }
+}
+
+// Picks the largest of several queries' gaps. A tie goes to the higher rank, which more people see,
+// and then to the earlier query.
+fn suggest(gaps_by_query: [(Str, [Gap])], count: Size, bounds: Bounds) -> List<Suggestion> {
+  var all = List<(Str, read Gap)>()
+  for (query, gaps) in gaps_by_query {
+    for gap in gaps { all.push((query, gap)) }
+  }
+
+  all.sort_by(((_, gap)) => (-gap.points, gap.rank))
+  all.first_items(count).map(((query, gap)) => Suggestion {
+    query,
+    item: gap.item,
+    rank: gap.rank,
+    impact: F64(gap.points) / F64(bounds.points_in_one),
+  })
+}
