@@ -21,6 +21,7 @@ pub type QueryComparison {
   pub readonly verdict: Verdict,
   pub readonly baseline: Bounds,
   pub readonly candidate: Bounds,
+  gaps: List<Gap>,
 }
   claim @verdict.fits(@baseline, @candidate)
 
@@ -70,6 +71,7 @@ fn compare_query(baseline: QueryScore, candidate: QueryScore) -> QueryComparison
     verdict: Verdict.of(baseline.score, candidate.score),
     baseline: baseline.score,
     candidate: candidate.score,
+    gaps: merge_gaps(baseline.gaps, candidate.gaps),
   }
 }
 

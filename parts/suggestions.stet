@@ -5,7 +5,8 @@ part of relevance
 pub data Suggestion {
   query: Text,
   item: Text,
-  // Where it was returned, counting from 1.
+  // Where it was returned, counting from 1. If it matters to both versions, this is the higher
+  // rank.
   rank: Int,
   // The most that its grade could narrow the bounds that it was suggested for.
   impact: F64,
@@ -19,6 +20,19 @@ pub fn Evaluation.grade_next(self, count: Size) -> List<Suggestion> {
   suggest(@queries.map(row => (row.query[..], row.gaps[..])), count, @mean)
 }
 
+// Suggests at most `count` items that would help to settle the comparison, or none if it's settled.
+// The first is the one that could narrow the two means' bounds most, taken together.
+pub fn Comparison.grade_next(self, count: Size) -> List<Suggestion> {
+  if @verdict is not :undecided { return [] }
+  suggest(@queries.map(row => (row.query[..], row.gaps[..])), count, @baseline)
+}
+
+// The same, to settle just this query.
+pub fn QueryComparison.grade_next(self, count: Size) -> List<Suggestion> {
+  if @verdict is not :undecided { return [] }
+  suggest([(@query[..], @gaps[..])], count, @baseline)
+}
+
 fn find_gaps(
   ranking: Ranking,
   grades: [Grade?],
@@ -26,6 +40,8 @@ fn find_gaps(
   metric: Metric,
   top_grade: Grade,
 ) -> List<Gap> {
+  require grades.size <= ranking.size
+
   var gaps = List<Gap>()
   for at, grade in grades {
     if grade is none and ranking[at] is some(item) {
@@ -45,6 +61,22 @@ fn Metric.points_at_stake(self, at: Size, score: Bounds, top_grade: Grade) -> In
     :reciprocal_rank(_) => Int(max(reciprocal(at) - score.low_points, 0))
     :discounted_gain(_) => top_grade * discount(at)
   }
+}
+
+// An item that both versions return becomes one gap, since one grade narrows both their bounds.
+fn merge_gaps(baseline: [Gap], candidate: [Gap]) -> List<Gap> {
+  var merged = copy baseline, positions = Map<Str, Int>()
+  for at, gap in baseline { positions[gap.item] = at }
+  for gap in candidate {
+    if positions.get(gap.item) is some(at) {
+      merged[at].points += gap.points
+      merged[at].rank = min(merged[at].rank, gap.rank)
+    } else {
+      merged.push(gap)
+    }
+  }
+
+  merged
 }
 
 // Picks the largest of several queries' gaps. A tie goes to the higher rank, which more people see,
