@@ -1,7 +1,7 @@
 part of relevance
 
 // How well an item answers a query, where 0 is not at all. The upper limit lets a grade times a
-// rank's weight fit in an Int.
+// rank's weight, added up for two versions, fit in an Int.
 pub type Grade = Int where 0 <= it <= 1_000_000
 
 // The grades that people have given to items, for each query. An item that has no grade is

@@ -120,3 +120,10 @@ test "grading what's suggested settles a comparison, as grading everything would
     expect verdict == compare(baseline, candidate, complete, metric).verdict
   }
 }
+
+test "the largest scale fits, with an item at the top of both versions" {
+  results = results_of([("tea", "mug")])
+  comparison = compare(results, results, Judgments.new(1_000_000), :discounted_gain(1))
+  expect comparison.baseline.high() == 1e6
+  expect listed(comparison.grade_next(1)) == "tea/mug@1 2000000.00"
+}
