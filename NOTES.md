@@ -12,3 +12,13 @@
 4. Adding a judgment never widens the bounds on precision.
 5. A version is called certainly better only when the bounds don't overlap, and no later judgment overturns that.
 6. I'm only asked to grade items that are unjudged and can move a score, and grading what I'm asked to always settles the comparison.
+
+## Other rules
+- Queries and items are matched by their exact text, with no trimming or change of case.
+- The same judgment may be added twice. There's no way to change or remove one, so a correction means building the judgments again.
+- A scale whose `relevant_from` isn't from 1 to `top_grade`, or a depth under 1, is the caller's bug, and panics.
+- Every query counts the same in a mean, even one with no judgments or no results. Judgments for a query that the results don't have are ignored.
+- Bounds that only touch, such as 0.5 against 0.5 to 1, are undecided.
+- Among suggestions of equal impact, the higher rank comes first, and then the earlier query. Queries of equal importance keep the order that they were added in, which in a comparison is the baseline's.
+- Each suggestion's impact is worked out as if it alone were graded. For reciprocal rank, one grade can make the other suggestions for its query needless.
+- Bounds print to three places, so two that are apart may look as if they touch.

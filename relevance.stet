@@ -1,4 +1,8 @@
-// Grades ranked search results against relevance judgments.
+// Grades ranked search results against relevance judgments. Where items are unjudged, a score is a
+// pair of bounds.
+//
+// Put grades in a `Judgments` and each version's results in a `Results`. Then call `evaluate` to
+// score one version, or `compare` to learn whether a candidate is better than a baseline.
 
 pub module
 
