@@ -19,6 +19,8 @@ proof fn higher_grades_score_higher(
   claim points_for(metric, a, a_fill, relevant_from) <= points_for(metric, b, b_fill, relevant_from)
 
   higher_grades_count_higher(a, a_fill, b, b_fill, relevant_from)
+
+  // The gain takes an induction too, one rank at a time. Reciprocal rank needs none.
   higher_grades_gain_more(a, a_fill, b, b_fill)
 }
 

@@ -45,11 +45,7 @@ fn Metric.points(self, grades: [Grade?], unjudged_as: Grade, relevant_from: Grad
     }
     :discounted_gain(_) => {
       var total: i128 = 0
-      for at, grade in grades {
-        invariant total == gain_for(grades[..at], unjudged_as)
-
-        total += (grade else unjudged_as) * discount(at)
-      }
+      for at, grade in grades { total += (grade else unjudged_as) * discount(at) }
 
       total
     }

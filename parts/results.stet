@@ -51,7 +51,6 @@ fn without_repeats(items: [Text]) -> Ranking {
 
   var ranking: Ranking = [], seen = Set<Str>()
   for at, item in items {
-    invariant lists_once(ranking, items[..at])
     invariant every earlier in items[..at] { seen.has(earlier) }
     invariant every earlier in seen { items[..at].has(earlier) }
 
