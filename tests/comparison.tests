@@ -1,6 +1,7 @@
-import relevance { Bounds, Metric, Results, Verdict, compare, evaluate }
+import relevance { Bounds, Judgments, Metric, Results, Verdict, compare, evaluate }
 import ./helpers { judgments_of, results_of }
 import ./model { World, is_close }
+import ./studies { Rank, Study, TopGrade, TrueBounds, true_mean }
 
 // Compares one query. Its items are named for their grades, and any other item is unjudged.
 fn verdict(baseline: Str, candidate: Str, metric: Metric) -> Verdict {
@@ -105,4 +106,69 @@ test "verdicts agree with the plain model" (world: World) {
     expect ends(comparison.baseline) == before and ends(comparison.candidate) == after
     expect comparison.verdict == plain_verdict(before, after)
   }
+}
+
+// A real gap of about the allowance for rounding may go either way. No other may.
+fn expect_true_verdict(verdict: Verdict, baseline: TrueBounds, candidate: TrueBounds) {
+  slack = baseline.slack + candidate.slack
+  for (certain, gap) in [
+    (Verdict.better, candidate.low - baseline.high),
+    (Verdict.worse, baseline.low - candidate.high),
+  ] {
+    if gap > 1.5 * slack { expect verdict == certain }
+    if gap <= 0.4 * slack { expect verdict != certain }
+  }
+
+  is_known = baseline.low == baseline.high and candidate.low == candidate.high
+  expect verdict != if is_known { :undecided } else { :tied }
+}
+
+test "on any scale and at any rank, verdicts agree with the true scores" (study: Study) {
+  queries = study.queries()
+  for metric in study.metrics() {
+    comparison = compare(study.baseline(), study.candidate(), study.judgments(), metric)
+    expect comparison.queries.map(row => row.query) == queries.map(query => query.name)
+    before = queries.map(query => study.true_bounds(query.baseline, query.grades, metric))
+    after = queries.map(query => study.true_bounds(query.candidate, query.grades, metric))
+    for at, row in comparison.queries { expect_true_verdict(row.verdict, before[at], after[at]) }
+    expect_true_verdict(comparison.verdict, true_mean(before), true_mean(after))
+  }
+}
+
+type Base = Int where 2 <= it <= 12
+type Factor = Int where 2 <= it <= 3
+
+test "on any scale, rounding breaks no tie in discounted gain" (
+  base: Base,
+  power: Factor,
+  top_grade: TopGrade,
+) {
+  // Raising rank + 1 to a power divides the discount by that power.
+  var judgments = Judgments.new(top_grade)
+  judgments.add("q", "bad", 0)
+  judgments.add("q", "near", top_grade / power)
+  judgments.add("q", "far", top_grade / power * power)
+  near = results_of([("q", at_rank(base - 1, "near"))])
+  far = results_of([("q", at_rank(base.pow(power) - 1, "far"))])
+  expect compare(near, far, judgments, :discounted_gain(2000)).verdict == :tied
+  expect compare(far, near, judgments, :discounted_gain(2000)).verdict == :tied
+}
+
+type QueryCount = Int where 1 <= it <= 12
+
+test "over any number of queries, rounding breaks no tie in reciprocal rank" (
+  rank: Rank,
+  count: QueryCount,
+) {
+  // One query at some rank scores the same as `count` queries at that many times the rank.
+  var one = Results.new(), all = Results.new(), judgments = Judgments.new(1)
+  for n in 0..count {
+    judgments.add("{n}", "bad", 0)
+    judgments.add("{n}", "good", 1)
+    one.add("{n}", if n == 0 { List.filled(rank - 1, "bad") + ["good"] } else { [] })
+    all.add("{n}", List.filled(rank * count - 1, "bad") + ["good"])
+  }
+
+  expect compare(one, all, judgments, :reciprocal_rank(2000)).verdict == :tied
+  expect compare(all, one, judgments, :reciprocal_rank(2000)).verdict == :tied
 }

@@ -1,6 +1,7 @@
-import relevance { Metric, Results, evaluate }
+import relevance { Bounds, Metric, Results, evaluate }
 import ./helpers { judgments_of, results_of }
 import ./model { Item, Level, World, is_close }
+import ./studies { Study, TrueBounds, true_mean }
 
 // Scores one query. Its items are named for their grades, and any other item is unjudged.
 fn score(items: Str, metric: Metric, relevant_from: Int = 1) -> Text {
@@ -104,5 +105,23 @@ test "a new judgment never widens the bounds" (world: World, item: Item, grade: 
     before = evaluate(results, earlier, metric).mean
     after = evaluate(results, later, metric).mean
     expect before.low() <= after.low() <= after.high() <= before.high()
+  }
+}
+
+fn expect_near(bounds: Bounds, truth: TrueBounds) {
+  expect (bounds.low() - truth.low).abs() <= truth.slack
+  expect (bounds.high() - truth.high).abs() <= truth.slack
+  expect 0.0 <= bounds.low() <= bounds.high()
+  expect bounds.is_exact() == (truth.low == truth.high)
+}
+
+test "on any scale and at any rank, the bounds are the true ones to 12 places" (study: Study) {
+  queries = study.queries()
+  for metric in study.metrics() {
+    evaluation = evaluate(study.baseline(), study.judgments(), metric)
+    expect evaluation.queries.map(row => row.query) == queries.map(query => query.name)
+    truths = queries.map(query => study.true_bounds(query.baseline, query.grades, metric))
+    for at, truth in truths { expect_near(evaluation.queries[at].score, truth) }
+    expect_near(evaluation.mean, true_mean(truths))
   }
 }
