@@ -4,6 +4,7 @@
 - **Should an unjudged item that both versions return cancel out?** It adds the same to both scores if it's at the same rank, so a verdict could sometimes be given without it. SPEC.md allows "certainly better" only when the bounds don't overlap, so it doesn't cancel. Two identical versions are therefore undecided until their results are graded, and shared items are suggested early, since they narrow both versions' bounds.
 - **Does a repeat keep its rank?** Here it does, and earns nothing, as it wastes a place on the page that a person sees. The items below it don't move up.
 - **Is discounted gain normalized?** Here it isn't (it's DCG, and not nDCG). The ideal ranking depends on the grades of items that no version returned, which nobody knows.
+- **Should the order of a list allow for rounding, as a verdict does?** Here it doesn't. Lists go by the numbers that they report, so two entries that are equal only before rounding aren't a tie. For discounted gain, an item at rank 8 in both versions is suggested before one at rank 2 in just one, as its impact is larger in the 12th place. Allowing for that would make a list's numbers go out of order.
 
 ## Rules that must always hold
 1. An item that nobody has judged is never taken for an irrelevant one.
@@ -19,6 +20,6 @@
 - A scale whose `relevant_from` isn't from 1 to `top_grade`, or a depth under 1, is the caller's bug, and panics.
 - Every query counts the same in a mean, even one with no judgments or no results. Judgments for a query that the results don't have are ignored.
 - Bounds that only touch, such as 0.5 against 0.5 to 1, are undecided.
-- Among suggestions of equal impact, the higher rank comes first, and then the earlier query. Queries of equal importance keep the order that they were added in, which in a comparison is the baseline's.
+- Among suggestions of equal impact, the higher rank comes first, then the earlier query, and then the item that the baseline has at that rank. Queries of equal importance keep the order that they were added in, which in a comparison is the baseline's.
 - Each suggestion's impact is worked out as if it alone were graded. For reciprocal rank, one grade can make the other suggestions for its query needless.
 - Bounds print to three places, so two that are apart may look as if they touch.

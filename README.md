@@ -68,7 +68,7 @@ A suggestion has its `query`, `item`, `rank` and `impact`, which is the most tha
 
 A certain verdict is about these queries and these grades. It isn't a significance test, and says nothing of queries that you didn't try.
 
-Scores are added up in whole numbers, so the order of the queries can't affect them. Precision is exact. The other metrics round each rank's weight to about 12 places, and a difference that this rounding could explain isn't counted as one.
+Scores are added up in whole numbers, so the order of the queries can't affect them. Precision is exact. The other metrics round each rank's weight to about 12 places, and a verdict ignores any difference that this rounding could explain. The order of a list doesn't: it goes by the rounded numbers.
 
 ## What's proved
 - An item is unjudged until you give it a grade. Adding a judgment changes no other, and is refused only if it's off the scale or contradicts an earlier one.

@@ -1,5 +1,6 @@
-import relevance { Comparison, Judgments, QueryComparison, compare, evaluate }
+import relevance { Comparison, Judgments, QueryComparison, Verdict, compare, evaluate }
 import ./helpers { results_of }
+import ./studies { Points, Study }
 
 // In each of these queries, the item "0" has the grade 0, and so on up to "3". "?" is unjudged.
 fn judgments_for(queries: [Str]) -> Judgments {
@@ -54,4 +55,71 @@ test "open queries go by the width of both versions' bounds" {
   ])
 
   expect names(comparison.open_queries(9)) == "both top again low"
+}
+
+type Count = Int where 0 <= it <= 10
+
+test "the weakest queries are all there, by their high bound and then their low one" (
+  study: Study,
+  count: Count,
+) {
+  queries = study.queries()
+  for metric in study.metrics() {
+    var rows = List<(i128, i128, Int)>()
+    for at, query in queries {
+      points = study.points(query.baseline, query.grades, metric)
+      rows.push((points.high, points.low, at))
+    }
+
+    expected = rows.sorted().map(row => queries[row.2].name)
+    evaluation = evaluate(study.baseline(), study.judgments(), metric)
+    expect evaluation.weakest_queries(99).map(row => row.query) == expected
+    expect evaluation.weakest_queries(count).map(row => row.query) == expected.first_items(count)
+  }
+}
+
+table importance(verdict: Verdict, baseline: Points, candidate: Points) -> i128 {
+  :better | _ | _ => candidate.low - baseline.high
+  :worse  | _ | _ => baseline.low - candidate.high
+  _       | _ | _ => baseline.width() + candidate.width()
+}
+
+fn listed(comparison: Comparison, verdict: Verdict, count: Size) -> Text {
+  names(match verdict {
+    :better => comparison.gains(count)
+    :worse => comparison.losses(count)
+    :undecided => comparison.open_queries(count)
+    :tied => panic("no list has the tied queries")
+  })
+}
+
+test "gains, losses and open queries are all there, and in order" (study: Study, count: Count) {
+  queries = study.queries()
+  for metric in study.metrics() {
+    comparison = compare(study.baseline(), study.candidate(), study.judgments(), metric)
+    for verdict in [Verdict.better, :worse, :undecided] {
+      var rows = List<(i128, Int)>()
+      for at, query in queries {
+        before = study.points(query.baseline, query.grades, metric)
+        after = study.points(query.candidate, query.grades, metric)
+        if comparison.queries[at].verdict == verdict {
+          rows.push((-importance(verdict, before, after), at))
+        }
+      }
+
+      expected = rows.sorted().map(row => queries[row.1].name)
+      expect listed(comparison, verdict, 99) == expected.join(" ")
+      expect listed(comparison, verdict, count) == expected.first_items(count).join(" ")
+    }
+  }
+}
+
+test "gains that are only equal before rounding go by their rounded scores" {
+  // The grade 2 at rank 8 is worth just what the grade 1 is at rank 2, but rounds to a point more.
+  baseline = results_of([("shallow", ""), ("deep", "")])
+  candidate = results_of([("deep", "0 0 0 0 0 0 0 2"), ("shallow", "0 1")])
+  comparison = compare(baseline, candidate, judgments_for(["deep", "shallow"]), :discounted_gain(8))
+  [first, second] = comparison.gains(9) else panic("both queries gained")
+  expect first.query == "deep" and second.query == "shallow"
+  expect 0.0 < first.candidate.low() - second.candidate.low() < 1e-12
 }

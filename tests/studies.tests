@@ -50,7 +50,7 @@ fn ranking_of(placings: Placings) -> List<Item?> {
 
 pub fn Study.relevant_from(self) -> Int { 1 + @threshold % @top_grade }
 
-fn Study.grade_of(self, rating: Rating) -> Int {
+pub fn Study.grade_of(self, rating: Rating) -> Int {
   match rating {
     :zero => 0
     :one => 1
@@ -118,14 +118,14 @@ pub fn Study.judgments(self) -> Judgments {
   judgments
 }
 
-pub fn depth_of(metric: Metric) -> Int {
+fn depth_of(metric: Metric) -> Int {
   match metric {
     :precision(depth) | :reciprocal_rank(depth) | :discounted_gain(depth) => depth
   }
 }
 
 // Returns each rank that earns something, with how many times it earns that rank's weight.
-pub fn Study.credits(
+fn Study.credits(
   self,
   ranking: [Item?],
   grades: [Int?],
@@ -183,3 +183,33 @@ pub fn true_mean(all: [TrueBounds]) -> TrueBounds {
     slack: all.sum(it => it.slack) / F64(all.size),
   }
 }
+
+// A score's ends in whole points, with each weight rounded. Lists are ordered by these, so a test
+// of their order needs no tolerance.
+pub data Points { low: i128, high: i128 }
+
+pub fn points_in_one(metric: Metric) -> Int {
+  if metric is :precision(depth) { depth } else { 2_329_089_562_800 }
+}
+
+fn rounded_weight(metric: Metric, rank: Int) -> i128 {
+  match metric {
+    :precision(_) => 1
+    :reciprocal_rank(_) => points_in_one(metric) / rank
+    :discounted_gain(_) =>
+      (F64(points_in_one(metric)) * true_weight(metric, rank)).round().to_int() else never
+  }
+}
+
+fn rounded_score(credits: [(Int, Int)], metric: Metric) -> i128 {
+  credits.sum(((rank, times)) => times * rounded_weight(metric, rank))
+}
+
+pub fn Study.points(self, ranking: [Item?], grades: [Int?], metric: Metric) -> Points {
+  Points {
+    low: rounded_score(@credits(ranking, grades, 0, metric), metric),
+    high: rounded_score(@credits(ranking, grades, @top_grade, metric), metric),
+  }
+}
+
+pub fn Points.width(self) -> i128 { @high - @low }

@@ -1,6 +1,7 @@
-import relevance { Bounds, Judgments, Suggestion, compare, evaluate }
+import relevance { Bounds, Judgments, Metric, Results, Suggestion, compare, evaluate }
 import ./helpers { judgments_of, results_of }
 import ./model { Item, Level, World, is_close }
+import ./studies { Query, Rating, Study, points_in_one }
 
 fn listed(suggestions: [Suggestion]) -> Text {
   suggestions.map(it => "{it.query}/{it.item}@{it.rank} {it.impact.to_fixed(2)}").join(", ")
@@ -70,6 +71,16 @@ test "an item that both versions return comes first, and is suggested once" {
     == "tea/pot@2 0.50, tea/mug@1 0.25, tea/cup@1 0.25, tea/tin@2 0.25"
 }
 
+test "impacts that are only equal before rounding go by the numbers that are reported" {
+  // Rank 8 in both versions is worth just what rank 2 is in one, but rounds to a little more.
+  baseline = results_of([("tea", "tin mug tin tin tin tin tin pot")])
+  candidate = results_of([("tea", "tin tin tin tin tin tin tin pot")])
+  judgments = judgments_of([("tea", "tin", 0)])
+  next = compare(baseline, candidate, judgments, :discounted_gain(8)).grade_next(9)
+  expect listed(next) == "tea/pot@8 1.89, tea/mug@2 1.89"
+  expect 0.0 < next[0].impact - next[1].impact < 1e-11
+}
+
 test "a settled comparison asks for nothing, but its open queries still can" {
   judgments = judgments_of([("tea", "tin", 0), ("tea", "mug", 3), ("tea", "pot", 3)])
   baseline = results_of([("tea", "tin"), ("soup", "pan")])
@@ -94,6 +105,25 @@ test "in a comparison, an item's impact is the most that a grade narrows both me
   }
 }
 
+// Grades one suggestion at a time, with the answers in `complete`, until there are no more.
+fn expect_settled(
+  baseline: Results,
+  candidate: Results,
+  take judgments: Judgments,
+  complete: Judgments,
+  metric: Metric,
+) {
+  while compare(baseline, candidate, judgments, metric).grade_next(1) is [next] {
+    expect judgments.grade(next.query, next.item) is none
+    grade = complete.grade(next.query, next.item) else panic("every item has an answer")
+    judgments.add(next.query, next.item, grade)
+  }
+
+  verdict = compare(baseline, candidate, judgments, metric).verdict
+  expect verdict != :undecided
+  expect verdict == compare(baseline, candidate, complete, metric).verdict
+}
+
 test "grading what's suggested settles a comparison, as grading everything would" (
   world: World,
   answers: [[Level; 5]; 2],
@@ -108,16 +138,7 @@ test "grading what's suggested settles a comparison, as grading everything would
   }
 
   for metric in world.metrics() {
-    var judgments = world.judgments()
-    while compare(baseline, candidate, judgments, metric).grade_next(1) is [next] {
-      expect judgments.grade(next.query, next.item) is none
-      grade = complete.grade(next.query, next.item) else panic("every item has an answer")
-      judgments.add(next.query, next.item, grade)
-    }
-
-    verdict = compare(baseline, candidate, judgments, metric).verdict
-    expect verdict != :undecided
-    expect verdict == compare(baseline, candidate, complete, metric).verdict
+    expect_settled(baseline, candidate, world.judgments(), complete, metric)
   }
 }
 
@@ -126,4 +147,98 @@ test "the largest scale fits, with an item at the top of both versions" {
   comparison = compare(results, results, Judgments.new(1_000_000), :discounted_gain(1))
   expect comparison.baseline.high() == 1e6
   expect listed(comparison.grade_next(1)) == "tea/mug@1 2000000.00"
+}
+
+// The most points that a grade for this item takes off one version's bounds.
+fn narrowing(study: Study, ranking: [Item?], grades: [Int?], item: Item, metric: Metric) -> i128 {
+  if grades[Int(item)] is not none { return 0 }
+  var most: i128 = 0, graded = copy grades
+  for grade in [0, study.relevant_from() - 1, study.relevant_from(), Int(study.top_grade)] {
+    graded[Int(item)] = grade
+    narrowed = study.points(ranking, graded, metric)
+    most = max(most, study.points(ranking, grades, metric).width() - narrowed.width())
+  }
+
+  most
+}
+
+// Lists every suggestion for these queries, for the baseline alone or for both versions.
+fn plain_suggestions(
+  study: Study,
+  queries: [Query],
+  metric: Metric,
+  version_count: Size,
+) -> List<Suggestion> {
+  var rows = List<((i128, Int, Int, Int), Suggestion)>()
+  for query_at, query in queries {
+    for item in Item.all {
+      var points: i128 = 0, places = List<(Int, Int)>()
+      for version, ranking in [query.baseline, query.candidate].first_items(version_count) {
+        narrowed = narrowing(study, ranking, query.grades, item, metric)
+        points += narrowed
+        if narrowed > 0 and ranking.find(item) is some(at) { places.push((at + 1, version)) }
+      }
+
+      (rank, version) = places.min() else continue
+      impact = F64(points) / F64(i128(points_in_one(metric)) * queries.size)
+      suggestion = Suggestion { query: query.name, item: item.name, rank, impact }
+      rows.push(((-points, rank, query_at, version), suggestion))
+    }
+  }
+
+  rows.sorted_by(row => row.0).map(row => row.1)
+}
+
+type Count = Int where 0 <= it <= 10
+
+test "one version's suggestions have the right ranks and impacts, in order" (
+  study: Study,
+  count: Count,
+) {
+  for metric in study.metrics() {
+    evaluation = evaluate(study.baseline(), study.judgments(), metric)
+    expected = plain_suggestions(study, study.queries(), metric, version_count: 1)
+    expect evaluation.grade_next(99) == expected
+    expect evaluation.grade_next(count) == expected.first_items(count)
+  }
+}
+
+test "a comparison's suggestions have the right ranks and impacts, in order" (
+  study: Study,
+  count: Count,
+) {
+  queries = study.queries()
+  for metric in study.metrics() {
+    comparison = compare(study.baseline(), study.candidate(), study.judgments(), metric)
+    var expected = plain_suggestions(study, queries, metric, version_count: 2)
+    if comparison.verdict is not :undecided { expected.clear() }
+    expect comparison.grade_next(99) == expected
+    expect comparison.grade_next(count) == expected.first_items(count)
+
+    for at, row in comparison.queries {
+      expected = plain_suggestions(study, queries[at..at + 1], metric, version_count: 2)
+      if row.verdict is not :undecided { expected.clear() }
+      expect row.grade_next(99) == expected
+      expect row.grade_next(count) == expected.first_items(count)
+    }
+  }
+}
+
+test "on any scale and at any rank, grading what's suggested settles a comparison" (
+  study: Study,
+  answers: [Rating; 5],
+) {
+  baseline = study.baseline()
+  candidate = study.candidate()
+  var complete = study.judgments()
+  for query in study.queries() {
+    for item in Item.all {
+      grade = query.grades[Int(item)] else study.grade_of(answers[Int(item)])
+      complete.add(query.name, item.name, grade)
+    }
+  }
+
+  for metric in study.metrics() {
+    expect_settled(baseline, candidate, study.judgments(), complete, metric)
+  }
 }
