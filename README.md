@@ -76,11 +76,11 @@ Scores are added up in whole numbers, so the order of the queries can't affect t
 - More judgments never widen the bounds, for any metric, query or mean. So however the rest get graded, the score ends up within them.
 - A version or a query is called better or worse exactly when the bounds are apart by more than the allowance for rounding, and so never when they overlap or touch.
 - No later judgment changes a verdict of better, worse or tied.
+- `weakest_queries`, `gains`, `losses` and `open_queries` each return the first n of all the queries that belong there, in the order given above, with ties in the order that they were added.
 
 These are about calls that return, and about the whole numbers inside a `Bounds`. Converting those to floats and text is only tested, and so are the logarithmic weights and that the allowance for rounding is large enough. That a low bound is at most its high one is checked on every call.
 
 ## What's only tested
 - The bounds and verdicts agree with a plain model that tries every way to grade small, generated cases.
 - Suggestions are just the unjudged items that can move a score, their impacts are right, and following them ends in the verdict that grading everything would give.
-- The lists of queries are complete and in order.
 - test/large.stet compares a million results for each version. With ten million each, nine tenths of them unjudged, a comparison took up to 2 seconds, its suggestions 1 more, and the program 2 GB.

@@ -1,4 +1,4 @@
-// What the claims mean by a score. None of this is compiled.
+// What the claims mean by a score, a verdict and an order. None of this is compiled.
 part of relevance
 
 // A metric's points for a list of grades, best rank first, if each unjudged one is `unjudged_as`.
@@ -87,4 +87,36 @@ spec fn Judgments.includes(self, earlier: Judgments) -> Bool {
     and every query: Text, item: Text {
       earlier.grade(query, item) is none or @grade(query, item) == earlier.grade(query, item)
     }
+}
+
+// Whether `first` has the first `count` of all the rows, once they're put in order with those that
+// tie left as they were.
+spec fn are_first_of<T: Owned + Copy>(
+  first: [T],
+  all: [T],
+  count: Int,
+  before: fn(T, T) -> Bool,
+) -> Bool {
+  any ordered: List<T> {
+    ordered.sorted(before)
+      and keeps_ties(ordered, all, before)
+      and identical(first, ordered[..min(max(count, 0), ordered.size)])
+  }
+}
+
+spec fn Bounds.are_weaker_than(self, other: Bounds) -> Bool {
+  @high_points < other.high_points
+    or (@high_points == other.high_points and @low_points < other.low_points)
+}
+
+spec fn Comparison.rows_that_are(self, verdict: Verdict) -> [QueryComparison] {
+  @queries.filter(row => row.verdict == verdict)
+}
+
+spec fn QueryComparison.sure_gain(self) -> Int { @candidate.low_points - @baseline.high_points }
+
+spec fn QueryComparison.sure_loss(self) -> Int { @baseline.low_points - @candidate.high_points }
+
+spec fn QueryComparison.doubt(self) -> Int {
+  (@baseline.high_points - @baseline.low_points) + (@candidate.high_points - @candidate.low_points)
 }
