@@ -72,13 +72,15 @@ Scores are added up in whole numbers, so the order of the queries can't affect t
 
 ## What's proved
 - An item is unjudged until you give it a grade. Adding a judgment changes no other, and is refused only if it's off the scale or contradicts an earlier one.
+- `Results.add` puts a new query after the earlier ones, and the answers list the queries in that order.
 - Each query's bounds are its scores with the unjudged items at 0 and at the top grade, and a repeated result earns credit only where it first appears. The mean's bounds are the mean of those.
 - More judgments never widen the bounds, for any metric, query or mean. So however the rest get graded, the score ends up within them.
+- `is_exact()` is true just when the two bounds are the same, and no later judgment moves such a score in an evaluation.
 - A version or a query is called better or worse exactly when the bounds are apart by more than the allowance for rounding, and so never when they overlap or touch.
 - No later judgment changes a verdict of better, worse or tied.
 - `weakest_queries`, `gains`, `losses` and `open_queries` each return the first n of all the queries that belong there, in the order given above, with ties in the order that they were added.
 
-These are about calls that return, and about the whole numbers inside a `Bounds`. Converting those to floats and text is only tested, and so are the logarithmic weights and that the allowance for rounding is large enough. That a low bound is at most its high one is checked on every call.
+These are about calls that return, and about the whole numbers inside a `Bounds`. `low()` and `high()` are proved to divide the right ones, but how those floats round and print is only tested, and so are the logarithmic weights and that the allowance for rounding is large enough. That a low bound is at most its high one is checked on every call.
 
 ## What's only tested
 - The bounds and verdicts agree with a plain model that tries every way to grade small, generated cases.

@@ -26,3 +26,61 @@ test "a lower rank never has more weight" (at: u32) {
 }
 
 expect List.filled_by(30, at => reciprocal(at) * (at + 1)).all(points => points == full_weight)
+
+// Returns log2(n) in units of 2^-56, one binary digit at a time, without using floats.
+fn whole_log2(n: Int) -> i128 {
+  var log: i128 = 0
+  while n >> Int(log + 1) > 0 { log += 1 }
+
+  // What's left is from 1 to 2, in units of 2^-61. Squaring it doubles its logarithm.
+  var rest: i128 = n << (61 - Int(log))
+  for _ in 0..56 {
+    rest = rest * rest / (1 << 61)
+    log *= 2
+    if rest >= 1 << 62 {
+      rest /= 2
+      log += 1
+    }
+  }
+
+  log
+}
+
+// The allowance for rounding is a whole point for each rank and grade, so this leaves it room.
+fn expect_nearest_discount(at: Size) {
+  true_thousandths = i128(full_weight) * 1000 * (1 << 56) / whole_log2(at + 2)
+  expect (i128(discount(at)) * 1000 - true_thousandths).abs() <= 502
+}
+
+test "each of the first ranks has a discount within half a point of the true one" {
+  for at in 0..20_000 { expect_nearest_discount(at) }
+}
+
+test "any rank has a discount within half a point of the true one" (at: Size) {
+  expect_nearest_discount(at)
+}
+
+test "the discounts around each power of two are within half a point of the true ones" {
+  for bits in 2..=56 {
+    for at in (1 << bits) - 4..=1 << bits { expect_nearest_discount(at) }
+  }
+}
+
+type SmallPoints = Int where 0 <= it <= 1 << 53
+
+test "an end is exact if a float can hold it" (bounds: Bounds, part: SmallPoints) {
+  whole = Bounds { ..bounds, low_points: 0, high_points: bounds.points_in_one }
+  expect whole.low() == 0.0 and whole.high() == 1.0
+
+  // A float holds these exactly, even past the largest Int.
+  points = i128(part) * (1 << 40)
+  exact = Bounds { ..bounds, low_points: points, high_points: points, points_in_one: 1 << 42 }
+  expect exact.low() == F64(part) / 4.0 and exact.high() == F64(part) / 4.0
+}
+
+test "bounds that narrow in points never widen as floats" (outer: Bounds, rise: u64, fall: u64) {
+  low_points = outer.low_points + min(i128(rise), outer.width())
+  high_points = max(outer.high_points - fall, low_points)
+  inner = Bounds { ..outer, low_points, high_points }
+  expect 0.0 <= outer.low() <= inner.low() <= inner.high() <= outer.high() < F64.infinity()
+}

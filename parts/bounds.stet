@@ -13,12 +13,25 @@ pub type Bounds {
   rounding_points: i128,
 } where 0 <= low_points <= high_points and points_in_one >= 1 and rounding_points >= 0
 
-pub fn Bounds.low(self) -> F64 { F64(@low_points) / F64(@points_in_one) }
+pub fn Bounds.low(self) -> F64 {
+  claim identical(result, score_for(@low_points, @points_in_one))
 
-pub fn Bounds.high(self) -> F64 { F64(@high_points) / F64(@points_in_one) }
+  F64(@low_points) / F64(@points_in_one)
+}
+
+pub fn Bounds.high(self) -> F64 {
+  claim identical(result, score_for(@high_points, @points_in_one))
+
+  F64(@high_points) / F64(@points_in_one)
+}
 
 // Whether the score is known, so that no further judgment can move it.
-pub fn Bounds.is_exact(self) -> Bool { @low_points == @high_points }
+pub fn Bounds.is_exact(self) -> Bool {
+  claim result == (@low_points == @high_points)
+  claim if result { identical(@low(), @high()) }
+
+  @low_points == @high_points
+}
 
 fn Bounds.width(self) -> i128 { @high_points - @low_points }
 

@@ -35,6 +35,9 @@ spec fn grades_for(metric: Metric, query: Str, ranking: Ranking, judgments: Judg
   })
 }
 
+// The number that a caller sees for some points. The prover knows nothing of how this rounds.
+spec fn score_for(points: i128, points_in_one: i128) -> F64 { F64(points) / F64(points_in_one) }
+
 // Whether these are the bounds on one query's score.
 spec fn Bounds.are_for(
   self,

@@ -18,6 +18,14 @@ fn judging_only_narrows(
       and every at, row in after.queries { row.score.are_within(before.queries[at].score) }
   }
 
+  // A score that was called exact never moves.
+  claim if succeeds {
+    (before, after) = result
+    (not before.mean.is_exact() or after.mean == before.mean) and every at, row in before.queries {
+      not row.score.is_exact() or after.queries.get(at)?.score == row.score
+    }
+  }
+
   before = evaluate(results, earlier, metric)
   after = evaluate(results, later, metric)
   prove every at in 0..after.queries.size {

@@ -63,7 +63,11 @@ fn Metric.rounding_points(self, ranks: Size, top_grade: Grade) -> i128 {
 }
 
 // These two take a position, which is one less than the rank, and are off by less than a point.
-fn reciprocal(at: Size) -> Weight { full_weight / (at + 1) }
+fn reciprocal(at: Size) -> Weight {
+  claim result * (at + 1) <= full_weight < (result + 1) * (at + 1)
+
+  full_weight / (at + 1)
+}
 
 fn discount(at: Size) -> Weight {
   weight = (F64(full_weight) / F64(at + 2).log2()).round()

@@ -7,7 +7,11 @@ pub type Results { rankings: Map<Text, Ranking> }
 // keeps its rank and no metric can give it credit.
 type Ranking = List<Text?>
 
-pub fn Results.new() -> Results { Results { rankings: Map() } }
+pub fn Results.new() -> Results {
+  claim result.rankings.is_empty()
+
+  Results { rankings: Map() }
+}
 
 // Records what a query returned, best first. If it returned nothing, pass an empty list.
 pub fn Results.add(edit self, query: Str, items: [Text]) fails Problem {
@@ -17,6 +21,7 @@ pub fn Results.add(edit self, query: Str, items: [Text]) fails Problem {
     @rankings.get(query) is some(ranking) and lists_once(ranking, items)
   }
 
+  claim if succeeds { @rankings.keys() == (old @rankings).keys() + [query] }
   claim every other: Text {
     other == query or @rankings.get(other) == (old @rankings).get(other)
   }
