@@ -78,9 +78,14 @@ Scores are added up in whole numbers, so the order of the queries can't affect t
 - `is_exact()` is true just when the two bounds are the same, and no later judgment moves such a score in an evaluation.
 - A version or a query is called better or worse exactly when the bounds are apart by more than the allowance for rounding, and so never when they overlap or touch.
 - No later judgment changes a verdict of better, worse or tied.
+- A low bound is never above its high one. No sum overflows and no index is out of range, for input of any size that a List or a Map can hold.
 - `weakest_queries`, `gains`, `losses` and `open_queries` each return the first n of all the queries that belong there, in the order given above, with ties in the order that they were added.
 
-These are about calls that return, and about the whole numbers inside a `Bounds`. `low()` and `high()` are proved to divide the right ones, but how those floats round and print is only tested, and so are the logarithmic weights and that the allowance for rounding is large enough. That a low bound is at most its high one is checked on every call.
+These are about calls that return, and about the whole numbers inside a `Bounds`. `low()` and `high()` are proved to divide the right ones, but how those floats round and print is only tested, and so are the logarithmic weights and that the allowance for rounding is large enough.
+
+## What's checked at run time
+- A scale or a depth that's out of range is the caller's bug, and panics.
+- The package has one call of `panic`, which `stet add` reports. It checks that a rank's logarithmic weight is from 0 to 1, since the prover can't follow `log2`. Only a wrong `log2` could reach it, and the proofs about discounted gain suppose that it isn't reached.
 
 ## What's only tested
 - The bounds and verdicts agree with a plain model that tries every way to grade small, generated cases.

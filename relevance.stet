@@ -6,6 +6,9 @@
 
 pub module
 
+// Every index, sum and `where` has to be proved. The one call of `panic` is in `discount`.
+must only panic explicitly
+
 part parts/judgments, parts/results, parts/bounds, parts/metrics, parts/evaluation, parts/comparison
 part parts/highlights, parts/suggestions
 part parts/definitions, parts/laws, parts/lemmas

@@ -1,5 +1,15 @@
 part of relevance
 
+// A Map or a Set has fewer entries than this, which limits both the number of queries and the
+// number of different items in a ranking.
+const max_entries = 1 << 32
+
+// The most that one item can score, that one query can, and that all of them can. The last is about
+// 2^125, so two versions' totals can still be added.
+const max_item_points = max_grade * full_weight
+const max_query_points: i128 = max_entries * max_item_points
+const max_total_points: i128 = max_entries * max_query_points
+
 // The range that a score is in. It's at the low end if every unjudged item is irrelevant, and at
 // the high end if they all have the top grade.
 //
@@ -12,6 +22,7 @@ pub type Bounds {
   // The most that rounding the ranks' weights can have moved either end.
   rounding_points: i128,
 } where 0 <= low_points <= high_points and points_in_one >= 1 and rounding_points >= 0
+  claim @high_points <= max_total_points and @rounding_points <= max_total_points
 
 pub fn Bounds.low(self) -> F64 {
   claim identical(result, score_for(@low_points, @points_in_one))
@@ -50,9 +61,11 @@ pub Bounds is Shown {
 // Averages the bounds of queries that were scored by the same metric.
 fn mean_of(all: [Bounds]) -> Bounds {
   proved require not all.is_empty()
+  proved require all.size <= max_entries, every bounds in all { bounds.fit_one_query() }
 
   claim result.are_mean_of(all)
 
+  proof sums_fit(all)
   Bounds {
     low_points: all.sum(bounds => bounds.low_points),
     high_points: all.sum(bounds => bounds.high_points),

@@ -15,15 +15,18 @@ spec fn points_for(metric: Metric, grades: [Grade?], unjudged_as: Int, relevant_
 
 spec fn gain_for(grades: [Grade?], unjudged_as: Int) -> Int {
   claim if unjudged_as >= 0 { result >= 0 }
+  claim if unjudged_as <= max_grade {
+    result <= grades.count(grade => grade != 0) * max_item_points
+  }
 
   last = grades.size - 1
   if last < 0 { return 0 }
   gain_for(grades[..last], unjudged_as) + (grades[last] else unjudged_as) * discount_for(last)
 }
 
-// The proofs only need a rank's discount to be a fixed number that isn't negative.
+// The proofs only need a rank's discount to be a fixed number, from 0 to the full weight.
 spec fn discount_for(at: Int) -> Int {
-  claim result >= 0
+  claim 0 <= result <= full_weight
 
   if 0 <= at <= Size.max_items() and discount(at) returns _ { discount(at) } else { 0 }
 }
@@ -55,6 +58,13 @@ spec fn Bounds.are_for(
       :reciprocal_rank(_) => 1
       :discounted_gain(_) => grades.size * judgments.top_grade
     }
+}
+
+// Whether these are small enough to add up over all of the queries.
+spec fn Bounds.fit_one_query(self) -> Bool {
+  @high_points <= max_query_points
+    and @points_in_one <= max_query_points
+    and @rounding_points <= max_query_points
 }
 
 spec fn Bounds.are_mean_of(self, all: [Bounds]) -> Bool {

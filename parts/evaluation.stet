@@ -9,6 +9,7 @@ pub type Evaluation {
 }
 
 pub type QueryScore { pub readonly query: Text, pub readonly score: Bounds, gaps: List<Gap> }
+  claim every gap in @gaps { gap.points <= max_item_points }
 
 // Scores each query that the results have. Judgments for other queries are ignored.
 pub fn evaluate(results: Results, judgments: Judgments, metric: Metric) -> Evaluation
@@ -32,9 +33,13 @@ pub fn evaluate(results: Results, judgments: Judgments, metric: Metric) -> Evalu
 }
 
 fn score_query(query: Str, ranking: Ranking, judgments: Judgments, metric: Metric) -> QueryScore {
+  proved require item_count(ranking) <= max_entries
+
   claim result.query == query and result.score.are_for(metric, query, ranking, judgments)
+  claim result.score.fit_one_query()
 
   grades = metric.grades(query, ranking, judgments)
+  proof only_items_earn(grades, ranking)
   score = metric.bounds(grades, judgments)
   QueryScore { query, score, gaps: find_gaps(ranking, grades, score, metric, judgments.top_grade) }
 }

@@ -1,8 +1,10 @@
 part of relevance
 
-// How well an item answers a query, where 0 is not at all. The upper limit lets a grade times a
-// rank's weight, added up for two versions, fit in an Int.
-pub type Grade = Int where 0 <= it <= 1_000_000
+// This lets a grade times a rank's weight, added up for two versions, fit in an Int.
+const max_grade = 1_000_000
+
+// How well an item answers a query, where 0 is not at all.
+pub type Grade = Int where 0 <= it <= max_grade
 
 // The grades that people have given to items, for each query. An item that has no grade is
 // unjudged, which isn't the same as having the grade 0.

@@ -81,3 +81,29 @@ proof fn sums_narrow(before: [Bounds], after: [Bounds]) {
     sums_narrow(before[..before.size - 1], after[..after.size - 1])
   }
 }
+
+// A repeat has the grade 0, so no more ranks earn something than there are different items.
+proof fn only_items_earn(grades: [Grade?], ranking: [Text?]) {
+  require grades.size <= ranking.size
+  require every at, grade in grades { ranking[at] is not none or grade == 0 }
+
+  claim grades.count(grade => grade != 0) <= item_count(ranking)
+
+  if ranking.size > 0 {
+    last = ranking.size - 1
+    only_items_earn(grades[..min(grades.size, last)], ranking[..last])
+  }
+}
+
+// The sums that make a mean fit, and are bounds themselves.
+proof fn sums_fit(all: [Bounds]) {
+  require every bounds in all { bounds.fit_one_query() }
+
+  spec most = all.size * max_query_points
+
+  claim 0 <= all.sum(bounds => bounds.low_points) <= all.sum(bounds => bounds.high_points) <= most
+  claim all.size <= all.sum(bounds => bounds.points_in_one) <= most
+  claim 0 <= all.sum(bounds => bounds.rounding_points) <= most
+
+  if all.size > 0 { sums_fit(all[..all.size - 1]) }
+}

@@ -77,6 +77,8 @@ fn discount(at: Size) -> Weight {
 // Returns the grade at each rank that's scored, or none where the item is unjudged. A repeat
 // earns what an irrelevant item does.
 fn Metric.grades(self, query: Str, ranking: Ranking, judgments: Judgments) -> List<Grade?> {
+  claim result.size <= ranking.size
+
   claim result == grades_for(self, query, ranking, judgments)
 
   ranking.first_items(@depth()).map(slot => {
@@ -85,6 +87,8 @@ fn Metric.grades(self, query: Str, ranking: Ranking, judgments: Judgments) -> Li
 }
 
 fn Metric.bounds(self, grades: [Grade?], judgments: Judgments) -> Bounds {
+  proved require grades.count(grade => grade != 0) <= max_entries
+
   Bounds {
     low_points: @points(grades, 0, judgments.relevant_from),
     high_points: @points(grades, judgments.top_grade, judgments.relevant_from),

@@ -2,6 +2,7 @@ part of relevance
 
 // What one version of a search feature returned for each query.
 pub type Results { rankings: Map<Text, Ranking> }
+  claim every _, ranking in @rankings { item_count(ranking) <= max_entries }
 
 // The item at each rank, best first. A repeat of an earlier item is stored as none, so that it
 // keeps its rank and no metric can give it credit.
@@ -51,13 +52,17 @@ spec fn lists_once(ranking: [Text?], items: [Text]) -> Bool {
   }
 }
 
+spec fn item_count(ranking: [Text?]) -> Int { ranking.count(slot => slot is not none) }
+
 fn without_repeats(items: [Text]) -> Ranking {
   claim lists_once(result, items)
+  claim item_count(result) <= max_entries
 
   var ranking: Ranking = [], seen = Set<Str>()
   for at, item in items {
     invariant every earlier in items[..at] { seen.has(earlier) }
     invariant every earlier in seen { items[..at].has(earlier) }
+    invariant item_count(ranking) == seen.size
 
     ranking.push(if seen.add(item) { item } else { none })
   }

@@ -14,6 +14,7 @@ pub data Suggestion {
 
 // An unjudged item whose grade could narrow a query's bounds, by up to this many points.
 type Gap { item: Text, rank: Int, points: Int }
+  claim @points > 0
 
 // Suggests at most `count` items, starting with the one that could narrow the mean's bounds most.
 pub fn Evaluation.grade_next(self, count: Size) -> List<Suggestion> {
@@ -42,6 +43,8 @@ fn find_gaps(
 ) -> List<Gap> {
   require grades.size <= ranking.size
 
+  claim every gap in result { gap.points <= max_item_points }
+
   var gaps = List<Gap>()
   for at, grade in grades {
     if grade is none and ranking[at] is some(item) {
@@ -65,11 +68,18 @@ fn Metric.points_at_stake(self, at: Size, score: Bounds, top_grade: Grade) -> In
 
 // An item that both versions return becomes one gap, since one grade narrows both their bounds.
 fn merge_gaps(baseline: [Gap], candidate: [Gap]) -> List<Gap> {
+  proved require every gap in baseline + candidate { gap.points <= max_item_points }
+
   var merged = copy baseline, positions = Map<Str, Int>()
-  for at, gap in baseline { positions[gap.item] = at }
+  for at, gap in baseline {
+    invariant every _, position in positions { 0 <= position < baseline.size }
+
+    positions[gap.item] = at
+  }
+
   for gap in candidate {
     if positions.get(gap.item) is some(at) {
-      merged[at].points += gap.points
+      merged[at].points = baseline[at].points + gap.points
       merged[at].rank = min(merged[at].rank, gap.rank)
     } else {
       merged.push(gap)
