@@ -80,6 +80,7 @@ Scores are added up in whole numbers, so the order of the queries can't affect t
 - No later judgment changes a verdict of better, worse or tied.
 - A low bound is never above its high one. No sum overflows and no index is out of range, for input of any size that a List or a Map can hold.
 - `weakest_queries`, `gains`, `losses` and `open_queries` each return the first n of all the queries that belong there, in the order given above, with ties in the order that they were added.
+- An undecided comparison or query always has a suggestion, and a decided one has none. An evaluation has one whenever its mean isn't exact.
 
 These are about calls that return, and about the whole numbers inside a `Bounds`. `low()` and `high()` are proved to divide the right ones, but how those floats round and print is only tested, and so are the logarithmic weights and that the allowance for rounding is large enough.
 

@@ -15,6 +15,9 @@ pub type Comparison {
   pub readonly queries: List<QueryComparison>,
 }
   claim @verdict.fits(@baseline, @candidate)
+  claim if @verdict is :undecided {
+    any row in @queries { not row.gaps.is_empty() }
+  }
 
 pub type QueryComparison {
   pub readonly query: Text,
@@ -24,6 +27,7 @@ pub type QueryComparison {
   gaps: List<Gap>,
 }
   claim @verdict.fits(@baseline, @candidate)
+  claim (@baseline.is_exact() and @candidate.is_exact()) or not @gaps.is_empty()
 
 // Compares two versions, query by query and by their means. Both need results for the same
 // queries: scoring one that was left out as 0 could turn a lost export into a certain verdict.
@@ -62,6 +66,8 @@ pub fn compare(
 
   before = mean_of(queries.map(row => row.baseline))
   after = mean_of(queries.map(row => row.candidate))
+  proof exact_sums(queries.map(row => row.baseline))
+  proof exact_sums(queries.map(row => row.candidate))
   Comparison { verdict: Verdict.of(before, after), baseline: before, candidate: after, queries }
 }
 

@@ -28,7 +28,7 @@ spec fn gain_for(grades: [Grade?], unjudged_as: Int) -> Int {
 spec fn discount_for(at: Int) -> Int {
   claim 0 <= result <= full_weight
 
-  if 0 <= at <= Size.max_items() and discount(at) returns _ { discount(at) } else { 0 }
+  if 0 <= at <= Size.largest() and discount(at) returns _ { discount(at) } else { 0 }
 }
 
 // The grade at each rank that's scored. It's none for an unjudged item, and 0 for a repeat.
@@ -36,6 +36,15 @@ spec fn grades_for(metric: Metric, query: Str, ranking: Ranking, judgments: Judg
   ranking[..min(ranking.size, metric.depth())].map(slot => {
     if slot is some(item) { judgments.grade(query, item) } else { some(0) }
   })
+}
+
+// The points that an unjudged item would add to a query's low bound, if it got the top grade.
+spec fn stake_for(metric: Metric, at: Int, low_points: Int, top_grade: Int) -> Int {
+  match metric {
+    :precision(_) => 1
+    :reciprocal_rank(_) => if at < 0 { 0 } else { max(full_weight / (at + 1) - low_points, 0) }
+    :discounted_gain(_) => top_grade * discount_for(at)
+  }
 }
 
 // The number that a caller sees for some points. The prover knows nothing of how this rounds.

@@ -7,9 +7,11 @@ pub type Evaluation {
   // In the order that they were added to the results.
   pub readonly queries: List<QueryScore>,
 }
+  claim @mean.is_exact() or any row in @queries { not row.gaps.is_empty() }
 
 pub type QueryScore { pub readonly query: Text, pub readonly score: Bounds, gaps: List<Gap> }
   claim every gap in @gaps { gap.points <= max_item_points }
+  claim @score.is_exact() or not @gaps.is_empty()
 
 // Scores each query that the results have. Judgments for other queries are ignored.
 pub fn evaluate(results: Results, judgments: Judgments, metric: Metric) -> Evaluation
@@ -29,6 +31,7 @@ pub fn evaluate(results: Results, judgments: Judgments, metric: Metric) -> Evalu
   if results.rankings.is_empty() { fail :no_queries }
 
   queries = results.rankings.map((query, ranking) => score_query(query, ranking, judgments, metric))
+  proof exact_sums(queries.map(row => row.score))
   Evaluation { mean: mean_of(queries.map(row => row.score)), queries }
 }
 
@@ -41,5 +44,7 @@ fn score_query(query: Str, ranking: Ranking, judgments: Judgments, metric: Metri
   grades = metric.grades(query, ranking, judgments)
   proof only_items_earn(grades, ranking)
   score = metric.bounds(grades, judgments)
-  QueryScore { query, score, gaps: find_gaps(ranking, grades, score, metric, judgments.top_grade) }
+  gaps = find_gaps(ranking, grades, score, metric, judgments.top_grade)
+  proof exact_with_nothing_at_stake(metric, grades, judgments.top_grade, judgments.relevant_from)
+  QueryScore { query, score, gaps }
 }

@@ -107,3 +107,37 @@ proof fn sums_fit(all: [Bounds]) {
 
   if all.size > 0 { sums_fit(all[..all.size - 1]) }
 }
+
+// If no unjudged item could raise the low bound, then it's the high one too.
+proof fn exact_with_nothing_at_stake(metric: Metric, grades: [Grade?], top: Int, from: Int) {
+  require 1 <= from <= top
+
+  spec low = points_for(metric, grades, 0, from)
+
+  claim points_for(metric, grades, top, from) == low
+    or any at, grade in grades { grade is none and stake_for(metric, at, low, top) > 0 }
+
+  higher_grades_score_higher(metric, grades, 0, grades, top, from)
+  if metric is :discounted_gain(_)
+      and every at, grade in grades { grade is not none or top * discount_for(at) == 0 } {
+    weightless_ranks_gain_nothing(grades, top)
+  }
+}
+
+proof fn weightless_ranks_gain_nothing(grades: [Grade?], top: Int) {
+  require every at, grade in grades { grade is not none or top * discount_for(at) == 0 }
+
+  claim gain_for(grades, top) == gain_for(grades, 0)
+
+  if grades.size > 0 {
+    weightless_ranks_gain_nothing(grades[..grades.size - 1], top)
+  }
+}
+
+// If every query's score is exact, then so is their mean.
+proof fn exact_sums(all: [Bounds]) {
+  claim all.sum(bounds => bounds.low_points) == all.sum(bounds => bounds.high_points)
+    or any bounds in all { not bounds.is_exact() }
+
+  if all.size > 0 { exact_sums(all[..all.size - 1]) }
+}

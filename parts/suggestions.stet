@@ -18,18 +18,27 @@ type Gap { item: Text, rank: Int, points: Int }
 
 // Suggests at most `count` items, starting with the one that could narrow the mean's bounds most.
 pub fn Evaluation.grade_next(self, count: Size) -> List<Suggestion> {
+  claim result.size <= count
+  claim if count > 0 and not @mean.is_exact() { not result.is_empty() }
+
   suggest(@queries.map(row => (row.query[..], row.gaps[..])), count, @mean)
 }
 
 // Suggests at most `count` items that would help to settle the comparison, or none if it's settled.
 // The first is the one that could narrow the two means' bounds most, taken together.
 pub fn Comparison.grade_next(self, count: Size) -> List<Suggestion> {
+  claim result.size <= count
+  claim result.is_empty() == (count == 0 or @verdict is not :undecided)
+
   if @verdict is not :undecided { return [] }
   suggest(@queries.map(row => (row.query[..], row.gaps[..])), count, @baseline)
 }
 
 // The same, to settle just this query.
 pub fn QueryComparison.grade_next(self, count: Size) -> List<Suggestion> {
+  claim result.size <= count
+  claim result.is_empty() == (count == 0 or @verdict is not :undecided)
+
   if @verdict is not :undecided { return [] }
   suggest([(@query[..], @gaps[..])], count, @baseline)
 }
@@ -44,6 +53,13 @@ fn find_gaps(
   require grades.size <= ranking.size
 
   claim every gap in result { gap.points <= max_item_points }
+  claim if result.is_empty() {
+    every at, grade in grades {
+      if grade is none and ranking[at] is not none {
+        stake_for(metric, at, score.low_points, top_grade) == 0
+      }
+    }
+  }
 
   var gaps = List<Gap>()
   for at, grade in grades {
@@ -58,6 +74,8 @@ fn find_gaps(
 
 // The most that grading the unjudged item at this position could narrow a query's bounds.
 fn Metric.points_at_stake(self, at: Size, score: Bounds, top_grade: Grade) -> Int {
+  claim result == stake_for(self, at, score.low_points, top_grade)
+
   match self {
     :precision(_) => 1
     // If it's relevant, the low bound rises to its rank. Below a relevant item, it can't matter.
@@ -69,6 +87,8 @@ fn Metric.points_at_stake(self, at: Size, score: Bounds, top_grade: Grade) -> In
 // An item that both versions return becomes one gap, since one grade narrows both their bounds.
 fn merge_gaps(baseline: [Gap], candidate: [Gap]) -> List<Gap> {
   proved require every gap in baseline + candidate { gap.points <= max_item_points }
+
+  claim result.is_empty() == (baseline.is_empty() and candidate.is_empty())
 
   var merged = copy baseline, positions = Map<Str, Int>()
   for at, gap in baseline {
@@ -92,9 +112,18 @@ fn merge_gaps(baseline: [Gap], candidate: [Gap]) -> List<Gap> {
 // Picks the largest of several queries' gaps. A tie goes to the higher rank, which more people see,
 // and then to the earlier query.
 fn suggest(gaps_by_query: [(Str, [Gap])], count: Size, bounds: Bounds) -> List<Suggestion> {
+  claim result.size == min(count, gaps_by_query.sum(entry => entry.1.size))
+  claim if count > 0 and any entry in gaps_by_query { entry.1.size > 0 } { not result.is_empty() }
+
   var all = List<(Str, read Gap)>()
-  for (query, gaps) in gaps_by_query {
-    for gap in gaps { all.push((query, gap)) }
+  for done, (query, gaps) in gaps_by_query {
+    invariant all.size == gaps_by_query[..done].sum(entry => entry.1.size)
+
+    for at, gap in gaps {
+      invariant all.size == gaps_by_query[..done].sum(entry => entry.1.size) + at
+
+      all.push((query, gap))
+    }
   }
 
   all.sort_by(((_, gap)) => (-gap.points, gap.rank))
