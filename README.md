@@ -81,6 +81,7 @@ Scores are added up in whole numbers, so the order of the queries can't affect t
 - A low bound is never above its high one. No sum overflows and no index is out of range, for input of any size that a List or a Map can hold.
 - `weakest_queries`, `gains`, `losses` and `open_queries` each return the first n of all the queries that belong there, in the order given above, with ties in the order that they were added.
 - An undecided comparison or query always has a suggestion, and a decided one has none. An evaluation has one whenever its mean isn't exact.
+- Every suggestion is unjudged, and a version returned it at the rank given. If it then gets the top grade, a low bound that it was suggested for rises.
 
 These are about calls that return, and about the whole numbers inside a `Bounds`. `low()` and `high()` are proved to divide the right ones, but how those floats round and print is only tested, and so are the logarithmic weights and that the allowance for rounding is large enough.
 
@@ -90,5 +91,5 @@ These are about calls that return, and about the whole numbers inside a `Bounds`
 
 ## What's only tested
 - The bounds and verdicts agree with a plain model that tries every way to grade small, generated cases.
-- Suggestions are just the unjudged items that can move a score, their impacts are right, and following them ends in the verdict that grading everything would give.
+- Every item that can move a score is suggested, once, with the right impact and in the right order. Following the suggestions ends in the verdict that grading everything would give.
 - test/large.stet compares a million results for each version. With ten million each, nine tenths of them unjudged, a comparison took up to 2 seconds, its suggestions 1 more, and the program 2 GB.

@@ -54,6 +54,17 @@ pub fn compare(
       and result.candidate.are_mean_of(result.queries.map(row => row.candidate))
   }
 
+  claim if succeeds {
+    every row in result.queries {
+      baseline.rankings.get(row.query) is some(before)
+        and candidate.rankings.get(row.query) is some(after)
+        and every gap in row.gaps {
+          is_worth_grading(gap.item, gap.rank, metric, row.query, before, judgments)
+            or is_worth_grading(gap.item, gap.rank, metric, row.query, after, judgments)
+        }
+    }
+  }
+
   if baseline.query_not_in(candidate) is some(query) { fail :not_in_candidate(query) }
   if candidate.query_not_in(baseline) is some(query) { fail :not_in_baseline(query) }
   if baseline.rankings.is_empty() { fail :no_queries }

@@ -47,6 +47,29 @@ spec fn stake_for(metric: Metric, at: Int, low_points: Int, top_grade: Int) -> I
   }
 }
 
+// Whether an item is unjudged, is scored at this rank, and would raise the query's score if it got
+// the top grade.
+spec fn is_worth_grading(
+  item: Str,
+  rank: Int,
+  metric: Metric,
+  query: Str,
+  ranking: Ranking,
+  judgments: Judgments,
+) -> Bool {
+  grades = grades_for(metric, query, ranking, judgments)
+  low = points_for(metric, grades, 0, judgments.relevant_from)
+  1 <= rank <= grades.size
+    and ranking[rank - 1] == item
+    and judgments.grade(query, item) is none
+    and stake_for(metric, rank - 1, low, judgments.top_grade) > 0
+}
+
+// Whether one of the gaps is this item, at this rank.
+spec fn has_gap(gaps: [Gap], item: Str, rank: Int) -> Bool {
+  any gap in gaps { gap.item == item and gap.rank == rank }
+}
+
 // The number that a caller sees for some points. The prover knows nothing of how this rounds.
 spec fn score_for(points: i128, points_in_one: i128) -> F64 { F64(points) / F64(points_in_one) }
 
@@ -88,6 +111,18 @@ spec fn Bounds.are_within(self, outer: Bounds) -> Bool {
     and @rounding_points == outer.rounding_points
     and outer.low_points <= @low_points
     and @high_points <= outer.high_points
+}
+
+spec fn Bounds.rose_from(self, earlier: Bounds) -> Bool {
+  @points_in_one == earlier.points_in_one and @low_points > earlier.low_points
+}
+
+spec fn QueryComparison.rose_from(self, earlier: QueryComparison) -> Bool {
+  @baseline.rose_from(earlier.baseline) or @candidate.rose_from(earlier.candidate)
+}
+
+spec fn Judgments.has_top_grade(self, query: Str, item: Str) -> Bool {
+  @grade(query, item) == @top_grade
 }
 
 spec fn Verdict.fits(self, baseline: Bounds, candidate: Bounds) -> Bool {

@@ -28,6 +28,14 @@ pub fn evaluate(results: Results, judgments: Judgments, metric: Metric) -> Evalu
     result.mean.are_mean_of(result.queries.map(row => row.score))
   }
 
+  claim if succeeds {
+    every row in result.queries {
+      results.rankings.get(row.query) is some(ranking) and every gap in row.gaps {
+        is_worth_grading(gap.item, gap.rank, metric, row.query, ranking, judgments)
+      }
+    }
+  }
+
   if results.rankings.is_empty() { fail :no_queries }
 
   queries = results.rankings.map((query, ranking) => score_query(query, ranking, judgments, metric))
@@ -40,6 +48,9 @@ fn score_query(query: Str, ranking: Ranking, judgments: Judgments, metric: Metri
 
   claim result.query == query and result.score.are_for(metric, query, ranking, judgments)
   claim result.score.fit_one_query()
+  claim every gap in result.gaps {
+    is_worth_grading(gap.item, gap.rank, metric, query, ranking, judgments)
+  }
 
   grades = metric.grades(query, ranking, judgments)
   proof only_items_earn(grades, ranking)

@@ -67,6 +67,18 @@ fn verdicts_stand(
     }
   }
 
+  // A comparison's bounds only narrow, as an evaluation's do.
+  claim if succeeds {
+    (before, after) = result
+    after.baseline.are_within(before.baseline)
+      and after.candidate.are_within(before.candidate)
+      and after.queries.size == before.queries.size
+      and every at, row in after.queries {
+        row.baseline.are_within(before.queries[at].baseline)
+          and row.candidate.are_within(before.queries[at].candidate)
+      }
+  }
+
   before = compare(baseline, candidate, earlier, metric)
   after = compare(baseline, candidate, later, metric)
   prove every at in 0..after.queries.size {
@@ -101,4 +113,113 @@ fn verdicts_stand(
     after.queries.map(row => row.candidate),
   )
   (before, after)
+}
+
+// Nobody is asked to grade in vain. Each suggestion is unjudged, and if it then gets the top grade,
+// the mean's low bound rises.
+fn suggestions_move_the_mean(
+  results: Results,
+  earlier: Judgments,
+  later: Judgments,
+  metric: Metric,
+  count: Size,
+) -> (List<Suggestion>, Evaluation, Evaluation) {
+  proved require later.includes(earlier)
+
+  claim if succeeds {
+    (suggestions, before, after) = result
+    every next in suggestions {
+      earlier.grade(next.query, next.item) is none
+        and if later.has_top_grade(next.query, next.item) { after.mean.rose_from(before.mean) }
+    }
+  }
+
+  (before, after) = judging_only_narrows(results, earlier, later, metric)
+  prove every at, row in before.queries {
+    every gap in row.gaps {
+      if later.has_top_grade(row.query, gap.item) { after.queries[at].score.rose_from(row.score) }
+    }
+  } by {
+    one_query_rises(
+      row.score,
+      after.queries[at].score,
+      row.gaps,
+      metric,
+      row.query,
+      results.rankings.value_at(at),
+      earlier,
+      later,
+    )
+  }
+
+  proof sums_rise(before.queries.map(row => row.score), after.queries.map(row => row.score))
+  (before.grade_next(count), before, after)
+}
+
+// The same for a comparison, where it's the low bound of at least one version that rises.
+fn suggestions_move_a_comparison(
+  baseline: Results,
+  candidate: Results,
+  earlier: Judgments,
+  later: Judgments,
+  metric: Metric,
+  count: Size,
+) -> (List<Suggestion>, Comparison, Comparison) {
+  proved require later.includes(earlier)
+
+  claim if succeeds {
+    (suggestions, before, after) = result
+    every next in suggestions {
+      earlier.grade(next.query, next.item) is none
+        and if later.has_top_grade(next.query, next.item) {
+          after.baseline.rose_from(before.baseline) or after.candidate.rose_from(before.candidate)
+        }
+    }
+  }
+
+  // One query's suggestions move that query's bounds.
+  claim if succeeds {
+    (_, before, after) = result
+    after.queries.size == before.queries.size and every at, row in before.queries {
+      if row.grade_next(count) returns suggestions {
+        every next in suggestions {
+          earlier.grade(next.query, next.item) is none
+            and if later.has_top_grade(next.query, next.item) { after.queries[at].rose_from(row) }
+        }
+      }
+    }
+  }
+
+  (before, after) = verdicts_stand(baseline, candidate, earlier, later, metric)
+  prove every at, row in before.queries {
+    every gap in row.gaps {
+      if later.has_top_grade(row.query, gap.item) { after.queries[at].rose_from(row) }
+    }
+  } by {
+    now = after.queries[at]
+    one_query_rises(
+      row.baseline,
+      now.baseline,
+      row.gaps,
+      metric,
+      row.query,
+      baseline.rankings.value_at(at),
+      earlier,
+      later,
+    )
+    one_query_rises(
+      row.candidate,
+      now.candidate,
+      row.gaps,
+      metric,
+      row.query,
+      candidate.rankings[row.query],
+      earlier,
+      later,
+    )
+  }
+
+  proof sums_rise(before.queries.map(row => row.baseline), after.queries.map(row => row.baseline))
+  proof sums_rise(before.queries.map(row => row.candidate), after.queries.map(row => row.candidate))
+  (before.grade_next(count), before, after)
 }

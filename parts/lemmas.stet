@@ -141,3 +141,73 @@ proof fn exact_sums(all: [Bounds]) {
 
   if all.size > 0 { exact_sums(all[..all.size - 1]) }
 }
+
+// Giving an unjudged item the top grade raises the low bound by what was at stake.
+proof fn top_grade_wins_the_stake(
+  metric: Metric,
+  grades: [Grade?],
+  at: Int,
+  top: Grade,
+  from: Int,
+) {
+  require 0 <= at < grades.size, grades[at] is none, 1 <= from <= top
+
+  spec low = points_for(metric, grades, 0, from)
+
+  claim points_for(metric, grades.with_item_at(at, top), 0, from)
+    == low + stake_for(metric, at, low, top)
+
+  one_grade_gains(grades, at, top)
+}
+
+proof fn one_grade_gains(grades: [Grade?], at: Int, top: Grade) {
+  require 0 <= at < grades.size, grades[at] is none
+
+  claim gain_for(grades.with_item_at(at, top), 0) == gain_for(grades, 0) + top * discount_for(at)
+
+  last = grades.size - 1
+  if at < last { one_grade_gains(grades[..last], at, top) }
+}
+
+proof fn one_query_rises(
+  before: Bounds,
+  after: Bounds,
+  gaps: [Gap],
+  metric: Metric,
+  query: Str,
+  ranking: Ranking,
+  earlier: Judgments,
+  later: Judgments,
+) {
+  require later.includes(earlier)
+  require before.are_for(metric, query, ranking, earlier),
+    after.are_for(metric, query, ranking, later)
+
+  claim every gap in gaps {
+    if is_worth_grading(gap.item, gap.rank, metric, query, ranking, earlier)
+        and later.has_top_grade(query, gap.item) {
+      after.rose_from(before)
+    }
+  } by {
+    fewer = grades_for(metric, query, ranking, earlier)
+    more = grades_for(metric, query, ranking, later)
+    top_grade_wins_the_stake(metric, fewer, gap.rank - 1, later.top_grade, later.relevant_from)
+    one_more = fewer.with_item_at(gap.rank - 1, later.top_grade)
+    higher_grades_score_higher(metric, one_more, 0, more, 0, later.relevant_from)
+  }
+}
+
+// If every query's bounds narrow and one's low bound rises, then so does the mean's.
+proof fn sums_rise(before: [Bounds], after: [Bounds]) {
+  require before.size == after.size, every at in 0..after.size { after[at].are_within(before[at]) }
+
+  claim every at in 0..after.size {
+    after[at].low_points - before[at].low_points
+      <= after.sum(bounds => bounds.low_points) - before.sum(bounds => bounds.low_points)
+  }
+
+  if after.size > 0 {
+    sums_narrow(before[..before.size - 1], after[..after.size - 1])
+    sums_rise(before[..before.size - 1], after[..after.size - 1])
+  }
+}

@@ -20,6 +20,11 @@ type Gap { item: Text, rank: Int, points: Int }
 pub fn Evaluation.grade_next(self, count: Size) -> List<Suggestion> {
   claim result.size <= count
   claim if count > 0 and not @mean.is_exact() { not result.is_empty() }
+  claim every next in result {
+    any row in @queries {
+      row.query == next.query and has_gap(row.gaps, next.item, next.rank)
+    }
+  }
 
   suggest(@queries.map(row => (row.query[..], row.gaps[..])), count, @mean)
 }
@@ -29,6 +34,11 @@ pub fn Evaluation.grade_next(self, count: Size) -> List<Suggestion> {
 pub fn Comparison.grade_next(self, count: Size) -> List<Suggestion> {
   claim result.size <= count
   claim result.is_empty() == (count == 0 or @verdict is not :undecided)
+  claim every next in result {
+    any row in @queries {
+      row.query == next.query and has_gap(row.gaps, next.item, next.rank)
+    }
+  }
 
   if @verdict is not :undecided { return [] }
   suggest(@queries.map(row => (row.query[..], row.gaps[..])), count, @baseline)
@@ -38,6 +48,9 @@ pub fn Comparison.grade_next(self, count: Size) -> List<Suggestion> {
 pub fn QueryComparison.grade_next(self, count: Size) -> List<Suggestion> {
   claim result.size <= count
   claim result.is_empty() == (count == 0 or @verdict is not :undecided)
+  claim every next in result {
+    next.query == @query and has_gap(@gaps, next.item, next.rank)
+  }
 
   if @verdict is not :undecided { return [] }
   suggest([(@query[..], @gaps[..])], count, @baseline)
@@ -53,6 +66,13 @@ fn find_gaps(
   require grades.size <= ranking.size
 
   claim every gap in result { gap.points <= max_item_points }
+  claim every gap in result {
+    1 <= gap.rank <= grades.size
+      and ranking[gap.rank - 1] == gap.item
+      and grades[gap.rank - 1] is none
+      and gap.points == stake_for(metric, gap.rank - 1, score.low_points, top_grade)
+  }
+
   claim if result.is_empty() {
     every at, grade in grades {
       if grade is none and ranking[at] is not none {
@@ -89,15 +109,26 @@ fn merge_gaps(baseline: [Gap], candidate: [Gap]) -> List<Gap> {
   proved require every gap in baseline + candidate { gap.points <= max_item_points }
 
   claim result.is_empty() == (baseline.is_empty() and candidate.is_empty())
+  claim every gap in result {
+    has_gap(baseline, gap.item, gap.rank) or has_gap(candidate, gap.item, gap.rank)
+  }
 
   var merged = copy baseline, positions = Map<Str, Int>()
   for at, gap in baseline {
-    invariant every _, position in positions { 0 <= position < baseline.size }
+    invariant every item, position in positions {
+      0 <= position < baseline.size and baseline[position].item == item
+    }
 
     positions[gap.item] = at
   }
 
   for gap in candidate {
+    invariant merged.size >= baseline.size
+      and every at, kept in baseline { merged[at].item == kept.item }
+    invariant every kept in merged {
+      has_gap(baseline, kept.item, kept.rank) or has_gap(candidate, kept.item, kept.rank)
+    }
+
     if positions.get(gap.item) is some(at) {
       merged[at].points = baseline[at].points + gap.points
       merged[at].rank = min(merged[at].rank, gap.rank)
@@ -109,18 +140,25 @@ fn merge_gaps(baseline: [Gap], candidate: [Gap]) -> List<Gap> {
   merged
 }
 
+spec fn is_among(gaps_by_query: [(Str, [Gap])], query: Str, item: Str, rank: Int) -> Bool {
+  any entry in gaps_by_query { entry.0 == query and has_gap(entry.1, item, rank) }
+}
+
 // Picks the largest of several queries' gaps. A tie goes to the higher rank, which more people see,
 // and then to the earlier query.
 fn suggest(gaps_by_query: [(Str, [Gap])], count: Size, bounds: Bounds) -> List<Suggestion> {
   claim result.size == min(count, gaps_by_query.sum(entry => entry.1.size))
   claim if count > 0 and any entry in gaps_by_query { entry.1.size > 0 } { not result.is_empty() }
+  claim every next in result { is_among(gaps_by_query, next.query, next.item, next.rank) }
 
   var all = List<(Str, read Gap)>()
   for done, (query, gaps) in gaps_by_query {
     invariant all.size == gaps_by_query[..done].sum(entry => entry.1.size)
+    invariant every kept in all { is_among(gaps_by_query, kept.0, kept.1.item, kept.1.rank) }
 
     for at, gap in gaps {
       invariant all.size == gaps_by_query[..done].sum(entry => entry.1.size) + at
+      invariant every kept in all { is_among(gaps_by_query, kept.0, kept.1.item, kept.1.rank) }
 
       all.push((query, gap))
     }
