@@ -125,6 +125,22 @@ spec fn Judgments.has_top_grade(self, query: Str, item: Str) -> Bool {
   @grade(query, item) == @top_grade
 }
 
+spec fn Results.has_item(self, query: Str, item: Str) -> Bool {
+  any entry in @rankings.entry_list() {
+    entry.key == query and any slot in entry.value { slot == item }
+  }
+}
+
+spec fn Results.unjudged_count(self, judgments: Judgments) -> Int {
+  claim result >= 0
+
+  @rankings.entry_list().sum(entry => unjudged_in(entry.key, entry.value, judgments))
+}
+
+spec fn unjudged_in(query: Str, ranking: [Text?], judgments: Judgments) -> Int {
+  ranking.count(slot => slot is some(item) and judgments.grade(query, item) is none)
+}
+
 spec fn Verdict.fits(self, baseline: Bounds, candidate: Bounds) -> Bool {
   rounding = baseline.rounding_points + candidate.rounding_points
   least_gain = candidate.low_points - baseline.high_points

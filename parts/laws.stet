@@ -223,3 +223,36 @@ fn suggestions_move_a_comparison(
   proof sums_rise(before.queries.map(row => row.candidate), after.queries.map(row => row.candidate))
   (before.grade_next(count), before, after)
 }
+
+// Grading what's suggested always ends, and with a verdict, whatever grades the items get.
+fn grading_settles(
+  baseline: Results,
+  candidate: Results,
+  take judgments: Judgments,
+  answers: Judgments,
+  metric: Metric,
+) -> Comparison {
+  proved require answers.top_grade == judgments.top_grade
+
+  claim terminates
+  claim succeeds
+    == (not baseline.rankings.is_empty()
+      and baseline.has_queries_of(candidate)
+      and candidate.has_queries_of(baseline))
+  claim if succeeds { result.verdict is not :undecided }
+
+  loop {
+    invariant answers.top_grade == judgments.top_grade
+    decreases baseline.unjudged_count(judgments) + candidate.unjudged_count(judgments)
+
+    comparison = compare(baseline, candidate, judgments, metric)
+    next = comparison.grade_next(1).first() else return comparison
+
+    spec earlier = judgments
+    prove earlier.grade(next.query, next.item) is none
+    prove baseline.has_item(next.query, next.item) or candidate.has_item(next.query, next.item)
+    judgments.add(next.query, next.item, answers.grade(next.query, next.item) else 0)
+    proof fewer_unjudged(baseline.rankings.entry_list(), earlier, judgments, next.query, next.item)
+    proof fewer_unjudged(candidate.rankings.entry_list(), earlier, judgments, next.query, next.item)
+  }
+}

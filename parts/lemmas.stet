@@ -211,3 +211,51 @@ proof fn sums_rise(before: [Bounds], after: [Bounds]) {
     sums_rise(before[..before.size - 1], after[..after.size - 1])
   }
 }
+
+// More judgments leave no more results unjudged, and fewer if they grade one that was.
+proof fn fewer_unjudged(
+  entries: [MapEntry<Text, Ranking>],
+  earlier: Judgments,
+  later: Judgments,
+  query: Str,
+  item: Str,
+) {
+  require later.includes(earlier)
+  require earlier.grade(query, item) is none, later.grade(query, item) is not none
+
+  spec before = entries.sum(entry => unjudged_in(entry.key, entry.value, earlier))
+  spec after = entries.sum(entry => unjudged_in(entry.key, entry.value, later))
+
+  claim after <= before
+  claim if any entry in entries {
+    entry.key == query and any slot in entry.value { slot == item }
+  } {
+    after < before
+  }
+
+  if entries.last() is some(last) {
+    fewer_unjudged(entries[..entries.size - 1], earlier, later, query, item)
+    fewer_unjudged_in(last.key, last.value, earlier, later, item)
+  }
+}
+
+proof fn fewer_unjudged_in(
+  query: Str,
+  ranking: [Text?],
+  earlier: Judgments,
+  later: Judgments,
+  item: Str,
+) {
+  require later.includes(earlier)
+
+  claim unjudged_in(query, ranking, later) <= unjudged_in(query, ranking, earlier)
+  claim if earlier.grade(query, item) is none
+      and later.grade(query, item) is not none
+      and any slot in ranking { slot == item } {
+    unjudged_in(query, ranking, later) < unjudged_in(query, ranking, earlier)
+  }
+
+  if ranking.size > 0 {
+    fewer_unjudged_in(query, ranking[..ranking.size - 1], earlier, later, item)
+  }
+}
