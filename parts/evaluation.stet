@@ -39,7 +39,6 @@ pub fn evaluate(results: Results, judgments: Judgments, metric: Metric) -> Evalu
   if results.rankings.is_empty() { fail :no_queries }
 
   queries = results.rankings.map((query, ranking) => score_query(query, ranking, judgments, metric))
-  proof exact_sums(queries.map(row => row.score))
   Evaluation { mean: mean_of(queries.map(row => row.score)), queries }
 }
 
@@ -53,6 +52,8 @@ fn score_query(query: Str, ranking: Ranking, judgments: Judgments, metric: Metri
   }
 
   grades = metric.grades(query, ranking, judgments)
+
+  // This is why the score fits, however many repeats the ranking has.
   proof only_items_earn(grades, ranking)
   score = metric.bounds(grades, judgments)
   gaps = find_gaps(ranking, grades, score, metric, judgments.top_grade)

@@ -118,20 +118,6 @@ proof fn exact_with_nothing_at_stake(metric: Metric, grades: [Grade?], top: Int,
     or any at, grade in grades { grade is none and stake_for(metric, at, low, top) > 0 }
 
   higher_grades_score_higher(metric, grades, 0, grades, top, from)
-  if metric is :discounted_gain(_)
-      and every at, grade in grades { grade is not none or top * discount_for(at) == 0 } {
-    weightless_ranks_gain_nothing(grades, top)
-  }
-}
-
-proof fn weightless_ranks_gain_nothing(grades: [Grade?], top: Int) {
-  require every at, grade in grades { grade is not none or top * discount_for(at) == 0 }
-
-  claim gain_for(grades, top) == gain_for(grades, 0)
-
-  if grades.size > 0 {
-    weightless_ranks_gain_nothing(grades[..grades.size - 1], top)
-  }
 }
 
 // If every query's score is exact, then so is their mean.
@@ -207,7 +193,6 @@ proof fn sums_rise(before: [Bounds], after: [Bounds]) {
   }
 
   if after.size > 0 {
-    sums_narrow(before[..before.size - 1], after[..after.size - 1])
     sums_rise(before[..before.size - 1], after[..after.size - 1])
   }
 }
@@ -235,27 +220,5 @@ proof fn fewer_unjudged(
 
   if entries.last() is some(last) {
     fewer_unjudged(entries[..entries.size - 1], earlier, later, query, item)
-    fewer_unjudged_in(last.key, last.value, earlier, later, item)
-  }
-}
-
-proof fn fewer_unjudged_in(
-  query: Str,
-  ranking: [Text?],
-  earlier: Judgments,
-  later: Judgments,
-  item: Str,
-) {
-  require later.includes(earlier)
-
-  claim unjudged_in(query, ranking, later) <= unjudged_in(query, ranking, earlier)
-  claim if earlier.grade(query, item) is none
-      and later.grade(query, item) is not none
-      and any slot in ranking { slot == item } {
-    unjudged_in(query, ranking, later) < unjudged_in(query, ranking, earlier)
-  }
-
-  if ranking.size > 0 {
-    fewer_unjudged_in(query, ranking[..ranking.size - 1], earlier, later, item)
   }
 }

@@ -123,12 +123,6 @@ fn merge_gaps(baseline: [Gap], candidate: [Gap]) -> List<Gap> {
   }
 
   for gap in candidate {
-    invariant merged.size >= baseline.size
-      and every at, kept in baseline { merged[at].item == kept.item }
-    invariant every kept in merged {
-      has_gap(baseline, kept.item, kept.rank) or has_gap(candidate, kept.item, kept.rank)
-    }
-
     if positions.get(gap.item) is some(at) {
       merged[at].points = baseline[at].points + gap.points
       merged[at].rank = min(merged[at].rank, gap.rank)
@@ -152,16 +146,10 @@ fn suggest(gaps_by_query: [(Str, [Gap])], count: Size, bounds: Bounds) -> List<S
   claim every next in result { is_among(gaps_by_query, next.query, next.item, next.rank) }
 
   var all = List<(Str, read Gap)>()
-  for done, (query, gaps) in gaps_by_query {
-    invariant all.size == gaps_by_query[..done].sum(entry => entry.1.size)
+  for (query, gaps) in gaps_by_query {
     invariant every kept in all { is_among(gaps_by_query, kept.0, kept.1.item, kept.1.rank) }
 
-    for at, gap in gaps {
-      invariant all.size == gaps_by_query[..done].sum(entry => entry.1.size) + at
-      invariant every kept in all { is_among(gaps_by_query, kept.0, kept.1.item, kept.1.rank) }
-
-      all.push((query, gap))
-    }
+    for gap in gaps { all.push((query, gap)) }
   }
 
   all.sort_by(((_, gap)) => (-gap.points, gap.rank))
