@@ -82,7 +82,7 @@ Scores are added up in whole numbers, so the order of the queries can't affect t
 - `weakest_queries`, `gains`, `losses` and `open_queries` each return the first n of all the queries that belong there, in the order given above, with ties in the order that they were added.
 - An undecided comparison or query always has a suggestion, and a decided one has none. An evaluation has one whenever its mean isn't exact.
 - Every suggestion is unjudged, and a version returned it at the rank given. If it then gets the top grade, a low bound that it was suggested for rises.
-- Grading the first suggestion and comparing again, over and over, always ends in a verdict, whatever grades the items get.
+- Grading the first suggestion and comparing again, over and over, always ends in a verdict, whatever grades the items get. It takes at most one round for each unjudged result.
 
 These are about calls that return, and about the whole numbers inside a `Bounds`. `low()` and `high()` are proved to divide the right ones, but how those floats round and print is only tested, and so are the logarithmic weights and that the allowance for rounding is large enough.
 

@@ -58,10 +58,7 @@ pub fn compare(
     every row in result.queries {
       baseline.rankings.get(row.query) is some(before)
         and candidate.rankings.get(row.query) is some(after)
-        and every gap in row.gaps {
-          is_worth_grading(gap.item, gap.rank, metric, row.query, before, judgments)
-            or is_worth_grading(gap.item, gap.rank, metric, row.query, after, judgments)
-        }
+        and row.asks_what_matters(metric, before, after, judgments)
     }
   }
 
@@ -70,9 +67,7 @@ pub fn compare(
   if baseline.rankings.is_empty() { fail :no_queries }
 
   queries = baseline.rankings.map((query, ranking) => {
-    before = score_query(query, ranking, judgments, metric)
-    after = score_query(query, candidate.rankings[query], judgments, metric)
-    compare_query(before, after)
+    compare_query(query, ranking, candidate.rankings[query], judgments, metric)
   })
 
   before = mean_of(queries.map(row => row.baseline))
@@ -82,7 +77,23 @@ pub fn compare(
   Comparison { verdict: Verdict.of(before, after), baseline: before, candidate: after, queries }
 }
 
-fn compare_query(baseline: QueryScore, candidate: QueryScore) -> QueryComparison {
+fn compare_query(
+  query: Str,
+  before: Ranking,
+  after: Ranking,
+  judgments: Judgments,
+  metric: Metric,
+) -> QueryComparison {
+  proved require item_count(before) <= max_entries and item_count(after) <= max_entries
+
+  claim result.query == query
+  claim result.baseline.are_for(metric, query, before, judgments)
+  claim result.candidate.are_for(metric, query, after, judgments)
+  claim result.baseline.fit_one_query() and result.candidate.fit_one_query()
+  claim result.asks_what_matters(metric, before, after, judgments)
+
+  baseline = score_query(query, before, judgments, metric)
+  candidate = score_query(query, after, judgments, metric)
   QueryComparison {
     query: baseline.query,
     verdict: Verdict.of(baseline.score, candidate.score),

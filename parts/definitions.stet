@@ -65,6 +65,20 @@ spec fn is_worth_grading(
     and stake_for(metric, rank - 1, low, judgments.top_grade) > 0
 }
 
+// Whether each of this query's gaps is worth grading for at least one of the two versions.
+spec fn QueryComparison.asks_what_matters(
+  self,
+  metric: Metric,
+  baseline: Ranking,
+  candidate: Ranking,
+  judgments: Judgments,
+) -> Bool {
+  every gap in @gaps {
+    is_worth_grading(gap.item, gap.rank, metric, @query, baseline, judgments)
+      or is_worth_grading(gap.item, gap.rank, metric, @query, candidate, judgments)
+  }
+}
+
 // Whether one of the gaps is this item, at this rank.
 spec fn has_gap(gaps: [Gap], item: Str, rank: Int) -> Bool {
   any gap in gaps { gap.item == item and gap.rank == rank }

@@ -224,26 +224,29 @@ fn suggestions_move_a_comparison(
   (before.grade_next(count), before, after)
 }
 
-// Grading what's suggested always ends, and with a verdict, whatever grades the items get.
+// Grading what's suggested ends in a verdict, whatever grades the items get, and takes no more
+// rounds than there are unjudged results.
 fn grading_settles(
   baseline: Results,
   candidate: Results,
   take judgments: Judgments,
   answers: Judgments,
   metric: Metric,
+  rounds: Size,
 ) -> Comparison {
   proved require answers.top_grade == judgments.top_grade
+  proved require rounds >= baseline.unjudged_count(judgments) + candidate.unjudged_count(judgments)
 
-  claim terminates
   claim succeeds
     == (not baseline.rankings.is_empty()
       and baseline.has_queries_of(candidate)
       and candidate.has_queries_of(baseline))
   claim if succeeds { result.verdict is not :undecided }
 
-  loop {
+  for round in 0..rounds + 1 {
     invariant answers.top_grade == judgments.top_grade
-    decreases baseline.unjudged_count(judgments) + candidate.unjudged_count(judgments)
+    invariant round + baseline.unjudged_count(judgments) + candidate.unjudged_count(judgments)
+      <= rounds
 
     comparison = compare(baseline, candidate, judgments, metric)
     next = comparison.grade_next(1).first() else return comparison
@@ -255,4 +258,7 @@ fn grading_settles(
     proof fewer_unjudged(baseline.rankings.entry_list(), earlier, judgments, next.query, next.item)
     proof fewer_unjudged(candidate.rankings.entry_list(), earlier, judgments, next.query, next.item)
   }
+
+  // The invariant shows that the rounds can't run out.
+  never
 }
