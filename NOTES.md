@@ -22,4 +22,7 @@
 - Bounds that only touch, such as 0.5 against 0.5 to 1, are undecided.
 - Among suggestions of equal impact, the higher rank comes first, then the earlier query, and then the item that the baseline has at that rank. Queries of equal importance keep the order that they were added in, which in a comparison is the baseline's.
 - Each suggestion's impact is worked out as if it alone were graded. For reciprocal rank, one grade can make the other suggestions for its query needless.
+- Weakest queries go by their high bound, and then by their low one.
+- For discounted gain, the allowance for rounding grows with the scale and the ranks that are scored. With a top grade of 1,000,000 and 1,000 results in each version, known scores that differ by under about 0.0009 are tied.
+- For reciprocal rank, neighboring ranks past about 1.5 million can round to the same weight. An unjudged item there that can't move the rounded score isn't suggested.
 - Bounds print to three places, so two that are apart may look as if they touch.

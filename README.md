@@ -1,7 +1,7 @@
 # relevance
 A Stet package that tells you whether a change to a search feature made it better. Give it each version's ranked results, and grades for some of the items. Where items are unjudged, a score is a range and not a guess, and the package suggests which ones to grade next.
 
-Add it to a program with `stet add PATH/TO/THIS/FOLDER search/relevance`.
+Add it to a program with `stet add PATH/TO/THIS/FOLDER search/relevance`. That takes about half a minute, since it checks the proofs that no index or sum can fail.
 
 ```stet
 import search/relevance { Judgments, Results, compare }
@@ -75,13 +75,13 @@ Scores are added up in whole numbers, so the order of the queries can't affect t
 - `Results.add` puts a new query after the earlier ones, and the answers list the queries in that order.
 - Each query's bounds are its scores with the unjudged items at 0 and at the top grade, and a repeated result earns credit only where it first appears. The mean's bounds are the mean of those.
 - More judgments never widen the bounds, for any metric, query or mean. So however the rest get graded, the score ends up within them.
-- `is_exact()` is true just when the two bounds are the same, and no later judgment moves such a score in an evaluation.
+- `is_exact()` is true just when the two bounds are the same, and no later judgment moves such a score.
 - A version or a query is called better or worse exactly when the bounds are apart by more than the allowance for rounding, and so never when they overlap or touch.
 - No later judgment changes a verdict of better, worse or tied.
 - A low bound is never above its high one. No sum overflows and no index is out of range, for input of any size that a List or a Map can hold.
 - `weakest_queries`, `gains`, `losses` and `open_queries` each return the first n of all the queries that belong there, in the order given above, with ties in the order that they were added.
 - An undecided comparison or query always has a suggestion, and a decided one has none. An evaluation has one whenever its mean isn't exact.
-- Every suggestion is unjudged, and a version returned it at the rank given. If it then gets the top grade, a low bound that it was suggested for rises.
+- Every suggestion is unjudged, and a version returned it at the rank given. If it then gets the top grade, a low bound that it was suggested for rises. That its `impact` is right, and that no better item was left out, is only tested.
 - Grading the first suggestion and comparing again, over and over, always ends in a verdict, whatever grades the items get. It takes at most one round for each unjudged result.
 
 These are about calls that return, and about the whole numbers inside a `Bounds`. `low()` and `high()` are proved to divide the right ones, but how those floats round and print is only tested, and so are the logarithmic weights and that the allowance for rounding is large enough.
@@ -92,5 +92,7 @@ These are about calls that return, and about the whole numbers inside a `Bounds`
 
 ## What's only tested
 - The bounds and verdicts agree with a plain model that tries every way to grade small, generated cases.
+- They also agree with a second model, on generated cases with any scale, up to 9 queries and ranks down to 100. It checks the lists of queries and of suggestions too.
+- The logarithmic weights are within about half a point of a logarithm that's worked out in whole numbers, where 2.3 trillion points make a score of 1.
 - Every item that can move a score is suggested, once, with the right impact and in the right order. Following the suggestions ends in the verdict that grading everything would give.
-- test/large.stet compares a million results for each version. With ten million each, nine tenths of them unjudged, a comparison took up to 2 seconds, its suggestions 1 more, and the program 2 GB.
+- test/large.stet compares a million results for each version. With ten million each, nine tenths of them unjudged, a comparison took about 2 seconds, its suggestions up to 2 more, and the program 2 GB.

@@ -72,6 +72,8 @@ pub fn compare(
 
   before = mean_of(queries.map(row => row.baseline))
   after = mean_of(queries.map(row => row.candidate))
+
+  // A mean that isn't exact has a query that isn't, which has something to suggest.
   proof exact_sums(queries.map(row => row.baseline))
   proof exact_sums(queries.map(row => row.candidate))
   Comparison { verdict: Verdict.of(before, after), baseline: before, candidate: after, queries }
