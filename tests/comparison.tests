@@ -62,6 +62,47 @@ test "a small gain far down the list still counts" {
   expect verdict(at_rank(1000, "fair"), at_rank(999, "fair"), metric) == :better
 }
 
+test "a top grade that no item has doesn't turn a gain into a tie" {
+  var judgments = Judgments.new(1_000_000)
+  judgments.add("q", "bad", 0)
+  judgments.add("q", "fair", 1)
+
+  // The one good item moves up a rank, which gains 0.0007.
+  lower = results_of([("q", at_rank(60, "fair") + " bad".repeat(940))])
+  higher = results_of([("q", at_rank(59, "fair") + " bad".repeat(941))])
+  expect compare(lower, higher, judgments, :discounted_gain(1000)).verdict == :better
+  expect compare(higher, lower, judgments, :discounted_gain(1000)).verdict == :worse
+}
+
+test "unjudged items don't hold back a verdict that's sure without them" {
+  var judgments = Judgments.new(1_000_000)
+  judgments.add("q", "bad", 0)
+  judgments.add("q", "fair", 1)
+
+  unjudged = List.filled_by(2000, n => " new-{n}").join("")
+  lower = results_of([("q", at_rank(60, "fair"))])
+  higher = results_of([("q", at_rank(59, "fair") + unjudged)])
+  expect compare(lower, higher, judgments, :discounted_gain(3000)).verdict == :better
+  expect compare(higher, lower, judgments, :discounted_gain(3000)).verdict == :worse
+}
+
+test "queries that earn nothing don't hide another's gain" {
+  var baseline = Results.new(), candidate = Results.new(), judgments = Judgments.new(1000)
+  judgments.add("0", "fair", 1)
+  for n in 0..20 {
+    judgments.add("{n}", "bad", 0)
+    var items: List<Text> = List.filled(1000, "bad")
+    if n == 0 { items[999] = "fair" }
+    baseline.add("{n}", items)
+    items.swap(998, 999)
+    candidate.add("{n}", items)
+  }
+
+  comparison = compare(baseline, candidate, judgments, :discounted_gain(1000))
+  expect comparison.gains(9).size == 1 and comparison.losses(9).is_empty()
+  expect comparison.verdict == :better
+}
+
 test "queries are paired by name, in the baseline's order" {
   judgments = judgments_of([("tea", "mug", 1), ("tea", "tin", 0), ("soup", "mug", 0)])
   baseline = results_of([("tea", "tin"), ("soup", "mug")])
