@@ -15,6 +15,7 @@ pub type Comparison {
   pub readonly queries: List<QueryComparison>,
 }
   claim @verdict.fits(@baseline, @candidate)
+  claim @verdict.hides_no_change(@baseline, @candidate)
   claim if @verdict is :undecided {
     any row in @queries { not row.gaps.is_empty() }
   }
@@ -27,6 +28,7 @@ pub type QueryComparison {
   gaps: List<Gap>,
 }
   claim @verdict.fits(@baseline, @candidate)
+  claim @verdict.hides_no_change(@baseline, @candidate)
   claim (@baseline.is_exact() and @candidate.is_exact()) or not @gaps.is_empty()
 
 // Compares two versions, query by query and by their means. Both need results for the same

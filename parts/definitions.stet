@@ -167,6 +167,18 @@ spec fn Verdict.fits(self, baseline: Bounds, candidate: Bounds) -> Bool {
   }
 }
 
+// Whether a change that anyone could care about is reported, whatever is allowed for rounding.
+spec fn Verdict.hides_no_change(self, baseline: Bounds, candidate: Bounds) -> Bool {
+  (self is :better or not candidate.are_clearly_above(baseline))
+    and (self is :worse or not baseline.are_clearly_above(candidate))
+}
+
+// Whether the gap is over a ten-billionth of this low bound, and over a ten-billionth of 1.
+spec fn Bounds.are_clearly_above(self, other: Bounds) -> Bool {
+  one = max(@points_in_one, other.points_in_one)
+  (@low_points - other.high_points) * 10_000_000_000 > max(@low_points, one)
+}
+
 // Whether these judgments have all of the earlier ones, and maybe more, on the same scale.
 spec fn Judgments.includes(self, earlier: Judgments) -> Bool {
   @top_grade == earlier.top_grade

@@ -151,11 +151,12 @@ test "verdicts agree with the plain model" (world: World) {
 
 // A real gap of about the allowance for rounding may go either way. No other may.
 fn expect_true_verdict(verdict: Verdict, baseline: TrueBounds, candidate: TrueBounds) {
-  slack = baseline.slack + candidate.slack
-  for (certain, gap) in [
-    (Verdict.better, candidate.low - baseline.high),
-    (Verdict.worse, baseline.low - candidate.high),
+  for (certain, above, below) in [
+    (Verdict.better, candidate, baseline),
+    (Verdict.worse, baseline, candidate),
   ] {
+    gap = above.low - below.high
+    slack = above.low_slack + below.high_slack
     if gap > 1.5 * slack { expect verdict == certain }
     if gap <= 0.4 * slack { expect verdict != certain }
   }
@@ -193,6 +194,23 @@ test "on any scale, rounding breaks no tie in discounted gain" (
   far = results_of([("q", at_rank(base.pow(power) - 1, "far"))])
   expect compare(near, far, judgments, :discounted_gain(2000)).verdict == :tied
   expect compare(far, near, judgments, :discounted_gain(2000)).verdict == :tied
+}
+
+type ThirdOfScale = Int where 1 <= it <= 333_333
+
+test "on any scale, rounding doesn't part bounds that touch" (
+  base: Base,
+  power: Factor,
+  grade: ThirdOfScale,
+) {
+  // The unjudged item would tie with the near one if it got the top grade.
+  var judgments = Judgments.new(grade * power)
+  judgments.add("q", "bad", 0)
+  judgments.add("q", "near", grade)
+  near = results_of([("q", at_rank(base - 1, "near"))])
+  far = results_of([("q", at_rank(base.pow(power) - 1, "new"))])
+  expect compare(near, far, judgments, :discounted_gain(2000)).verdict == :undecided
+  expect compare(far, near, judgments, :discounted_gain(2000)).verdict == :undecided
 }
 
 type QueryCount = Int where 1 <= it <= 12

@@ -109,8 +109,8 @@ test "a new judgment never widens the bounds" (world: World, item: Item, grade: 
 }
 
 fn expect_near(bounds: Bounds, truth: TrueBounds) {
-  expect (bounds.low() - truth.low).abs() <= truth.slack
-  expect (bounds.high() - truth.high).abs() <= truth.slack
+  expect (bounds.low() - truth.low).abs() <= truth.low_slack
+  expect (bounds.high() - truth.high).abs() <= truth.high_slack
   expect 0.0 <= bounds.low() <= bounds.high()
   expect bounds.is_exact() == (truth.low == truth.high)
 }

@@ -159,28 +159,36 @@ fn true_score(credits: [(Int, Int)], metric: Metric) -> F64 {
   credits.sum(((rank, times)) => F64(times) * true_weight(metric, rank))
 }
 
-// Bounds with no weight rounded, and how far from them the package's may be.
-pub data TrueBounds { low: F64, high: F64, slack: F64 }
-
-pub fn Study.true_bounds(self, ranking: [Item?], grades: [Int?], metric: Metric) -> TrueBounds {
-  low = true_score(@credits(ranking, grades, 0, metric), metric)
-  high = true_score(@credits(ranking, grades, @top_grade, metric), metric)
-
-  // A weight may be off in its 13th place. Precision only has the error of these floats.
-  slack = match metric {
+// A weight may be off in its 13th place, each time that it's earned. Precision only has the error
+// of these floats.
+fn slack_of(credits: [(Int, Int)], metric: Metric) -> F64 {
+  match metric {
     :precision(_) => 1e-14 * true_weight(metric, 1)
     :reciprocal_rank(_) => 4.3e-13
-    :discounted_gain(depth) => 4.3e-13 * F64(min(ranking.size, depth) * @top_grade)
+    :discounted_gain(_) => 4.3e-13 * F64(credits.sum(((_, times)) => times))
   }
+}
 
-  TrueBounds { low, high, slack }
+// Bounds with no weight rounded, and how far from each end the package's may be.
+pub data TrueBounds { low: F64, high: F64, low_slack: F64, high_slack: F64 }
+
+pub fn Study.true_bounds(self, ranking: [Item?], grades: [Int?], metric: Metric) -> TrueBounds {
+  least = @credits(ranking, grades, 0, metric)
+  most = @credits(ranking, grades, @top_grade, metric)
+  TrueBounds {
+    low: true_score(least, metric),
+    high: true_score(most, metric),
+    low_slack: slack_of(least, metric),
+    high_slack: slack_of(most, metric),
+  }
 }
 
 pub fn true_mean(all: [TrueBounds]) -> TrueBounds {
   TrueBounds {
     low: all.sum(it => it.low) / F64(all.size),
     high: all.sum(it => it.high) / F64(all.size),
-    slack: all.sum(it => it.slack) / F64(all.size),
+    low_slack: all.sum(it => it.low_slack) / F64(all.size),
+    high_slack: all.sum(it => it.high_slack) / F64(all.size),
   }
 }
 
