@@ -5,6 +5,7 @@
 - **Does a repeat keep its rank?** Here it does, and earns nothing, as it wastes a place on the page that a person sees. The items below it don't move up.
 - **Is discounted gain normalized?** Here it isn't (it's DCG, and not nDCG). The ideal ranking depends on the grades of items that no version returned, which nobody knows.
 - **Should the order of a list allow for rounding, as a verdict does?** Here it doesn't. Lists go by the numbers that they report, so two entries that are equal only before rounding aren't a tie. For discounted gain, an item at rank 8 in both versions is suggested before one at rank 2 in just one, as its impact is larger in the 12th place. Allowing for that would make a list's numbers go out of order.
+- **Should a gain in the 11th digit of a mean count?** Here it may not. Each version has its own allowance for rounding, so ranks that have the same grade in both don't cancel out. With 10,000 queries of 1,000 good results each, one swap at the last rank leaves the means tied, though `gains` lists that query. Comparing the versions rank by rank would settle it, but a verdict would then rest on more than the two bounds.
 
 ## Rules that must always hold
 1. An item that nobody has judged is never taken for an irrelevant one.
@@ -13,6 +14,7 @@
 4. Adding a judgment never widens the bounds on precision.
 5. A version is called certainly better only when the bounds don't overlap, and no later judgment overturns that.
 6. I'm only asked to grade items that are unjudged and can move a score, and grading what I'm asked to always settles the comparison.
+7. Rounding never hides a real change: bounds that are apart by more than a ten-billionth of the score (or of 1, if that's more) always get a verdict of better or worse.
 
 ## Other rules
 - Queries and items are matched by their exact text, with no trimming or change of case.
@@ -23,6 +25,5 @@
 - Among suggestions of equal impact, the higher rank comes first, then the earlier query, and then the item that the baseline has at that rank. Queries of equal importance keep the order that they were added in, which in a comparison is the baseline's.
 - Each suggestion's impact is worked out as if it alone were graded. For reciprocal rank, one grade can make the other suggestions for its query needless.
 - Weakest queries go by their high bound, and then by their low one.
-- For discounted gain, the allowance for rounding grows with the scale and the ranks that are scored. With a top grade of 1,000,000 and 1,000 results in each version, known scores that differ by under about 0.0009 are tied.
 - For reciprocal rank, neighboring ranks past about 1.5 million can round to the same weight. An unjudged item there that can't move the rounded score isn't suggested.
 - Bounds print to three places, so two that are apart may look as if they touch.

@@ -68,7 +68,7 @@ A suggestion has its `query`, `item`, `rank` and `impact`, which is the most tha
 
 A certain verdict is about these queries and these grades. It isn't a significance test, and says nothing of queries that you didn't try.
 
-Scores are added up in whole numbers, so the order of the queries can't affect them. Precision is exact. The other metrics round each rank's weight to about 12 places, and a verdict ignores any difference that this rounding could explain. The order of a list doesn't: it goes by the rounded numbers.
+Scores are added up in whole numbers, so the order of the queries can't affect them. Precision is exact. The other metrics round each rank's weight to about 12 places, and a verdict ignores any difference that this rounding could explain, which is never more than a ten-billionth of the score (or of 1, if that's more). The order of a list doesn't: it goes by the rounded numbers.
 
 ## What's proved
 - An item is unjudged until you give it a grade. Adding a judgment changes no other, and is refused only if it's off the scale or contradicts an earlier one.
@@ -76,7 +76,7 @@ Scores are added up in whole numbers, so the order of the queries can't affect t
 - Each query's bounds are its scores with the unjudged items at 0 and at the top grade, and a repeated result earns credit only where it first appears. The mean's bounds are the mean of those.
 - More judgments never widen the bounds, for any metric, query or mean. So however the rest get graded, the score ends up within them.
 - `is_exact()` is true just when the two bounds are the same, and no later judgment moves such a score.
-- A version or a query is called better or worse exactly when the bounds are apart by more than the allowance for rounding, and so never when they overlap or touch.
+- A version or a query is called better or worse exactly when the bounds are apart by more than the allowance for rounding, and so never when they overlap or touch. It always is when they're apart by more than a ten-billionth of the upper one's low bound (or of 1, if that's more).
 - No later judgment changes a verdict of better, worse or tied.
 - A low bound is never above its high one. No sum overflows and no index is out of range, for input of any size that a List or a Map can hold.
 - `weakest_queries`, `gains`, `losses` and `open_queries` each return the first n of all the queries that belong there, in the order given above, with ties in the order that they were added.
@@ -88,7 +88,7 @@ These are about calls that return, and about the whole numbers inside a `Bounds`
 
 ## What's checked at run time
 - A scale or a depth that's out of range is the caller's bug, and panics.
-- The package has one call of `panic`, which `stet add` reports. It checks that a rank's logarithmic weight is from 0 to 1, since the prover can't follow `log2`. Only a wrong `log2` could reach it, and the proofs about discounted gain suppose that it isn't reached.
+- The package has one call of `panic`, which `stet add` reports. It checks that a rank's logarithmic weight is from 1/57 to 1, since the prover can't follow `log2`. Only a wrong `log2` could reach it, and the proofs about discounted gain suppose that it isn't reached.
 
 ## What's only tested
 - The bounds and verdicts agree with a plain model that tries every way to grade small, generated cases.

@@ -19,10 +19,17 @@ pub type Bounds {
   low_points: i128,
   high_points: i128,
   points_in_one: i128,
-  // The most that rounding the ranks' weights can have moved either end.
-  rounding_points: i128,
-} where 0 <= low_points <= high_points and points_in_one >= 1 and rounding_points >= 0
-  claim @high_points <= max_total_points and @rounding_points <= max_total_points
+  // The most points that rounding the ranks' weights can have moved each end.
+  low_rounding: i128,
+  high_rounding: i128,
+}
+  where 0 <= low_points <= high_points
+    and points_in_one >= 1
+    and low_rounding >= 0
+    and high_rounding >= 0
+  claim @high_points <= max_total_points and @points_in_one <= max_total_points
+  claim is_slight(@low_rounding, @low_points, @points_in_one)
+  claim is_slight(@high_rounding, @high_points, @points_in_one)
 
 pub fn Bounds.low(self) -> F64 {
   claim identical(result, score_for(@low_points, @points_in_one))
@@ -48,7 +55,7 @@ fn Bounds.width(self) -> i128 { @high_points - @low_points }
 
 // Whether these lie wholly above the others, by more than rounding could explain.
 fn Bounds.are_above(self, other: Bounds) -> Bool {
-  @low_points - @rounding_points > other.high_points + other.rounding_points
+  @low_points - @low_rounding > other.high_points + other.high_rounding
 }
 
 pub Bounds is Shown {
@@ -70,6 +77,7 @@ fn mean_of(all: [Bounds]) -> Bounds {
     low_points: all.sum(bounds => bounds.low_points),
     high_points: all.sum(bounds => bounds.high_points),
     points_in_one: all.sum(bounds => bounds.points_in_one),
-    rounding_points: all.sum(bounds => bounds.rounding_points),
+    low_rounding: all.sum(bounds => bounds.low_rounding),
+    high_rounding: all.sum(bounds => bounds.high_rounding),
   }
 }

@@ -4,6 +4,7 @@ part of relevance
 // - `better` and `worse` are certain, since the bounds don't overlap.
 // - `tied` means that both scores are known, and are the same.
 // - `undecided` means that the bounds overlap or touch, and more judgments are needed.
+// A difference that rounding could explain counts as none.
 pub type Verdict = better | worse | tied | undecided
 
 // Two versions' mean scores, and the verdict on those.

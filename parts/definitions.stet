@@ -14,7 +14,10 @@ spec fn points_for(metric: Metric, grades: [Grade?], unjudged_as: Int, relevant_
 }
 
 spec fn gain_for(grades: [Grade?], unjudged_as: Int) -> Int {
-  claim if unjudged_as >= 0 { result >= 0 }
+  claim if unjudged_as >= 0 {
+    0 <= grade_total(grades, unjudged_as) * least_discount <= result
+  }
+
   claim if unjudged_as <= max_grade {
     result <= grades.count(grade => grade != 0) * max_item_points
   }
@@ -24,11 +27,29 @@ spec fn gain_for(grades: [Grade?], unjudged_as: Int) -> Int {
   gain_for(grades[..last], unjudged_as) + (grades[last] else unjudged_as) * discount_for(last)
 }
 
-// The proofs only need a rank's discount to be a fixed number, from 0 to the full weight.
+// The proofs only need a rank's discount to be a fixed number in its range.
 spec fn discount_for(at: Int) -> Int {
-  claim 0 <= result <= full_weight
+  claim least_discount <= result <= full_weight
 
-  if 0 <= at <= Size.largest() and discount(at) returns _ { discount(at) } else { 0 }
+  if 0 <= at <= Size.largest() and discount(at) returns _ { discount(at) } else { least_discount }
+}
+
+// The points that are allowed for rounding in a metric's score for a list of grades.
+spec fn rounding_for(metric: Metric, grades: [Grade?], unjudged_as: Int) -> Int {
+  match metric {
+    :precision(_) => 0
+    :reciprocal_rank(_) => 1
+    :discounted_gain(_) => grade_total(grades, unjudged_as)
+  }
+}
+
+spec fn grade_total(grades: [Grade?], unjudged_as: Int) -> Int {
+  grades.sum(grade => grade else unjudged_as)
+}
+
+// Whether an allowance for rounding is tiny, next to its score or to a score of 1.
+spec fn is_slight(rounding: Int, points: Int, points_in_one: Int) -> Bool {
+  rounding * least_discount <= points + points_in_one
 }
 
 // The grade at each rank that's scored. It's none for an unjudged item, and 0 for a repeat.
@@ -99,32 +120,28 @@ spec fn Bounds.are_for(
   @low_points == points_for(metric, grades, 0, judgments.relevant_from)
     and @high_points == points_for(metric, grades, judgments.top_grade, judgments.relevant_from)
     and @points_in_one == if metric is :precision(depth) { depth } else { full_weight }
-    and @rounding_points == match metric {
-      :precision(_) => 0
-      :reciprocal_rank(_) => 1
-      :discounted_gain(_) => grades.size * judgments.top_grade
-    }
+    and @low_rounding == rounding_for(metric, grades, 0)
+    and @high_rounding == rounding_for(metric, grades, judgments.top_grade)
 }
 
 // Whether these are small enough to add up over all of the queries.
 spec fn Bounds.fit_one_query(self) -> Bool {
-  @high_points <= max_query_points
-    and @points_in_one <= max_query_points
-    and @rounding_points <= max_query_points
+  @high_points <= max_query_points and @points_in_one <= max_query_points
 }
 
 spec fn Bounds.are_mean_of(self, all: [Bounds]) -> Bool {
   @low_points == all.sum(bounds => bounds.low_points)
     and @high_points == all.sum(bounds => bounds.high_points)
     and @points_in_one == all.sum(bounds => bounds.points_in_one)
-    and @rounding_points == all.sum(bounds => bounds.rounding_points)
+    and @low_rounding == all.sum(bounds => bounds.low_rounding)
+    and @high_rounding == all.sum(bounds => bounds.high_rounding)
 }
 
+// Whether neither end has moved out, even with its allowance for rounding.
 spec fn Bounds.are_within(self, outer: Bounds) -> Bool {
   @points_in_one == outer.points_in_one
-    and @rounding_points == outer.rounding_points
-    and outer.low_points <= @low_points
-    and @high_points <= outer.high_points
+    and 0 <= @low_rounding - outer.low_rounding <= @low_points - outer.low_points
+    and 0 <= outer.high_rounding - @high_rounding <= outer.high_points - @high_points
 }
 
 spec fn Bounds.rose_from(self, earlier: Bounds) -> Bool {
@@ -156,14 +173,16 @@ spec fn unjudged_in(query: Str, ranking: [Text?], judgments: Judgments) -> Int {
 }
 
 spec fn Verdict.fits(self, baseline: Bounds, candidate: Bounds) -> Bool {
-  rounding = baseline.rounding_points + candidate.rounding_points
+  gain_rounding = candidate.low_rounding + baseline.high_rounding
+  loss_rounding = baseline.low_rounding + candidate.high_rounding
   least_gain = candidate.low_points - baseline.high_points
   most_gain = candidate.high_points - baseline.low_points
   match self {
-    :better => least_gain > rounding
-    :worse => most_gain < -rounding
-    :tied => least_gain == most_gain and -rounding <= most_gain <= rounding
-    :undecided => least_gain < most_gain and least_gain <= rounding and most_gain >= -rounding
+    :better => least_gain > gain_rounding
+    :worse => most_gain < -loss_rounding
+    :tied => least_gain == most_gain and -loss_rounding <= most_gain <= gain_rounding
+    :undecided =>
+      least_gain < most_gain and least_gain <= gain_rounding and most_gain >= -loss_rounding
   }
 }
 

@@ -5,7 +5,8 @@ spec fn is_no_higher(a: [Grade?], a_fill: Int, b: [Grade?], b_fill: Int) -> Bool
   a.size == b.size and every at in 0..a.size { (a[at] else a_fill) <= (b[at] else b_fill) }
 }
 
-// Raising grades never lowers a score. Every claim about bounds rests on this.
+// Raising grades never lowers a score, and adds no more to its allowance for rounding than to the
+// score. Every claim about bounds rests on this.
 proof fn higher_grades_score_higher(
   metric: Metric,
   a: [Grade?],
@@ -16,7 +17,9 @@ proof fn higher_grades_score_higher(
 ) {
   require is_no_higher(a, a_fill, b, b_fill)
 
-  claim points_for(metric, a, a_fill, relevant_from) <= points_for(metric, b, b_fill, relevant_from)
+  claim 0
+    <= rounding_for(metric, b, b_fill) - rounding_for(metric, a, a_fill)
+    <= points_for(metric, b, b_fill, relevant_from) - points_for(metric, a, a_fill, relevant_from)
 
   higher_grades_count_higher(a, a_fill, b, b_fill, relevant_from)
 
@@ -38,7 +41,9 @@ proof fn higher_grades_count_higher(a: [Grade?], a_fill: Int, b: [Grade?], b_fil
 proof fn higher_grades_gain_more(a: [Grade?], a_fill: Int, b: [Grade?], b_fill: Int) {
   require is_no_higher(a, a_fill, b, b_fill)
 
-  claim gain_for(a, a_fill) <= gain_for(b, b_fill)
+  claim 0
+    <= grade_total(b, b_fill) - grade_total(a, a_fill)
+    <= gain_for(b, b_fill) - gain_for(a, a_fill)
 
   if a.size > 0 {
     higher_grades_gain_more(a[..a.size - 1], a_fill, b[..b.size - 1], b_fill)
@@ -72,10 +77,13 @@ proof fn one_query_narrows(
 proof fn sums_narrow(before: [Bounds], after: [Bounds]) {
   require before.size == after.size, every at in 0..after.size { after[at].are_within(before[at]) }
 
-  claim before.sum(bounds => bounds.low_points) <= after.sum(bounds => bounds.low_points)
-  claim before.sum(bounds => bounds.high_points) >= after.sum(bounds => bounds.high_points)
   claim before.sum(bounds => bounds.points_in_one) == after.sum(bounds => bounds.points_in_one)
-  claim before.sum(bounds => bounds.rounding_points) == after.sum(bounds => bounds.rounding_points)
+  claim 0
+    <= after.sum(bounds => bounds.low_rounding) - before.sum(bounds => bounds.low_rounding)
+    <= after.sum(bounds => bounds.low_points) - before.sum(bounds => bounds.low_points)
+  claim 0
+    <= before.sum(bounds => bounds.high_rounding) - after.sum(bounds => bounds.high_rounding)
+    <= before.sum(bounds => bounds.high_points) - after.sum(bounds => bounds.high_points)
 
   if after.size > 0 {
     sums_narrow(before[..before.size - 1], after[..after.size - 1])
@@ -100,10 +108,16 @@ proof fn sums_fit(all: [Bounds]) {
   require every bounds in all { bounds.fit_one_query() }
 
   spec most = all.size * max_query_points
+  spec low = all.sum(bounds => bounds.low_points)
+  spec high = all.sum(bounds => bounds.high_points)
+  spec one = all.sum(bounds => bounds.points_in_one)
+  spec low_rounding = all.sum(bounds => bounds.low_rounding)
+  spec high_rounding = all.sum(bounds => bounds.high_rounding)
 
-  claim 0 <= all.sum(bounds => bounds.low_points) <= all.sum(bounds => bounds.high_points) <= most
-  claim all.size <= all.sum(bounds => bounds.points_in_one) <= most
-  claim 0 <= all.sum(bounds => bounds.rounding_points) <= most
+  claim 0 <= low <= high <= most
+  claim all.size <= one <= most
+  claim low_rounding >= 0 and is_slight(low_rounding, low, one)
+  claim high_rounding >= 0 and is_slight(high_rounding, high, one)
 
   if all.size > 0 { sums_fit(all[..all.size - 1]) }
 }

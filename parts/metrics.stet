@@ -16,6 +16,11 @@ const full_weight = 2_329_089_562_800
 
 type Weight = Int where 0 <= it <= full_weight
 
+// No list has 2^57 ranks, so a logarithmic weight is never less than this.
+const least_discount = full_weight / 57
+
+type Discount = Int where least_discount <= it <= full_weight
+
 pub fn Metric.depth(self) -> Depth {
   claim self == :precision(result)
     or self == :reciprocal_rank(result)
@@ -52,13 +57,15 @@ fn Metric.points(self, grades: [Grade?], unjudged_as: Grade, relevant_from: Grad
   }
 }
 
-// The most that rounded weights can move a score that has this many ranks. It doesn't depend on the
-// grades, so that a new judgment can't raise it and take back a verdict.
-fn Metric.rounding_points(self, ranks: Size, top_grade: Grade) -> i128 {
+// The most points that rounded weights can move that score, which is one for each weight in it. A
+// grade moves the score far more than it moves this, so a new judgment can't take back a verdict.
+fn Metric.rounding(self, grades: [Grade?], unjudged_as: Grade) -> i128 {
+  claim result == rounding_for(self, grades, unjudged_as)
+
   match self {
     :precision(_) => 0
     :reciprocal_rank(_) => 1
-    :discounted_gain(_) => i128(ranks) * top_grade
+    :discounted_gain(_) => grades.sum(grade => i128(grade else unjudged_as))
   }
 }
 
@@ -69,9 +76,9 @@ fn reciprocal(at: Size) -> Weight {
   full_weight / (at + 1)
 }
 
-fn discount(at: Size) -> Weight {
+fn discount(at: Size) -> Discount {
   weight = (F64(full_weight) / F64(at + 2).log2()).round()
-  weight.to_int(0, full_weight) else panic("the log2 of 2 or more is at least 1")
+  weight.to_int(least_discount, full_weight) else panic("the log2 of rank + 1 is from 1 to 57")
 }
 
 // Returns the grade at each rank that's scored, or none where the item is unjudged. A repeat
@@ -93,6 +100,7 @@ fn Metric.bounds(self, grades: [Grade?], judgments: Judgments) -> Bounds {
     low_points: @points(grades, 0, judgments.relevant_from),
     high_points: @points(grades, judgments.top_grade, judgments.relevant_from),
     points_in_one: @points_in_one(),
-    rounding_points: @rounding_points(grades.size, judgments.top_grade),
+    low_rounding: @rounding(grades, 0),
+    high_rounding: @rounding(grades, judgments.top_grade),
   }
 }
