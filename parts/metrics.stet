@@ -88,8 +88,11 @@ fn Metric.grades(self, query: Str, ranking: Ranking, judgments: Judgments) -> Li
 
   claim result == grades_for(self, query, ranking, judgments)
 
+  // The query is looked up just once, since it may be as long as a document.
+  graded = judgments.grades.get(query)
   ranking.first_items(@depth()).map(slot => {
-    if slot is some(item) { judgments.grade(query, item) } else { 0 }
+    item = slot else return 0
+    try (try graded).get(item)
   })
 }
 
