@@ -74,6 +74,7 @@ Scores are added up in whole numbers, so the order of the queries can't affect t
 - An item is unjudged until you give it a grade. Adding a judgment changes no other, and is refused only if it's off the scale or contradicts an earlier one.
 - `Results.add` puts a new query after the earlier ones, and the answers list the queries in that order.
 - Each query's bounds are its scores with the unjudged items at 0 and at the top grade, and a repeated result earns credit only where it first appears. The mean's bounds are the mean of those.
+- An unjudged item in the ranks that are scored always leaves its query's score open. For reciprocal rank, that's if no relevant item is above it, and only in the first million ranks.
 - More judgments never widen the bounds, for any metric, query or mean. So however the rest get graded, the score ends up within them.
 - `is_exact()` is true just when the two bounds are the same, and no later judgment moves such a score.
 - A version or a query is called better or worse exactly when the bounds are apart by more than the allowance for rounding, and so never when they overlap or touch. It always is when they're apart by more than a ten-billionth of the upper one's low bound (or of 1, if that's more).

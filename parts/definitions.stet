@@ -86,6 +86,28 @@ spec fn is_worth_grading(
     and stake_for(metric, rank - 1, low, judgments.top_grade) > 0
 }
 
+// Whether this position is scored, and holds an unjudged item. For reciprocal rank, no item above
+// it may be relevant, and it has to be in the first million, where no two ranks round to one
+// weight.
+spec fn could_count(
+  at: Int,
+  metric: Metric,
+  query: Str,
+  ranking: Ranking,
+  judgments: Judgments,
+) -> Bool {
+  0 <= at < min(ranking.size, metric.depth())
+    and ranking[at] is some(item)
+    and judgments.grade(query, item) is none
+    and if metric is :reciprocal_rank(_) {
+      at < 1_000_000 and every slot in ranking[..at] {
+        if slot is some(above) {
+          (judgments.grade(query, above) else 0) < judgments.relevant_from
+        }
+      }
+    }
+}
+
 // Whether each of this query's gaps is worth grading for at least one of the two versions.
 spec fn QueryComparison.asks_what_matters(
   self,

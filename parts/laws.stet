@@ -1,6 +1,34 @@
 // Rules about several calls. Each function makes the real calls, and is only here to be proved.
 part of relevance
 
+// An unjudged item is never taken for an irrelevant one: where it could count, the score is open.
+fn unjudged_items_leave_scores_open(
+  results: Results,
+  judgments: Judgments,
+  metric: Metric,
+) -> Evaluation {
+  claim if succeeds {
+    result.queries.size == results.rankings.size and every at, row in result.queries {
+      ranking = results.rankings.value_at(at)
+      every position in 0..ranking.size {
+        if could_count(position, metric, row.query, ranking, judgments) { not row.score.is_exact() }
+      }
+    }
+  }
+
+  evaluation = evaluate(results, judgments, metric)
+  prove every at, row in evaluation.queries {
+    ranking = results.rankings.value_at(at)
+    every position in 0..ranking.size {
+      if could_count(position, metric, row.query, ranking, judgments) { not row.score.is_exact() }
+    }
+  } by {
+    one_query_is_open(row.score, metric, row.query, results.rankings.value_at(at), judgments)
+  }
+
+  evaluation
+}
+
 // More judgments never widen the bounds of any metric, for a query or for the mean. If `later`
 // grades every item, this says that the true score is within the earlier bounds.
 fn judging_only_narrows(

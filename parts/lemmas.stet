@@ -169,6 +169,51 @@ proof fn one_grade_gains(grades: [Grade?], at: Int, top: Grade) {
   if at < last { one_grade_gains(grades[..last], at, top) }
 }
 
+proof fn one_query_is_open(
+  score: Bounds,
+  metric: Metric,
+  query: Str,
+  ranking: Ranking,
+  judgments: Judgments,
+) {
+  require score.are_for(metric, query, ranking, judgments)
+
+  claim every at in 0..ranking.size {
+    if could_count(at, metric, query, ranking, judgments) { not score.is_exact() }
+  } by {
+    grades = grades_for(metric, query, ranking, judgments)
+    top = judgments.top_grade
+    from = judgments.relevant_from
+    something_is_at_stake(metric, grades, at, top, from)
+    top_grade_wins_the_stake(metric, grades, at, top, from)
+    higher_grades_score_higher(metric, grades.with_item_at(at, top), 0, grades, top, from)
+  }
+}
+
+proof fn something_is_at_stake(metric: Metric, grades: [Grade?], at: Int, top: Grade, from: Int) {
+  require 0 <= at < grades.size, grades[at] is none, 1 <= from <= top
+  require if metric is :reciprocal_rank(_) {
+    at < 1_000_000 and every above in 0..at { (grades[above] else 0) < from }
+  }
+
+  claim stake_for(metric, at, points_for(metric, grades, 0, from), top) > 0
+
+  if metric is :reciprocal_rank(_)
+      and grades.find_where(grade => (grade else 0) >= from) is some(first) {
+    reciprocals_differ(at + 1, first + 1)
+  }
+}
+
+proof fn reciprocals_differ(rank: Int, lower: Int) {
+  require 1 <= rank <= 1_000_000, rank < lower
+
+  claim full_weight / rank > full_weight / lower
+
+  prove full_weight / (rank + 1) >= full_weight / lower
+  prove full_weight / (rank + 1) >= rank
+  prove (full_weight / (rank + 1) + 1) * rank <= full_weight
+}
+
 proof fn one_query_rises(
   before: Bounds,
   after: Bounds,

@@ -44,6 +44,15 @@ test "reciprocal rank is open only if an unjudged item is above the first releva
   expect score("bad good new", :reciprocal_rank(10)) == "0.500"
 }
 
+test "an unjudged item at rank 1,000,000 leaves reciprocal rank open" {
+  var results = Results.new()
+  results.add("q", List.filled(999_999, "bad") + ["new", "good"])
+  judgments = judgments_of([("q", "bad", 0), ("q", "good", 2)])
+  evaluation = evaluate(results, judgments, :reciprocal_rank(Int.max_value()))
+  expect evaluation.mean.low() < evaluation.mean.high()
+  expect evaluation.grade_next(9).map(it => it.item) == ["new"]
+}
+
 test "discounted gain rewards good items near the top" {
   expect score("best good fair", :discounted_gain(3)) == "4.762"  // 3 + 2 / 1.585 + 1 / 2
   expect score("fair good best", :discounted_gain(3)) == "3.762"
