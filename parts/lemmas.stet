@@ -197,21 +197,6 @@ proof fn something_is_at_stake(metric: Metric, grades: [Grade?], at: Int, top: G
   }
 
   claim stake_for(metric, at, points_for(metric, grades, 0, from), top) > 0
-
-  if metric is :reciprocal_rank(_)
-      and grades.find_where(grade => (grade else 0) >= from) is some(first) {
-    reciprocals_differ(at + 1, first + 1)
-  }
-}
-
-proof fn reciprocals_differ(rank: Int, lower: Int) {
-  require 1 <= rank <= 1_000_000, rank < lower
-
-  claim full_weight / rank > full_weight / lower
-
-  prove full_weight / (rank + 1) >= full_weight / lower
-  prove full_weight / (rank + 1) >= rank
-  prove (full_weight / (rank + 1) + 1) * rank <= full_weight
 }
 
 proof fn one_query_rises(
