@@ -242,3 +242,54 @@ test "on any scale and at any rank, grading what's suggested settles a compariso
     expect_settled(baseline, candidate, study.judgments(), complete, metric)
   }
 }
+
+// What an unjudged item adds at this rank if it gets the grade 3, and no other item is relevant.
+table worth(metric: Metric, rank: Int) -> F64 {
+  :precision(depth)   | _ => 1.0 / F64(depth)
+  :reciprocal_rank(_) | _ => 1.0 / F64(rank)
+  :discounted_gain(_) | _ => 3.0 / F64(rank + 1).log2()
+}
+
+// Expects each unjudged item of these rankings once, with what it's worth to all of them.
+fn expect_all_suggested(
+  suggestions: [Suggestion],
+  rankings: [List<Text>],
+  judgments: Judgments,
+  metric: Metric,
+) {
+  var impacts = Map<Text, F64>()
+  for ranking in rankings {
+    for at, item in ranking {
+      if judgments.grade("q", item) is none {
+        impacts.get_or_insert(item, 0.0) += worth(metric, at + 1)
+      }
+    }
+  }
+
+  expect suggestions.map(it => it.item).sorted() == impacts.keys().sorted()
+  expect suggestions.all(it => is_close(it.impact, impacts[it.item]))
+  expect suggestions.map(it => -it.impact).is_sorted()
+}
+
+// The generated cases have only five items for each query.
+test "no item of a long ranking is left out of the suggestions" {
+  depth = 3000
+  metric: Metric = each(:precision(depth), :reciprocal_rank(depth), :discounted_gain(depth))
+
+  // The versions share half of their items, and every tenth item is known to be irrelevant.
+  before = List.filled_by(depth, n => "item {n}")
+  after = List.filled_by(depth, n => "item {depth / 2 + n}").reversed()
+  var baseline = Results.new(), candidate = Results.new(), judgments = Judgments.new(3)
+  baseline.add("q", before)
+  candidate.add("q", after)
+  for n in 0..2 * depth by 10 { judgments.add("q", "item {n}", 0) }
+
+  evaluation = evaluate(baseline, judgments, metric)
+  expect_all_suggested(evaluation.grade_next(2 * depth), [before], judgments, metric)
+
+  comparison = compare(baseline, candidate, judgments, metric)
+  suggestions = comparison.grade_next(2 * depth)
+  expect_all_suggested(suggestions, [before, after], judgments, metric)
+  expect comparison.grade_next(10) == suggestions[..10]
+  expect comparison.queries[0].grade_next(2 * depth) == suggestions
+}
