@@ -26,6 +26,11 @@ test "an unjudged item leaves precision open, and an irrelevant one doesn't" {
   expect score("good bad new", :precision(2)) == "0.500"
 }
 
+test "an open score prints as a range, however narrow it is" {
+  expect score("new", :precision(10_000)) == "0.000 to 0.000"
+  expect score("bad", :precision(10_000)) == "0.000"
+}
+
 test "a repeat keeps its rank and adds nothing to precision" {
   expect score("good good best", :precision(2)) == "0.500"
   expect score("new new", :precision(2)) == "0.000 to 0.500"
