@@ -1,7 +1,7 @@
 # relevance
 A Stet package that tells you whether a change to a search feature made it better. Give it each version's ranked results, and grades for some of the items. Where items are unjudged, a score is a range and not a guess, and the package suggests which ones to grade next.
 
-Add it to a program with `stet add PATH/TO/THIS/FOLDER search/relevance`. That takes about half a minute, since it checks the proofs that no index or sum can fail.
+Add it to a program with `stet add PATH/TO/THIS/FOLDER search/relevance`. That takes about a minute, since it checks the proofs that no index or sum can fail.
 
 ```stet
 import search/relevance { Judgments, Results, compare }
@@ -88,7 +88,7 @@ Scores are added up in whole numbers, so the order of the queries can't affect t
 These are about calls that return, and about the whole numbers inside a `Bounds`. `low()` and `high()` are proved to divide the right ones, but how those floats round and print is only tested, and so are the logarithmic weights and that the allowance for rounding is large enough.
 
 ## What's checked at run time
-- A scale or a depth that's out of range is the caller's bug, and panics.
+- A scale or a depth that's out of range, or a negative n, is the caller's bug, and panics.
 - The package has one call of `panic`, which `stet add` reports. It checks that a rank's logarithmic weight is from 1/57 to 1, since the prover can't follow `log2`. Only a wrong `log2` could reach it, and the proofs about discounted gain suppose that it isn't reached.
 
 ## What's only tested
@@ -96,4 +96,5 @@ These are about calls that return, and about the whole numbers inside a `Bounds`
 - They also agree with a second model, on generated cases with any scale, up to 9 queries and ranks down to 100. It checks the lists of queries and of suggestions too.
 - The logarithmic weights are within about half a point of a logarithm that's worked out in whole numbers, where 2.3 trillion points make a score of 1.
 - Every item that can move a score is suggested, once, with the right impact and in the right order. Following the suggestions ends in the verdict that grading everything would give.
-- test/large.stet compares a million results for each version. With ten million each, nine tenths of them unjudged, a comparison took about 2 seconds, its suggestions up to 2 more, and the program 2 GB.
+- A long query or item isn't read again for each result or query.
+- test/large.stet compares a million results for each version. With ten million each, nine tenths of them unjudged, a comparison took up to 3 seconds, its suggestions up to 2 more, and the program 2 GB.
