@@ -34,3 +34,55 @@ fn main() {
   Console.print("{compare(results, results, Judgments.new(3), :precision(page_size(9))).verdict}")
 }
 END
+
+expect_proved "a program that relies on a claim of each call" <<'END'
+must only panic explicitly
+
+import search/relevance { Bounds, Judgments, Metric, Results, compare, evaluate }
+
+fn keeps_a_grade(query: Str, item: Str) -> Bool {
+  claim succeeds and result
+
+  var judgments = Judgments.new(3)
+  judgments.add(query, item, 2)
+  judgments.grade(query, item) == 2
+}
+
+fn is_one_number(bounds: Bounds) -> Bool {
+  claim if result { identical(bounds.low(), bounds.high()) }
+
+  bounds.is_exact()
+}
+
+fn evaluates(query: Str, items: [Text], judgments: Judgments, metric: Metric) -> Bool {
+  claim succeeds and result
+
+  var results = Results.new()
+  results.add(query, items)
+  evaluation = evaluate(results, judgments, metric)
+  next = evaluation.grade_next(5)
+  evaluation.queries.size == 1
+    and evaluation.weakest_queries(5).size <= 5
+    and (is_one_number(evaluation.mean) or not next.is_empty())
+    and next.all(it => judgments.grade(it.query, it.item) is none)
+}
+
+fn compares(baseline: Results, candidate: Results, judgments: Judgments, metric: Metric) -> Bool {
+  claim if succeeds { result }
+
+  comparison = compare(baseline, candidate, judgments, metric)
+  next = comparison.grade_next(5)
+  next.is_empty() == (comparison.verdict is not :undecided)
+    and next.all(it => judgments.grade(it.query, it.item) is none)
+    and comparison.gains(5).all(row => row.verdict is :better)
+    and comparison.losses(5).all(row => row.verdict is :worse)
+    and comparison.open_queries(5).all(row => row.verdict is :undecided)
+    and (comparison.queries.first()?.grade_next(5).size else 0) <= 5
+}
+
+fn main() {
+  judgments = Judgments.new(3)
+  Console.print("{keeps_a_grade("tea", "mug")} {evaluates("tea", [], judgments, :precision(1))}")
+  Console.print("{compares(Results.new(), Results.new(), judgments, :precision(1))}")
+}
+END
