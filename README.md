@@ -97,4 +97,5 @@ These are about calls that return, and about the whole numbers inside a `Bounds`
 - The logarithmic weights are within about half a point of a logarithm that's worked out in whole numbers, where 2.3 trillion points make a score of 1.
 - Every item that can move a score is suggested, once, with the right impact and in the right order. Following the suggestions ends in the verdict that grading everything would give.
 - A long query or item isn't read again for each result or query.
+- A program that adds the package can prove claims of its own, including ones that rest on those above. slow/importer.sh tries two such programs.
 - test/large.stet compares a million results for each version. With ten million each, nine tenths of them unjudged, a comparison took up to 3 seconds, its suggestions up to 2 more, and the program 2 GB.

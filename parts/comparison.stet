@@ -69,9 +69,27 @@ pub fn compare(
   if candidate.query_not_in(baseline) is some(query) { fail :not_in_baseline(query) }
   if baseline.rankings.is_empty() { fail :no_queries }
 
-  queries = baseline.rankings.map((query, ranking) => {
-    compare_query(query, ranking, candidate.rankings[query], judgments, metric)
-  })
+  // With `map`, an importer can't prove what `compare_query` requires. See slow/importer.sh.
+  var queries = List<QueryComparison>()
+  for at in 0..baseline.rankings.size {
+    invariant queries.size == at
+    invariant every earlier, row in queries { row.query == baseline.rankings.key_at(earlier) }
+    invariant every row in queries {
+      row.baseline.fit_one_query() and row.candidate.fit_one_query()
+    }
+
+    invariant every earlier, row in queries {
+      ranking = baseline.rankings.value_at(earlier)
+      candidate.rankings.get(row.query) is some(other)
+        and row.baseline.are_for(metric, row.query, ranking, judgments)
+        and row.candidate.are_for(metric, row.query, other, judgments)
+        and row.asks_what_matters(metric, ranking, other, judgments)
+    }
+
+    query = baseline.rankings.key_at(at)
+    ranking = baseline.rankings.value_at(at)
+    queries.push(compare_query(query, ranking, candidate.rankings[query], judgments, metric))
+  }
 
   before = mean_of(queries.map(row => row.baseline))
   after = mean_of(queries.map(row => row.candidate))

@@ -55,8 +55,14 @@ spec fn is_slight(rounding: Int, points: Int, points_in_one: Int) -> Bool {
 // The grade at each rank that's scored. It's none for an unjudged item, and 0 for a repeat.
 spec fn grades_for(metric: Metric, query: Str, ranking: Ranking, judgments: Judgments) -> [Grade?] {
   ranking[..min(ranking.size, metric.depth())].map(slot => {
-    if slot is some(item) { judgments.grade(query, item) } else { some(0) }
+    if slot is some(item) { grade_for(judgments, query, item) } else { some(0) }
   })
+}
+
+// An importer's proofs don't suppose that a call of `Judgments.grade` in that closure returns.
+spec fn grade_for(judgments: Judgments, query: Str, item: Str) -> Grade? {
+  graded = try judgments.grades.get(query)
+  try graded.get(item)
 }
 
 // The points that an unjudged item would add to a query's low bound, if it got the top grade.

@@ -38,7 +38,27 @@ pub fn evaluate(results: Results, judgments: Judgments, metric: Metric) -> Evalu
 
   if results.rankings.is_empty() { fail :no_queries }
 
-  queries = results.rankings.map((query, ranking) => score_query(query, ranking, judgments, metric))
+  // With `map`, an importer can't prove what `score_query` requires. See slow/importer.sh.
+  var queries = List<QueryScore>()
+  for at in 0..results.rankings.size {
+    invariant queries.size == at
+    invariant every earlier, row in queries {
+      row.query == results.rankings.key_at(earlier)
+        and row.score.are_for(metric, row.query, results.rankings.value_at(earlier), judgments)
+    }
+
+    invariant every row in queries { row.score.fit_one_query() }
+    invariant every earlier, row in queries {
+      ranking = results.rankings.value_at(earlier)
+      every gap in row.gaps {
+        is_worth_grading(gap.item, gap.rank, metric, row.query, ranking, judgments)
+      }
+    }
+
+    query = results.rankings.key_at(at)
+    queries.push(score_query(query, results.rankings.value_at(at), judgments, metric))
+  }
+
   Evaluation { mean: mean_of(queries.map(row => row.score)), queries }
 }
 
