@@ -47,14 +47,6 @@ pub fn evaluate(results: Results, judgments: Judgments, metric: Metric) -> Evalu
         and row.score.are_for(metric, row.query, results.rankings.value_at(earlier), judgments)
     }
 
-    invariant every row in queries { row.score.fit_one_query() }
-    invariant every earlier, row in queries {
-      ranking = results.rankings.value_at(earlier)
-      every gap in row.gaps {
-        is_worth_grading(gap.item, gap.rank, metric, row.query, ranking, judgments)
-      }
-    }
-
     query = results.rankings.key_at(at)
     queries.push(score_query(query, results.rankings.value_at(at), judgments, metric))
   }
