@@ -1,13 +1,7 @@
 # Notes
 
 ## Open questions
-- **Should an unjudged item that both versions return cancel out?** It adds the same to both scores if it's at the same rank, so a verdict could sometimes be given without it. SPEC.md allows "certainly better" only when the bounds don't overlap, so it doesn't cancel. Two identical versions are therefore undecided until their results are graded, and shared items are suggested early, since they narrow both versions' bounds.
-- **Does a repeat keep its rank?** Here it does, and earns nothing, as it wastes a place on the page that a person sees. The items below it don't move up.
-- **Is discounted gain normalized?** Here it isn't (it's DCG, and not nDCG). The ideal ranking depends on the grades of items that no version returned, which nobody knows.
-- **Should the order of a list allow for rounding, as a verdict does?** Here it doesn't. Lists go by the numbers that they report, so two entries that are equal only before rounding aren't a tie. For discounted gain, an item at rank 8 in both versions is suggested before one at rank 2 in just one, as its impact is larger in the 12th place. Allowing for that would make a list's numbers go out of order.
-- **Should a gain in the 11th digit of a mean count?** Here it may not. Each version has its own allowance for rounding, so ranks that have the same grade in both don't cancel out. With 10,000 queries of 1,000 good results each, one swap at the last rank leaves the means tied, though `gains` lists that query. Comparing the versions rank by rank would settle it, but a verdict would then rest on more than the two bounds.
-- **Should bounds print with more places?** Here they have three, so two that are apart may look the same. With 1,000 queries and `:precision(10)`, one more relevant result gives "better: was 0.100, now 0.100". `low()` and `high()` have every digit, and an open score always prints as a range.
-- **Does reciprocal rank have to tell ranks past 1.5 million apart?** Here it doesn't, as neighbors from rank 1,526,174 on can round to the same weight. An unjudged item there that can't move the rounded score isn't suggested, and leaves the score exact, which bends rule 1 in the 13th place. The alternative is to refuse such a depth, which would also refuse a caller who means "all ranks".
+- **May a sign be positive or negative where the verdict is tied?** Here it may, for a real change in about the 11th digit of discounted gain, though the ticket "Bound the change itself" says that they agree. Its rules can't all hold there. Say that the top grade is 1,000,000, an item with grade 1 moves from rank 60 to 59, and a second query has the same 1,000 unjudged results in both versions. The verdict ends up better if those all get 0, and tied if they all get the top grade, since its allowance for rounding grows with the scores. By rule 10 the sign is known without them, and by rule 8 it then stays, so it can't agree with both. It's positive, which is the truth. Having it follow a tied verdict would break rule 8, and having the verdict follow it would change an answer that callers already get.
 
 ## Rules that must always hold
 1. An item that nobody has judged is never taken for an irrelevant one.
@@ -17,6 +11,9 @@
 5. A version is called certainly better only when the bounds don't overlap, and no later judgment overturns that.
 6. I'm only asked to grade items that are unjudged and can move a score, and grading what I'm asked to always settles the comparison.
 7. Rounding never hides a real change: bounds that are apart by more than a ten-billionth of the score (or of 1, if that's more) always get a verdict of better or worse.
+8. However the unjudged items get graded, the change ends up within the ends that I was given. Adding a judgment never widens them, and never alters a known sign.
+9. The change is no wider than it has to be: some grading reaches each end.
+10. Grading what's suggested for the change always settles its sign, and I'm never asked there about a query whose results are the same in both versions.
 
 ## Other rules
 - Queries and items are matched by their exact text, with no trimming or change of case.
@@ -27,3 +24,11 @@
 - Among suggestions of equal impact, the higher rank comes first, then the earlier query, and then the item that the baseline has at that rank. Queries of equal importance keep the order that they were added in, which in a comparison is the baseline's.
 - Each suggestion's impact is worked out as if it alone were graded. For reciprocal rank, one grade can make the other suggestions for its query needless.
 - Weakest queries go by their high bound, and then by their low one.
+- An unjudged item that both versions return cancels out only in the change. Two identical versions have the sign zero at once, but their verdict is undecided until their results are graded.
+- A sign agrees with any verdict of better, worse or tied, apart from the open question above. Its allowance for rounding is a verdict's, except that in discounted gain an item at the same rank in both versions adds nothing to it.
+- A change's `low()` and `high()` keep any rounding, so one whose sign is zero may be off 0 in the last places.
+- A comparison's suggestions for the change include items of queries whose own sign is known, since those still narrow the mean.
+- Lists go by their rounded numbers, so two entries that are equal only before rounding aren't a tie.
+- A gain in about the 11th digit of a mean may be called tied, though `gains` lists the query.
+- A version's bounds print with three places, so two that are apart may look the same.
+- Reciprocal rank doesn't tell neighboring ranks apart from rank 1,526,174 on. An unjudged item there that can't move the rounded score isn't suggested, and leaves the score exact.
