@@ -7,11 +7,14 @@ part of relevance
 // A difference that rounding could explain counts as none.
 pub type Verdict = better | worse | tied | undecided
 
-// Two versions' mean scores, and the verdict on those.
+type Version = baseline | candidate
+
+// Two versions' mean scores, the verdict on those, and the change from one to the other.
 pub type Comparison {
   pub readonly verdict: Verdict,
   pub readonly baseline: Bounds,
   pub readonly candidate: Bounds,
+  pub readonly change: Change,
   // In the order that they were added to the baseline.
   pub readonly queries: List<QueryComparison>,
 }
@@ -26,6 +29,7 @@ pub type QueryComparison {
   pub readonly verdict: Verdict,
   pub readonly baseline: Bounds,
   pub readonly candidate: Bounds,
+  pub readonly change: Change,
   gaps: List<Gap>,
 }
   claim @verdict.fits(@baseline, @candidate)
@@ -97,7 +101,13 @@ pub fn compare(
   // A mean that isn't exact has a query that isn't, which has something to suggest.
   proof exact_sums(queries.map(row => row.baseline))
   proof exact_sums(queries.map(row => row.candidate))
-  Comparison { verdict: Verdict.of(before, after), baseline: before, candidate: after, queries }
+  Comparison {
+    verdict: Verdict.of(before, after),
+    baseline: before,
+    candidate: after,
+    change: mean_change(queries.map(row => row.change)),
+    queries,
+  }
 }
 
 fn compare_query(
@@ -117,12 +127,14 @@ fn compare_query(
 
   baseline = score_query(query, before, judgments, metric)
   candidate = score_query(query, after, judgments, metric)
+  gaps = merge_gaps(baseline.gaps, candidate.gaps)
   QueryComparison {
     query: baseline.query,
     verdict: Verdict.of(baseline.score, candidate.score),
     baseline: baseline.score,
     candidate: candidate.score,
-    gaps: merge_gaps(baseline.gaps, candidate.gaps),
+    change: metric.change(baseline.score, candidate.score, gaps),
+    gaps,
   }
 }
 

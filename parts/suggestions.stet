@@ -13,8 +13,28 @@ pub data Suggestion {
 }
 
 // An unjudged item whose grade could narrow a query's bounds, by up to this many points.
-type Gap { item: Text, rank: Int, points: Int }
+type Gap {
+  item: Text,
+  rank: Int,
+  points: Int,
+  // Once two versions' gaps are merged, this many of the points are the candidate's.
+  candidate_points: Int = 0,
+}
   claim @points > 0
+  claim 0 <= @candidate_points <= @points
+
+// What this item alone would add to one version's score, if it got the top grade.
+fn Gap.stake(self, version: Version) -> Int {
+  match version {
+    :baseline => @points - @candidate_points
+    :candidate => @candidate_points
+  }
+}
+
+fn Gap.rival_stake(self, version: Version) -> Int { @points - @stake(version) }
+
+// How much more it would add to this version's score than to the other's, if any.
+fn Gap.lead(self, version: Version) -> Int { max(@stake(version) - @rival_stake(version), 0) }
 
 // Suggests at most `count` items, starting with the one that could narrow the mean's bounds most.
 pub fn Evaluation.grade_next(self, count: Size) -> List<Suggestion> {
@@ -125,9 +145,10 @@ fn merge_gaps(baseline: [Gap], candidate: [Gap]) -> List<Gap> {
   for gap in candidate {
     if positions.get(gap.item) is some(at) {
       merged[at].points = baseline[at].points + gap.points
+      merged[at].candidate_points = gap.points
       merged[at].rank = min(merged[at].rank, gap.rank)
     } else {
-      merged.push(gap)
+      merged.push(Gap { ..gap, candidate_points: gap.points })
     }
   }
 

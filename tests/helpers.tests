@@ -1,4 +1,4 @@
-import relevance { Judgments, Results }
+import relevance { Comparison, Judgments, Metric, Results, compare }
 
 // Takes each query with its items as words, as in ("tea", "mug pot").
 pub fn results_of(rows: [(Str, Str)]) -> Results {
@@ -12,4 +12,15 @@ pub fn judgments_of(rows: [(Str, Str, Int)], relevant_from: Int = 1) -> Judgment
   var judgments = Judgments.new(3, relevant_from)
   for (query, item, grade) in rows { judgments.add(query, item, grade) }
   judgments
+}
+
+// Compares two versions' items for the one query "q", given some items' grades.
+pub fn compare_one(
+  baseline: Str,
+  candidate: Str,
+  grades: [(Str, Int)],
+  metric: Metric,
+) -> Comparison {
+  judgments = judgments_of(grades.map(((item, grade)) => ("q", item, grade)))
+  compare(results_of([("q", baseline)]), results_of([("q", candidate)]), judgments, metric)
 }

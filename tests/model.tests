@@ -50,6 +50,16 @@ pub fn World.extremes(self, items: [Item], grades: [Level?; 5], metric: Metric) 
   (lowest, highest)
 }
 
+// The same for the candidate's score minus the baseline's.
+pub fn World.change_extremes(self, case: Case, metric: Metric) -> (F64, F64) {
+  changes = completions(case.grades).map(full => {
+    plain_score(case.candidate, full, metric, @relevant_from)
+      - plain_score(case.baseline, full, metric, @relevant_from)
+  })
+
+  (changes.min() else never, changes.max() else never)
+}
+
 fn completions(grades: [Level?]) -> List<List<Int>> {
   var all: List<List<Int>> = [[]]
   for grade in grades {

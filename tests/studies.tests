@@ -221,3 +221,26 @@ pub fn Study.points(self, ranking: [Item?], grades: [Int?], metric: Metric) -> P
 }
 
 pub fn Points.width(self) -> i128 { @high - @low }
+
+// Every way to give each unjudged item that's returned either the grade 0 or the top grade.
+fn Study.extreme_gradings(self, query: Query) -> List<List<Int?>> {
+  var all: List<List<Int?>> = [[]]
+  for item in Item.all {
+    grade = query.grades[Int(item)]
+    is_open = grade is none and (query.baseline.has(item) or query.candidate.has(item))
+    choices: List<Int?> = if is_open { [0, Int(@top_grade)] } else { [grade] }
+    all = all.flat_map(start => choices.map(choice => start + [choice]))
+  }
+
+  all
+}
+
+// The least and the most that the candidate's points can be above the baseline's.
+pub fn Study.change(self, query: Query, metric: Metric) -> Points {
+  changes = @extreme_gradings(query).map(grades => {
+    rounded_score(@credits(query.candidate, grades, 0, metric), metric)
+      - rounded_score(@credits(query.baseline, grades, 0, metric), metric)
+  })
+
+  Points { low: changes.min() else never, high: changes.max() else never }
+}
