@@ -4,8 +4,25 @@ part of relevance
 
 // The candidate's score minus the baseline's. Its ends are the least and the most that any grading
 // of the unjudged items would give. They're in points, as those of a `Bounds` are.
-pub type Change { low_points: i128, high_points: i128, points_in_one: i128 }
-  where low_points <= high_points and points_in_one >= 1
+pub type Change {
+  low_points: i128,
+  high_points: i128,
+  points_in_one: i128,
+  // The most points that rounding the ranks' weights can have moved each end.
+  low_rounding: i128,
+  high_rounding: i128,
+}
+  where low_points <= high_points
+    and points_in_one >= 1
+    and low_rounding >= 0
+    and high_rounding >= 0
+
+// Which way the score moved.
+// - `positive` and `negative` hold however the unjudged items get graded.
+// - `zero` means that the change is exact, and is neither of those.
+// - `unknown` means that its range includes or touches zero, and more judgments are needed.
+// An end that rounding could explain counts as zero.
+pub type Sign = positive | negative | zero | unknown
 
 pub fn Change.low(self) -> F64 {
   claim identical(result, score_for(@low_points, @points_in_one))
@@ -27,14 +44,30 @@ pub fn Change.is_exact(self) -> Bool {
   @low_points == @high_points
 }
 
+pub fn Change.sign(self) -> Sign {
+  if @low_points > @low_rounding { return :positive }
+  if @high_points < -@high_rounding { return :negative }
+  if @is_exact() { :zero } else { :unknown }
+}
+
 // Bounds one query's change, given both versions' bounds and their merged gaps.
-fn Metric.change(self, baseline: Bounds, candidate: Bounds, gaps: [Gap]) -> Change {
+fn Metric.change(
+  self,
+  baseline: Bounds,
+  candidate: Bounds,
+  gaps: [Gap],
+  shared_rounding: i128,
+  top_grade: Grade,
+) -> Change {
   // This is the change if every unjudged item is irrelevant.
   judged = candidate.low_points - baseline.low_points
+  rounding = baseline.low_rounding + candidate.low_rounding - 2 * shared_rounding
   Change {
     low_points: judged - @most_lead(gaps, :baseline),
     high_points: judged + @most_lead(gaps, :candidate),
     points_in_one: baseline.points_in_one,
+    low_rounding: rounding + @lead_rounding(gaps, :baseline, top_grade),
+    high_rounding: rounding + @lead_rounding(gaps, :candidate, top_grade),
   }
 }
 
@@ -52,11 +85,46 @@ fn Metric.most_lead(self, gaps: [Gap], version: Version) -> i128 {
   most
 }
 
+// The most points that rounded weights can move that lead, counted as `rounding` does for a score.
+fn Metric.lead_rounding(self, gaps: [Gap], version: Version, top_grade: Grade) -> i128 {
+  if self is not :discounted_gain(_) { return 0 }
+
+  var total: i128 = 0
+  for gap in gaps {
+    if gap.lead(version) > 0 {
+      total += if gap.rival_stake(version) > 0 { 2 * top_grade } else { top_grade }
+    }
+  }
+
+  total
+}
+
+// The part of each version's allowance for rounding that's for judged items with the same rank in
+// both. It cancels out, and if it were kept then grading an unchanged query could alter a sign.
+fn Metric.shared_rounding(
+  self,
+  query: Str,
+  before: Ranking,
+  after: Ranking,
+  judgments: Judgments,
+) -> i128 {
+  if self is not :discounted_gain(_) { return 0 }
+
+  var total: i128 = 0
+  for at, grade in @grades(query, before, judgments) {
+    if grade is some(known) and at < after.size and after[at] == before[at] { total += known }
+  }
+
+  total
+}
+
 // Averages the changes of queries that were scored by the same metric.
 fn mean_change(all: [Change]) -> Change {
   Change {
     low_points: all.sum(change => change.low_points),
     high_points: all.sum(change => change.high_points),
     points_in_one: all.sum(change => change.points_in_one),
+    low_rounding: all.sum(change => change.low_rounding),
+    high_rounding: all.sum(change => change.high_rounding),
   }
 }

@@ -128,12 +128,13 @@ fn compare_query(
   baseline = score_query(query, before, judgments, metric)
   candidate = score_query(query, after, judgments, metric)
   gaps = merge_gaps(baseline.gaps, candidate.gaps)
+  shared = metric.shared_rounding(query, before, after, judgments)
   QueryComparison {
     query: baseline.query,
     verdict: Verdict.of(baseline.score, candidate.score),
     baseline: baseline.score,
     candidate: candidate.score,
-    change: metric.change(baseline.score, candidate.score, gaps),
+    change: metric.change(baseline.score, candidate.score, gaps, shared, judgments.top_grade),
     gaps,
   }
 }

@@ -1,5 +1,5 @@
 import relevance { Bounds, Judgments, Metric, Results, Verdict, compare, evaluate }
-import ./helpers { judgments_of, results_of }
+import ./helpers { at_rank, judgments_of, results_of }
 import ./model { World, is_close }
 import ./studies { Rank, Study, TopGrade, TrueBounds, true_mean }
 
@@ -35,9 +35,6 @@ test "repeating a good result doesn't make a version better" {
   metric: Metric = each(:precision(3), :reciprocal_rank(3), :discounted_gain(3))
   expect verdict("best bad", "best best best", metric) == :tied
 }
-
-// Returns a ranking that has only this item, at this rank, after repeats of an irrelevant one.
-fn at_rank(rank: Int, item: Str) -> Text { "bad ".repeat(rank - 1) + item }
 
 test "rounding doesn't break a tie in reciprocal rank" {
   judgments = judgments_of([("a", "bad", 0), ("a", "good", 2), ("b", "bad", 0), ("b", "good", 2)])
@@ -230,4 +227,6 @@ test "over any number of queries, rounding breaks no tie in reciprocal rank" (
 
   expect compare(one, all, judgments, :reciprocal_rank(2000)).verdict == :tied
   expect compare(all, one, judgments, :reciprocal_rank(2000)).verdict == :tied
+  expect compare(one, all, judgments, :reciprocal_rank(2000)).change.sign() == :zero
+  expect compare(all, one, judgments, :reciprocal_rank(2000)).change.sign() == :zero
 }

@@ -24,3 +24,6 @@ pub fn compare_one(
   judgments = judgments_of(grades.map(((item, grade)) => ("q", item, grade)))
   compare(results_of([("q", baseline)]), results_of([("q", candidate)]), judgments, metric)
 }
+
+// Returns a ranking that has only this item, at this rank, after repeats of an irrelevant one.
+pub fn at_rank(rank: Int, item: Str) -> Text { "bad ".repeat(rank - 1) + item }

@@ -1,0 +1,126 @@
+import relevance { Change, Comparison, Judgments, Metric, Sign, Verdict, compare }
+import ./helpers { at_rank, compare_one, results_of }
+import ./model { Item, World, is_close }
+import ./studies { Rating, Study }
+
+test "the same results have the sign zero, while the verdict is undecided" {
+  metric: Metric = each(:precision(3), :reciprocal_rank(3), :discounted_gain(3))
+  comparison = compare_one("a b c", "a b c", [], metric)
+  expect comparison.change.sign() == :zero and comparison.verdict == :undecided
+}
+
+test "a range that touches zero is unknown" {
+  expect compare_one("a", "a b", [], :precision(2)).change.sign() == :unknown
+  expect compare_one("a b", "a", [], :precision(2)).change.sign() == :unknown
+}
+
+fn plain_sign(low: F64, high: F64) -> Sign {
+  if low > 1e-9 { return :positive }
+  if high < -1e-9 { return :negative }
+  if is_close(low, high) { :zero } else { :unknown }
+}
+
+test "signs agree with the plain model" (world: World) {
+  baseline = world.results(case => case.baseline)
+  candidate = world.results(case => case.candidate)
+  for metric in world.metrics() {
+    comparison = compare(baseline, candidate, world.judgments(), metric)
+    ends = world.cases.map(case => world.change_extremes(case, metric))
+    for at, row in comparison.queries {
+      expect row.change.sign() == plain_sign(ends[at].0, ends[at].1)
+    }
+
+    expect comparison.change.sign() == plain_sign(ends.sum(it => it.0), ends.sum(it => it.1))
+  }
+}
+
+table agrees(verdict: Verdict, sign: Sign) -> Bool {
+  :better    | :positive => true
+  :worse     | :negative => true
+  :tied      | :zero     => true
+  :undecided | _         => true
+  _          | _         => false
+}
+
+fn expect_agreement(comparison: Comparison) {
+  expect agrees(comparison.verdict, comparison.change.sign())
+  expect comparison.queries.all(row => agrees(row.verdict, row.change.sign()))
+}
+
+fn expect_narrowed(before: Change, after: Change) {
+  expect before.low() <= after.low() and after.high() <= before.high()
+  expect before.sign() == :unknown or after.sign() == before.sign()
+}
+
+test "as items are graded, a change narrows, and its sign stands and agrees with the verdict" (
+  study: Study,
+  answers: [Rating; 5],
+) {
+  baseline = study.baseline()
+  candidate = study.candidate()
+  for metric in study.metrics() {
+    var judgments = study.judgments()
+    for item in Item.all {
+      before = compare(baseline, candidate, judgments, metric)
+      for row in before.queries {
+        if judgments.grade(row.query, item.name) is none {
+          judgments.add(row.query, item.name, study.grade_of(answers[Int(item)]))
+        }
+      }
+
+      after = compare(baseline, candidate, judgments, metric)
+      expect_agreement(before)
+      expect_agreement(after)
+      expect_narrowed(before.change, after.change)
+      for at, row in after.queries { expect_narrowed(before.queries[at].change, row.change) }
+    }
+  }
+}
+
+// Squaring rank + 1 halves the discount, and cubing it leaves a third.
+test "rounding gives no sign to a change that's zero, or that could be" {
+  n = each(2..12)
+  metric: Metric = :discounted_gain(2000)
+  grades: List<(Str, Int)> = [("bad", 0), ("fair", 1), ("good", 2)]
+  near = at_rank(n - 1, "fair")
+  for (far, sign) in [
+    (at_rank(n * n - 1, "good"), Sign.zero),
+    (at_rank(n * n * n - 1, "new"), Sign.unknown),
+  ] {
+    expect compare_one(near, far, grades, metric).change.sign() == sign
+    expect compare_one(far, near, grades, metric).change.sign() == sign
+  }
+}
+
+fn fine_judgments() -> Judgments {
+  var judgments = Judgments.new(1_000_000)
+  judgments.add("q", "bad", 0)
+  judgments.add("q", "fair", 1)
+  judgments
+}
+
+test "unjudged items don't hold back a sign that's sure without them" {
+  unjudged = List.filled_by(2000, n => " new-{n}").join("")
+  lower = results_of([("q", at_rank(60, "fair"))])
+  higher = results_of([("q", at_rank(59, "fair") + unjudged)])
+  metric: Metric = :discounted_gain(3000)
+  expect compare(lower, higher, fine_judgments(), metric).change.sign() == :positive
+  expect compare(higher, lower, fine_judgments(), metric).change.sign() == :negative
+}
+
+// This is the open question in NOTES.md.
+test "an unchanged query's grades never alter the sign, even where they tie the verdict" {
+  (grade, verdict) = each((0, Verdict.better), (1_000_000, Verdict.tied))
+  same = List.filled_by(1000, n => "item-{n}")
+  baseline = results_of([("q", at_rank(60, "fair")), ("same", same.join(" "))])
+  candidate = results_of([("q", at_rank(59, "fair")), ("same", same.join(" "))])
+  metric: Metric = :discounted_gain(1000)
+
+  var judgments = fine_judgments()
+  before = compare(baseline, candidate, judgments, metric)
+  expect before.change.sign() == :positive and before.verdict == :undecided
+
+  for item in same { judgments.add("same", item, grade) }
+  after = compare(baseline, candidate, judgments, metric)
+  expect after.change.sign() == :positive and after.verdict == verdict
+}
