@@ -50,6 +50,26 @@ pub fn Change.sign(self) -> Sign {
   if @is_exact() { :zero } else { :unknown }
 }
 
+pub Change is Shown {
+  fn text(self) -> Text {
+    low = end_text(@low(), @low_points.abs() <= @low_rounding)
+    if @is_exact() { return low }
+    "{low} to {end_text(@high(), @high_points.abs() <= @high_rounding)}"
+  }
+}
+
+// An i128 has 39 digits, so this many places show even one point.
+const max_places = 39
+
+fn end_text(end: F64, counts_as_zero: Bool) -> Text {
+  if counts_as_zero { return "0.000" }
+
+  var places = 3
+  while places < max_places and end.abs().to_fixed(places) == 0.0.to_fixed(places) { places += 1 }
+
+  "{if end > 0.0 { "+" } else { "-" }}{end.abs().to_fixed(places)}"
+}
+
 // Bounds one query's change, given both versions' bounds and their merged gaps.
 fn Metric.change(
   self,
