@@ -259,6 +259,10 @@ spec fn Comparison.rows_that_are(self, verdict: Verdict) -> [QueryComparison] {
   @queries.filter(row => row.verdict == verdict)
 }
 
+spec fn Comparison.rows_with_sign(self, sign: Sign) -> [QueryComparison] {
+  @queries.filter(row => row.change.sign() == sign)
+}
+
 spec fn QueryComparison.sure_gain(self) -> Int { @candidate.low_points - @baseline.high_points }
 
 spec fn QueryComparison.sure_loss(self) -> Int { @baseline.low_points - @candidate.high_points }

@@ -21,7 +21,11 @@ pub fn Comparison.gains(self, count: Size) -> List<QueryComparison> {
     (a, b) => a.sure_gain() > b.sure_gain(),
   )
 
-  @top_queries(:better, count, row => row.candidate.low_points - row.baseline.high_points)
+  @top_queries(
+    row => row.verdict == :better,
+    count,
+    row => row.candidate.low_points - row.baseline.high_points,
+  )
 }
 
 // The queries that are certainly worse, with the largest sure loss first.
@@ -29,7 +33,11 @@ pub fn Comparison.losses(self, count: Size) -> List<QueryComparison> {
   claim every row in result { row.verdict is :worse }
   claim are_first_of(result, @rows_that_are(:worse), count, (a, b) => a.sure_loss() > b.sure_loss())
 
-  @top_queries(:worse, count, row => row.baseline.low_points - row.candidate.high_points)
+  @top_queries(
+    row => row.verdict == :worse,
+    count,
+    row => row.baseline.low_points - row.candidate.high_points,
+  )
 }
 
 // The queries that are undecided, with the widest bounds first.
@@ -37,16 +45,46 @@ pub fn Comparison.open_queries(self, count: Size) -> List<QueryComparison> {
   claim every row in result { row.verdict is :undecided }
   claim are_first_of(result, @rows_that_are(:undecided), count, (a, b) => a.doubt() > b.doubt())
 
-  @top_queries(:undecided, count, row => row.baseline.width() + row.candidate.width())
+  @top_queries(
+    row => row.verdict == :undecided,
+    count,
+    row => row.baseline.width() + row.candidate.width(),
+  )
+}
+
+// The queries whose sign is positive, with the highest low end first.
+pub fn Comparison.rises(self, count: Size) -> List<QueryComparison> {
+  claim every row in result { row.change.sign() is :positive }
+  claim are_first_of(
+    result,
+    @rows_with_sign(:positive),
+    count,
+    (a, b) => a.change.low_points > b.change.low_points,
+  )
+
+  @top_queries(row => row.change.sign() == :positive, count, row => row.change.low_points)
+}
+
+// The queries whose sign is negative, with the lowest high end first.
+pub fn Comparison.falls(self, count: Size) -> List<QueryComparison> {
+  claim every row in result { row.change.sign() is :negative }
+  claim are_first_of(
+    result,
+    @rows_with_sign(:negative),
+    count,
+    (a, b) => a.change.high_points < b.change.high_points,
+  )
+
+  @top_queries(row => row.change.sign() == :negative, count, row => -row.change.high_points)
 }
 
 fn Comparison.top_queries(
   self,
-  verdict: Verdict,
+  belongs: fn(QueryComparison) -> Bool,
   count: Size,
   importance: fn(QueryComparison) -> i128,
 ) -> List<QueryComparison> {
-  var rows = @queries.filter(row => row.verdict == verdict)
+  var rows = @queries.filter(belongs)
   rows.sort_by(row => -importance(row))
   rows.truncate(count)
   rows

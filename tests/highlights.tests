@@ -123,3 +123,37 @@ test "gains that are only equal before rounding go by their rounded scores" {
   expect first.query == "deep" and second.query == "shallow"
   expect 0.0 < first.candidate.low() - second.candidate.low() < 1e-12
 }
+
+test "rises and falls go by what's sure, even where the verdict is undecided" {
+  comparison = comparison_of([
+    ("small", "? 0", "? 1 new"),
+    ("same", "?", "?"),
+    ("large", "? 0", "? 2"),
+    ("slip", "? 1 old", "? 0"),
+    ("open", "0", "?"),
+    ("fall", "? 2", "? 0"),
+    ("again", "? 0", "? 1"),
+  ])
+
+  expect names(comparison.rises(9)) == "large small again"
+  expect names(comparison.falls(9)) == "fall slip"
+  expect names(comparison.rises(1)) == "large" and names(comparison.falls(0)) == ""
+  expect comparison.gains(9).is_empty() and comparison.losses(9).is_empty()
+}
+
+test "rises and falls are all there, and in order" (study: Study, count: Count) {
+  queries = study.queries()
+  for metric in study.metrics() {
+    comparison = compare(study.baseline(), study.candidate(), study.judgments(), metric)
+    var rises = List<(i128, Int)>(), falls = List<(i128, Int)>()
+    for at, row in comparison.queries {
+      if row.change.sign() is :positive { rises.push((-study.change(queries[at], metric).low, at)) }
+      if row.change.sign() is :negative { falls.push((study.change(queries[at], metric).high, at)) }
+    }
+
+    expect comparison.rises(count).map(row => row.query)
+      == rises.sorted().first_items(count).map(row => queries[row.1].name)
+    expect comparison.falls(count).map(row => row.query)
+      == falls.sorted().first_items(count).map(row => queries[row.1].name)
+  }
+}
