@@ -30,6 +30,7 @@ pub type QueryComparison {
   pub readonly baseline: Bounds,
   pub readonly candidate: Bounds,
   pub readonly change: Change,
+  metric: Metric,
   gaps: List<Gap>,
 }
   claim @verdict.fits(@baseline, @candidate)
@@ -135,6 +136,7 @@ fn compare_query(
     baseline: baseline.score,
     candidate: candidate.score,
     change: metric.change(baseline.score, candidate.score, gaps, shared, judgments.top_grade),
+    metric,
     gaps,
   }
 }

@@ -1,0 +1,157 @@
+import random
+import relevance { Change, Comparison, Judgments, Metric, Results, Suggestion, compare }
+import ./helpers { compare_one, judgments_of, results_of }
+import ./model { Item, is_close }
+import ./studies { Query, Rating, Study, points_in_one }
+
+fn listed(suggestions: [Suggestion]) -> Text {
+  suggestions.map(it => "{it.item}@{it.rank} {it.impact.to_fixed(3)}").join(", ")
+}
+
+fn suggested(baseline: Str, candidate: Str, grades: [(Str, Int)], metric: Metric) -> Text {
+  listed(compare_one(baseline, candidate, grades, metric).grade_for_sign(9))
+}
+
+test "nothing is suggested once the sign is known" {
+  metric: Metric = each(:precision(3), :reciprocal_rank(3), :discounted_gain(3))
+  expect suggested("a b c", "a b c", [], metric) == ""
+  expect suggested("", "a b", [("b", 1)], metric) == ""
+}
+
+test "nothing is suggested for a change that rounding could explain" {
+  grades: List<(Str, Int)> = [("x", 1), ("y", 2), ("z", 0)]
+  expect suggested("s x", "s z z z z z z y", grades, :discounted_gain(10)) == ""
+}
+
+test "for discounted gain, an item matters by how far it moved" {
+  expect suggested("a b c", "c b a", [("a", 1)], :discounted_gain(3)) == "c@1 1.500"
+  expect suggested("a b c", "c b a", [("a", 1)], :discounted_gain(2)) == "c@1 3.000"
+}
+
+test "for reciprocal rank, an item above those that moved matters too" {
+  metric: Metric = :reciprocal_rank(3)
+  expect suggested("s x y", "s y x", [], metric) == "s@1 0.333, x@2 0.167, y@2 0.167"
+  expect suggested("s x y", "s y x", [("x", 0), ("y", 1)], metric) == "s@1 0.167"
+}
+
+test "a query's sign can be unknown when the comparison's is known" {
+  baseline = results_of([("q1", "s"), ("q2", ""), ("q3", "s y"), ("q4", "u")])
+  candidate = results_of([("q1", "s y"), ("q2", "y z"), ("q3", "s"), ("q4", "v")])
+  judgments = judgments_of([("q1", "y", 1), ("q2", "y", 1), ("q2", "z", 1), ("q3", "y", 1)])
+  comparison = compare(baseline, candidate, judgments, :precision(2))
+  expect "{comparison.change}" == "+0.125 to +0.375" and comparison.change.sign() == :positive
+  expect comparison.grade_for_sign(9).is_empty() and comparison.verdict == :undecided
+  expect comparison.rises(9).map(row => row.query) == ["q2", "q1"]
+  expect comparison.falls(9).map(row => row.query) == ["q3"]
+
+  last = comparison.queries[3]
+  expect "{last.change}" == "-0.500 to +0.500"
+  expect listed(last.grade_for_sign(9)) == "u@1 0.500, v@1 0.500"
+}
+
+// Lists every suggestion for these queries, by trying each grade for each unjudged item.
+fn plain_suggestions(study: Study, queries: [Query], metric: Metric) -> List<Suggestion> {
+  var rows = List<((i128, Int, Int, Int), Suggestion)>()
+  for query_at, query in queries {
+    width = study.change(query, metric).width()
+    for item in Item.all {
+      if query.grades[Int(item)] is not none { continue }
+      var points: i128 = 0, graded = copy query
+      for grade in [0, study.relevant_from() - 1, study.relevant_from(), Int(study.top_grade)] {
+        graded.grades[Int(item)] = grade
+        points = max(points, width - study.change(graded, metric).width())
+      }
+
+      if points == 0 { continue }
+
+      // Its rank is the highest at which it matters to a version's own score.
+      var places = List<(Int, Int)>()
+      for version, ranking in [query.baseline, query.candidate] {
+        at = ranking.find(item) else continue
+        if study.points(ranking, graded.grades, metric)
+            != study.points(ranking, query.grades, metric) {
+          places.push((at + 1, version))
+        }
+      }
+
+      (rank, version) = places.min() else panic("it moves the change, and so it moves a score")
+      impact = F64(points) / F64(i128(points_in_one(metric)) * queries.size)
+      suggestion = Suggestion { query: query.name, item: item.name, rank, impact }
+      rows.push(((-points, rank, query_at, version), suggestion))
+    }
+  }
+
+  rows.sorted_by(row => row.0).map(row => row.1)
+}
+
+type Count = Int where 0 <= it <= 10
+
+test "suggestions for the sign have the right ranks and impacts, in order" (
+  study: Study,
+  count: Count,
+) {
+  queries = study.queries()
+  for metric in study.metrics() {
+    comparison = compare(study.baseline(), study.candidate(), study.judgments(), metric)
+    var expected = List<Suggestion>()
+    if comparison.change.sign() is :unknown { expected = plain_suggestions(study, queries, metric) }
+    expect comparison.grade_for_sign(99) == expected
+    expect comparison.grade_for_sign(count) == expected.first_items(count)
+
+    for at, row in comparison.queries {
+      expected.clear()
+      if row.change.sign() is :unknown {
+        expected = plain_suggestions(study, queries[at..at + 1], metric)
+      }
+
+      expect row.grade_for_sign(99) == expected
+      expect row.grade_for_sign(count) == expected.first_items(count)
+    }
+  }
+}
+
+test "grading what's suggested settles the sign, and never touches an unchanged query" (
+  study: Study,
+  answers: [Rating; 5],
+) {
+  var baseline = study.baseline(), candidate = study.candidate()
+  baseline.add("unchanged", ["a", "b"])
+  candidate.add("unchanged", ["a", "b"])
+  for metric in study.metrics() {
+    var judgments = study.judgments()
+    while compare(baseline, candidate, judgments, metric).grade_for_sign(1) is [next] {
+      expect next.query != "unchanged" and judgments.grade(next.query, next.item) is none
+      item = Item.from_name(next.item) else panic("the filler is judged")
+      judgments.add(next.query, next.item, study.grade_of(answers[Int(item)]))
+    }
+
+    expect compare(baseline, candidate, judgments, metric).change.sign() != :unknown
+  }
+}
+
+fn width(change: Change) -> F64 { change.high() - change.low() }
+
+// The generated cases have only five items for each query, and seldom the same ones in both.
+test "in a ranking with a few swaps, each impact is the most that a grade narrows the change" (
+  seed: u8,
+) {
+  var rng = random.new(seed)
+  items = List.filled_by(12, n => "item-{n}")
+  var swapped = copy items
+  for _ in 0..=seed % 8 { swapped.swap(rng.below(12), rng.below(12)) }
+
+  (before, after) = (items.join(" "), swapped.join(" "))
+  metrics: List<Metric> = [:precision(10), :reciprocal_rank(10), :discounted_gain(10)]
+  for metric in metrics {
+    comparison = compare_one(before, after, [], metric)
+    suggestions = comparison.grade_for_sign(99)
+    for item in items {
+      widths =
+        [0, 1, 3].map(grade => width(compare_one(before, after, [(item, grade)], metric).change))
+      most = width(comparison.change) - (widths.min() else never)
+      found = suggestions.filter(it => it.item == item)
+      expect found.size == if is_close(most, 0.0) { 0 } else { 1 }
+      expect found.all(it => is_close(it.impact, most))
+    }
+  }
+}
