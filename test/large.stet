@@ -25,8 +25,11 @@ fn main() {
     comparison = compare(baseline, candidate, judgments, metric)
     compared = Clock.monotonic()
     next = comparison.grade_next(100)
+    suggested = Clock.monotonic()
+    for_sign = comparison.grade_for_sign(100)
     Console.print(
-      "{metric}: compared in {compared - start}, suggested in {Clock.monotonic() - compared}"
+      "{metric}: compared in {compared - start}, suggested in {suggested - compared}, "
+        + "and for the sign in {Clock.monotonic() - suggested}"
     )
 
     // The candidate's first item is unjudged, and nothing else has as much weight.
@@ -35,5 +38,16 @@ fn main() {
         or next[0].item != items[depth - 1] {
       fail WrongAnswer { metric }
     }
+
+    // Reversing the items can't change precision.
+    is_right = if metric is :precision(_) {
+      comparison.change.sign() == :zero and for_sign.is_empty()
+    } else {
+      comparison.change.sign() == :unknown
+        and for_sign[0].query == "query 0"
+        and for_sign[0].item == items[depth - 1]
+    }
+
+    if not is_right { fail WrongAnswer { metric } }
   }
 }

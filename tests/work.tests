@@ -44,4 +44,10 @@ test "no call reads a long text again for each result or query" {
   expect comparison.open_queries(1)[0].query == query
   expect comparison.grade_next(1)[0].query == query
   expect comparison.queries[0].grade_next(1)[0].query == query
+  expect comparison.rises(1).is_empty() and comparison.falls(1).is_empty()
+
+  // Reversing the items can't change precision.
+  expected = if metric is :precision(_) { 0 } else { 1 }
+  expect comparison.grade_for_sign(1).size == expected
+  expect comparison.queries[0].grade_for_sign(1).size == expected
 }
