@@ -16,6 +16,7 @@ pub type Change {
     and points_in_one >= 1
     and low_rounding >= 0
     and high_rounding >= 0
+  claim -3 * max_total_points <= @low_points and @high_points <= 3 * max_total_points
 
 // Which way the score moved.
 // - `positive` and `negative` hold however the unjudged items get graded.
@@ -79,6 +80,12 @@ fn Metric.change(
   shared_rounding: i128,
   top_grade: Grade,
 ) -> Change {
+  proved require baseline.fit_one_query() and candidate.fit_one_query()
+  proved require gaps.size <= 2 * max_entries, every gap in gaps { gap.has_small_stakes() }
+  proved require 0 <= shared_rounding <= min(baseline.low_rounding, candidate.low_rounding)
+
+  claim result.fits_one_query()
+
   // This is the change if every unjudged item is irrelevant.
   judged = candidate.low_points - baseline.low_points
   rounding = baseline.low_rounding + candidate.low_rounding - 2 * shared_rounding
@@ -93,8 +100,14 @@ fn Metric.change(
 
 // The most that the unjudged items could add to this version's score beyond the other's.
 fn Metric.most_lead(self, gaps: [Gap], version: Version) -> i128 {
+  proved require every gap in gaps { gap.has_small_stakes() }
+
+  claim 0 <= result <= gaps.size * max_item_points
+
   var most: i128 = 0
-  for gap in gaps {
+  for at, gap in gaps {
+    invariant 0 <= most <= at * max_item_points
+
     most = match self {
       :precision(_) | :discounted_gain(_) => most + gap.lead(version)
       // Only its first relevant item counts, and a second could only help the other version.
@@ -107,10 +120,14 @@ fn Metric.most_lead(self, gaps: [Gap], version: Version) -> i128 {
 
 // The most points that rounded weights can move that lead, counted as `rounding` does for a score.
 fn Metric.lead_rounding(self, gaps: [Gap], version: Version, top_grade: Grade) -> i128 {
+  claim 0 <= result <= gaps.size * 2 * max_grade
+
   if self is not :discounted_gain(_) { return 0 }
 
   var total: i128 = 0
-  for gap in gaps {
+  for at, gap in gaps {
+    invariant 0 <= total <= at * 2 * max_grade
+
     if gap.lead(version) > 0 {
       total += if gap.rival_stake(version) > 0 { 2 * top_grade } else { top_grade }
     }
@@ -128,10 +145,18 @@ fn Metric.shared_rounding(
   after: Ranking,
   judgments: Judgments,
 ) -> i128 {
+  spec were = grades_for(self, query, before, judgments)
+  spec are = grades_for(self, query, after, judgments)
+
+  claim 0 <= result <= min(rounding_for(self, were, 0), rounding_for(self, are, 0))
+
   if self is not :discounted_gain(_) { return 0 }
 
   var total: i128 = 0
   for at, grade in @grades(query, before, judgments) {
+    invariant 0 <= total <= grade_total(were[..at], 0)
+    invariant total <= grade_total(are[..min(at, are.size)], 0)
+
     if grade is some(known) and at < after.size and after[at] == before[at] { total += known }
   }
 
@@ -140,6 +165,23 @@ fn Metric.shared_rounding(
 
 // Averages the changes of queries that were scored by the same metric.
 fn mean_change(all: [Change]) -> Change {
+  proved require not all.is_empty()
+  proved require all.size <= max_entries, every change in all { change.fits_one_query() }
+
+  claim result.is_mean_of(all)
+
+  proof change_sums_fit(all)
+
+  // An end may be negative, so each partial sum has to fit too.
+  prove every n in 0..=all.size {
+    -3 * max_total_points
+      <= all[..n].sum(change => change.low_points)
+      <= all[..n].sum(change => change.high_points)
+      <= 3 * max_total_points
+  } by {
+    change_sums_fit(all[..n])
+  }
+
   Change {
     low_points: all.sum(change => change.low_points),
     high_points: all.sum(change => change.high_points),

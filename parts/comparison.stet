@@ -36,6 +36,7 @@ pub type QueryComparison {
   claim @verdict.fits(@baseline, @candidate)
   claim @verdict.hides_no_change(@baseline, @candidate)
   claim (@baseline.is_exact() and @candidate.is_exact()) or not @gaps.is_empty()
+  claim @change.fits_one_query() and every gap in @gaps { gap.has_small_stakes() }
 
 // Compares two versions, query by query and by their means. Both need results for the same
 // queries: scoring one that was left out as 0 could turn a lost export into a certain verdict.

@@ -10,7 +10,8 @@ pub type Evaluation {
   claim @mean.is_exact() or any row in @queries { not row.gaps.is_empty() }
 
 pub type QueryScore { pub readonly query: Text, pub readonly score: Bounds, gaps: List<Gap> }
-  claim every gap in @gaps { gap.points <= max_item_points }
+  claim every gap in @gaps { gap.points <= max_item_points and gap.candidate_points == 0 }
+  claim @gaps.size <= max_entries
   claim @score.is_exact() or not @gaps.is_empty()
 
 // Scores each query that the results have. Judgments for other queries are ignored.

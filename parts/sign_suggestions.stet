@@ -19,6 +19,8 @@ pub fn QueryComparison.grade_for_sign(self, count: Size) -> List<Suggestion> {
 // Takes a query's merged gaps, and returns those that could narrow its change, with the most points
 // that each could take off it.
 fn Metric.change_gaps(self, gaps: [Gap]) -> List<Gap> {
+  proved require every gap in gaps { gap.has_small_stakes() }
+
   impacts = match self {
     // Any grade settles an item's part of a sum, and leaves the other parts as they were.
     :precision(_) | :discounted_gain(_) =>
@@ -38,6 +40,10 @@ fn Metric.change_gaps(self, gaps: [Gap]) -> List<Gap> {
 
 // For reciprocal rank, a relevant item hides those below it, so one that didn't move can matter.
 fn reciprocal_impacts(gaps: [Gap]) -> List<Int> {
+  proved require every gap in gaps { gap.has_small_stakes() }
+
+  claim result.size == gaps.size
+
   low = narrowings(gaps, :baseline)
   high = narrowings(gaps, :candidate)
   List.filled_by(gaps.size, at => {
@@ -50,8 +56,19 @@ data Narrowing { if_irrelevant: Int, if_relevant: Int }
 
 // Returns that for each gap, at the end where this version does best.
 fn narrowings(gaps: [Gap], version: Version) -> List<Narrowing> {
+  proved require every gap in gaps { gap.has_small_stakes() }
+
+  claim result.size == gaps.size and every at, gap in gaps {
+    0 <= result[at].if_irrelevant <= max_item_points
+      and -max_item_points
+        <= result[at].if_relevant
+        <= max_item_points - gap.stake(version) + gap.rival_stake(version)
+  }
+
   var most = 0, second = 0
   for gap in gaps {
+    invariant 0 <= second <= most <= max_item_points
+
     second = max(second, min(most, gap.lead(version)))
     most = max(most, gap.lead(version))
   }
@@ -67,6 +84,12 @@ fn narrowings(gaps: [Gap], version: Version) -> List<Narrowing> {
 // which may be less than nothing. That takes at most one more relevant item, and two sweeps of the
 // rival's ranking find the best without trying every pair.
 fn leads_if_relevant(gaps: [Gap], version: Version) -> List<Int> {
+  proved require every gap in gaps { gap.has_small_stakes() }
+
+  claim result.size == gaps.size and every at, gap in gaps {
+    gap.stake(version) - gap.rival_stake(version) <= result[at] <= max_item_points
+  }
+
   var order =
     List.filled_by(gaps.size, at => (at, gaps[at].stake(version), gaps[at].rival_stake(version)))
   order.sort_by_int(((_, _, rival_stake)) => rival_stake)
@@ -75,6 +98,8 @@ fn leads_if_relevant(gaps: [Gap], version: Version) -> List<Int> {
   // An item that the rival ranks lower adds nothing more to the rival's score.
   var best_stake = 0
   for (at, stake, rival_stake) in order {
+    invariant best_stake <= max_item_points and every lead in leads { lead <= max_item_points }
+
     best_stake = max(best_stake, stake)
     leads[at] = best_stake - rival_stake
   }
@@ -82,6 +107,8 @@ fn leads_if_relevant(gaps: [Gap], version: Version) -> List<Int> {
   // One that the rival ranks higher only helps if it sets both scores.
   var best_lead = -full_weight
   for (at, stake, rival_stake) in reverse order {
+    invariant best_lead <= max_item_points and every lead in leads { lead <= max_item_points }
+
     best_lead = max(best_lead, stake - rival_stake)
     leads[at] = max(leads[at], best_lead)
   }

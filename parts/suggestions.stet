@@ -85,7 +85,8 @@ fn find_gaps(
 ) -> List<Gap> {
   require grades.size <= ranking.size
 
-  claim every gap in result { gap.points <= max_item_points }
+  claim every gap in result { gap.points <= max_item_points and gap.candidate_points == 0 }
+  claim result.size <= grades.count(grade => grade != 0)
   claim every gap in result {
     1 <= gap.rank <= grades.size
       and ranking[gap.rank - 1] == gap.item
@@ -126,8 +127,12 @@ fn Metric.points_at_stake(self, at: Size, score: Bounds, top_grade: Grade) -> In
 
 // An item that both versions return becomes one gap, since one grade narrows both their bounds.
 fn merge_gaps(baseline: [Gap], candidate: [Gap]) -> List<Gap> {
-  proved require every gap in baseline + candidate { gap.points <= max_item_points }
+  proved require every gap in baseline + candidate {
+    gap.points <= max_item_points and gap.candidate_points == 0
+  }
 
+  claim result.size <= baseline.size + candidate.size
+  claim every gap in result { gap.has_small_stakes() }
   claim result.is_empty() == (baseline.is_empty() and candidate.is_empty())
   claim every gap in result {
     has_gap(baseline, gap.item, gap.rank) or has_gap(candidate, gap.item, gap.rank)
