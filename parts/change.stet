@@ -85,6 +85,7 @@ fn Metric.change(
   proved require 0 <= shared_rounding <= min(baseline.low_rounding, candidate.low_rounding)
 
   claim result.fits_one_query()
+  claim result.has_ends_for(self, baseline, candidate, gaps)
 
   // This is the change if every unjudged item is irrelevant.
   judged = candidate.low_points - baseline.low_points
@@ -103,10 +104,12 @@ fn Metric.most_lead(self, gaps: [Gap], version: Version) -> i128 {
   proved require every gap in gaps { gap.has_small_stakes() }
 
   claim 0 <= result <= gaps.size * max_item_points
+  claim result == lead_for(self, gaps, version)
 
   var most: i128 = 0
   for at, gap in gaps {
     invariant 0 <= most <= at * max_item_points
+    invariant most == lead_for(self, gaps[..at], version)
 
     most = match self {
       :precision(_) | :discounted_gain(_) => most + gap.lead(version)

@@ -37,6 +37,7 @@ pub type QueryComparison {
   claim @verdict.hides_no_change(@baseline, @candidate)
   claim (@baseline.is_exact() and @candidate.is_exact()) or not @gaps.is_empty()
   claim @change.fits_one_query() and every gap in @gaps { gap.has_small_stakes() }
+  claim @change.has_ends_for(@metric, @baseline, @candidate, @gaps)
 
 // Compares two versions, query by query and by their means. Both need results for the same
 // queries: scoring one that was left out as 0 could turn a lost export into a certain verdict.
@@ -71,6 +72,17 @@ pub fn compare(
     }
   }
 
+  claim if succeeds {
+    result.change.is_mean_of(result.queries.map(row => row.change))
+  }
+
+  claim if succeeds {
+    result.queries.size == baseline.rankings.size and every at, row in result.queries {
+      candidate.rankings.get(row.query) is some(after)
+        and row.has_all_gaps(metric, baseline.rankings.value_at(at), after, judgments)
+    }
+  }
+
   if baseline.query_not_in(candidate) is some(query) { fail :not_in_candidate(query) }
   if candidate.query_not_in(baseline) is some(query) { fail :not_in_baseline(query) }
   if baseline.rankings.is_empty() { fail :no_queries }
@@ -90,6 +102,7 @@ pub fn compare(
         and row.baseline.are_for(metric, row.query, ranking, judgments)
         and row.candidate.are_for(metric, row.query, other, judgments)
         and row.asks_what_matters(metric, ranking, other, judgments)
+        and row.has_all_gaps(metric, ranking, other, judgments)
     }
 
     query = baseline.rankings.key_at(at)
@@ -126,10 +139,16 @@ fn compare_query(
   claim result.candidate.are_for(metric, query, after, judgments)
   claim result.baseline.fit_one_query() and result.candidate.fit_one_query()
   claim result.asks_what_matters(metric, before, after, judgments)
+  claim if has_no_repeats(before) and has_no_repeats(after) {
+    result.has_all_gaps(metric, before, after, judgments)
+  }
 
   baseline = score_query(query, before, judgments, metric)
   candidate = score_query(query, after, judgments, metric)
   gaps = merge_gaps(baseline.gaps, candidate.gaps)
+  proof merging_keeps_stakes(
+    gaps, baseline.gaps, candidate.gaps, metric, query, before, after, judgments,
+  )
   shared = metric.shared_rounding(query, before, after, judgments)
   QueryComparison {
     query: baseline.query,

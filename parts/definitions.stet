@@ -270,25 +270,3 @@ spec fn QueryComparison.sure_loss(self) -> Int { @baseline.low_points - @candida
 spec fn QueryComparison.doubt(self) -> Int {
   (@baseline.high_points - @baseline.low_points) + (@candidate.high_points - @candidate.low_points)
 }
-
-spec fn Gap.has_small_stakes(self) -> Bool {
-  @points - @candidate_points <= max_item_points and @candidate_points <= max_item_points
-}
-
-// Whether this is small enough to add up over all of the queries.
-spec fn Change.fits_one_query(self) -> Bool {
-  most = 3 * max_query_points
-  -most <= @low_points
-    and @high_points <= most
-    and @points_in_one <= most
-    and @low_rounding <= most
-    and @high_rounding <= most
-}
-
-spec fn Change.is_mean_of(self, all: [Change]) -> Bool {
-  @low_points == all.sum(change => change.low_points)
-    and @high_points == all.sum(change => change.high_points)
-    and @points_in_one == all.sum(change => change.points_in_one)
-    and @low_rounding == all.sum(change => change.low_rounding)
-    and @high_rounding == all.sum(change => change.high_rounding)
-}

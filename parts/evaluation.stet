@@ -60,6 +60,10 @@ fn score_query(query: Str, ranking: Ranking, judgments: Judgments, metric: Metri
 
   claim result.query == query and result.score.are_for(metric, query, ranking, judgments)
   claim result.score.fit_one_query()
+  claim if has_no_repeats(ranking) {
+    hold_stakes(result.gaps, :baseline, metric, query, ranking, judgments)
+  }
+
   claim every gap in result.gaps {
     is_worth_grading(gap.item, gap.rank, metric, query, ranking, judgments)
   }

@@ -266,20 +266,3 @@ proof fn fewer_unjudged(
     fewer_unjudged(entries[..entries.size - 1], earlier, later, query, item)
   }
 }
-
-// The sums that make a mean change fit, and are a change themselves.
-proof fn change_sums_fit(all: [Change]) {
-  require every change in all { change.fits_one_query() }
-
-  spec most = all.size * 3 * max_query_points
-
-  claim -most
-    <= all.sum(change => change.low_points)
-    <= all.sum(change => change.high_points)
-    <= most
-  claim all.size <= all.sum(change => change.points_in_one) <= most
-  claim 0 <= all.sum(change => change.low_rounding) <= most
-  claim 0 <= all.sum(change => change.high_rounding) <= most
-
-  if all.size > 0 { change_sums_fit(all[..all.size - 1]) }
-}

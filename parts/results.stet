@@ -3,6 +3,7 @@ part of relevance
 // What one version of a search feature returned for each query.
 pub type Results { rankings: Map<Text, Ranking> }
   claim every _, ranking in @rankings { item_count(ranking) <= max_entries }
+  claim every _, ranking in @rankings { has_no_repeats(ranking) }
 
 // The item at each rank, best first. A repeat of an earlier item is stored as none, so that it
 // keeps its rank and no metric can give it credit.
@@ -52,10 +53,17 @@ spec fn lists_once(ranking: [Text?], items: [Text]) -> Bool {
   }
 }
 
+spec fn has_no_repeats(ranking: [Text?]) -> Bool {
+  every j in 0..ranking.size {
+    every i in 0..j { ranking[i] is none or ranking[i] != ranking[j] }
+  }
+}
+
 spec fn item_count(ranking: [Text?]) -> Int { ranking.count(slot => slot is not none) }
 
 fn without_repeats(items: [Text]) -> Ranking {
   claim lists_once(result, items)
+  claim has_no_repeats(result)
   claim item_count(result) <= max_entries
 
   var ranking: Ranking = [], seen = Set<Str>()

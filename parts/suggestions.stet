@@ -94,16 +94,17 @@ fn find_gaps(
       and gap.points == stake_for(metric, gap.rank - 1, score.low_points, top_grade)
   }
 
-  claim if result.is_empty() {
-    every at, grade in grades {
-      if grade is none and ranking[at] is not none {
-        stake_for(metric, at, score.low_points, top_grade) == 0
-      }
+  claim if has_no_repeats(ranking) { has_each_item_once(result) }
+  claim every at, grade in grades {
+    if grade is none and ranking[at] is some(item) {
+      stake_for(metric, at, score.low_points, top_grade) == 0 or lists_item(result, item)
     }
   }
 
   var gaps = List<Gap>()
   for at, grade in grades {
+    invariant every gap in gaps { 1 <= gap.rank <= at and ranking[gap.rank - 1] == gap.item }
+
     if grade is none and ranking[at] is some(item) {
       points = metric.points_at_stake(at, score, top_grade)
       if points > 0 { gaps.push(Gap { item, rank: at + 1, points }) }
@@ -138,16 +139,26 @@ fn merge_gaps(baseline: [Gap], candidate: [Gap]) -> List<Gap> {
     has_gap(baseline, gap.item, gap.rank) or has_gap(candidate, gap.item, gap.rank)
   }
 
+  claim if has_each_item_once(baseline) and has_each_item_once(candidate) {
+    are_merged(result, baseline, candidate)
+  }
+
   var merged = copy baseline, positions = Map<Str, Int>()
   for at, gap in baseline {
     invariant every item, position in positions {
       0 <= position < baseline.size and baseline[position].item == item
     }
 
+    invariant every earlier in 0..at { positions.has(baseline[earlier].item) }
+
     positions[gap.item] = at
   }
 
-  for gap in candidate {
+  for done, gap in candidate {
+    invariant if has_each_item_once(baseline) and has_each_item_once(candidate) {
+      are_merged(merged, baseline, candidate[..done])
+    }
+
     if positions.get(gap.item) is some(at) {
       merged[at].points = baseline[at].points + gap.points
       merged[at].candidate_points = gap.points
