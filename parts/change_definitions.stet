@@ -28,11 +28,21 @@ spec fn scored_part(metric: Metric, ranking: Ranking) -> [Text?] {
 }
 
 spec fn position_of(item: Str, metric: Metric, ranking: Ranking) -> Int? {
+  opaque
+
+  claim if result is some(at) {
+    0 <= at < scored_part(metric, ranking).size and ranking[at] == item
+  } else {
+    every at in 0..scored_part(metric, ranking).size { ranking[at] != item }
+  }
+
   scored_part(metric, ranking).find_where(slot => slot == item)
 }
 
 // A query's points if every unjudged item is irrelevant. Once all are judged, that's its score.
 spec fn judged_points(metric: Metric, query: Str, ranking: Ranking, judgments: Judgments) -> Int {
+  opaque
+
   points_for(metric, grades_for(metric, query, ranking, judgments), 0, judgments.relevant_from)
 }
 
@@ -151,4 +161,47 @@ spec fn are_merged(merged: [Gap], baseline: [Gap], candidate: [Gap]) -> Bool {
         kept.item == gap.item and kept.candidate_points == gap.points
       }
     }
+}
+
+spec fn Change.is_within(self, outer: Change) -> Bool {
+  @points_in_one == outer.points_in_one
+    and outer.low_points <= @low_points
+    and @high_points <= outer.high_points
+}
+
+// Whether the difference of these low bounds is within the change.
+spec fn Change.covers(self, baseline: Bounds, candidate: Bounds) -> Bool {
+  @points_in_one == baseline.points_in_one
+    and @low_points <= candidate.low_points - baseline.low_points <= @high_points
+}
+
+// Whether it's at the end where this version does best.
+spec fn Change.ends_at(self, version: Version, baseline: Bounds, candidate: Bounds) -> Bool {
+  candidate.low_points - baseline.low_points
+    == if version is :baseline { @low_points } else { @high_points }
+}
+
+// Whether these give the top grade to the query's gaps that are worth more to this version than to
+// its rival, and 0 to the rest. For reciprocal rank, only those with the largest excess get it.
+spec fn Judgments.favor(self, version: Version, row: QueryComparison) -> Bool {
+  every gap in row.gaps {
+    is_chosen = gap.excess(version) > 0
+      and (row.metric is not :reciprocal_rank(_)
+        or gap.excess(version) == largest_excess(row.gaps, version))
+    grade_for(self, row.query, gap.item) is some(grade)
+      and grade == if is_chosen { @top_grade } else { 0 }
+  }
+}
+
+// Whether this is what `compare` gives for a query with these rankings.
+spec fn QueryComparison.is_for(
+  self,
+  metric: Metric,
+  before: Ranking,
+  after: Ranking,
+  judgments: Judgments,
+) -> Bool {
+  @baseline.are_for(metric, @query, before, judgments)
+    and @candidate.are_for(metric, @query, after, judgments)
+    and @has_all_gaps(metric, before, after, judgments)
 }

@@ -38,3 +38,517 @@ proof fn merging_keeps_stakes(
       and hold_stakes(merged, :candidate, metric, query, after, judgments)
   }
 }
+
+spec fn item_sum(slots: [Text?], amount: fn(Text) -> Int) -> Int {
+  slots.sum(slot => if slot is some(item) { amount(item) } else { 0 })
+}
+
+// Adding up a ranking's items gives the same as adding up its gaps, if the others count for
+// nothing. This is what lets an item cancel out, whatever its two ranks are.
+proof fn sum_by_gaps(slots: [Text?], gaps: [Gap], amount: fn(Text) -> Int) {
+  require has_no_repeats(slots), has_each_item_once(gaps)
+  require every slot in slots {
+    if slot is some(item) { amount(item) == 0 or lists_item(gaps, item) }
+  }
+
+  require every gap in gaps {
+    amount(gap.item) == 0 or any slot in slots { slot == gap.item }
+  }
+
+  claim item_sum(slots, amount) == gaps.sum(gap => amount(gap.item))
+
+  decreases gaps.size
+
+  if gaps.last() is some(last) {
+    rest = gaps[..gaps.size - 1]
+    if slots.find_where(slot => slot == last.item) is some(at) {
+      sum_by_gaps(slots.with_item_at(at, none), rest, amount)
+    } else {
+      sum_by_gaps(slots, rest, amount)
+    }
+  }
+}
+
+// What an item adds to `judged_points`, for the two metrics that are sums.
+spec fn earned_by(
+  item: Str,
+  metric: Metric,
+  query: Str,
+  ranking: Ranking,
+  judgments: Judgments,
+) -> Int {
+  at = position_of(item, metric, ranking) else return 0
+  grade = grade_for(judgments, query, item) else return 0
+  if metric is :discounted_gain(_) { return grade * discount_for(at) }
+  if grade >= judgments.relevant_from { 1 } else { 0 }
+}
+
+proof fn points_by_item(
+  metric: Metric,
+  query: Str,
+  ranking: Ranking,
+  judgments: Judgments,
+  count: Int,
+) {
+  require metric is not :reciprocal_rank(_), has_no_repeats(ranking)
+  require 0 <= count <= scored_part(metric, ranking).size
+
+  spec grades = grades_for(metric, query, ranking, judgments)
+
+  claim points_for(metric, grades[..count], 0, judgments.relevant_from)
+    == item_sum(ranking[..count], item => earned_by(item, metric, query, ranking, judgments))
+
+  if count > 0 {
+    points_by_item(metric, query, ranking, judgments, count - 1)
+    prove if ranking[count - 1] is some(item) { position_of(item, metric, ranking) == count - 1 }
+  }
+}
+
+// New judgments add to a sum what its gaps now earn.
+proof fn sum_moves(
+  gaps: [Gap],
+  version: Version,
+  metric: Metric,
+  query: Str,
+  ranking: Ranking,
+  earlier: Judgments,
+  later: Judgments,
+) {
+  require metric is not :reciprocal_rank(_), later.includes(earlier)
+  require hold_stakes(gaps, version, metric, query, ranking, earlier)
+  require every gap in gaps { grade_for(earlier, query, gap.item) is none }
+
+  claim judged_points(metric, query, ranking, later)
+      - judged_points(metric, query, ranking, earlier)
+    == gaps.sum(gap => earned_by(gap.item, metric, query, ranking, later))
+
+  slots = scored_part(metric, ranking)
+  points_by_item(metric, query, ranking, earlier, slots.size)
+  points_by_item(metric, query, ranking, later, slots.size)
+  sum_by_gaps(
+    slots,
+    gaps,
+    item => earned_by(item, metric, query, ranking, later)
+      - earned_by(item, metric, query, ranking, earlier),
+  )
+}
+
+// They add to reciprocal rank the largest stake of the gaps that are now relevant.
+proof fn reciprocal_moves(
+  gaps: [Gap],
+  version: Version,
+  metric: Metric,
+  query: Str,
+  ranking: Ranking,
+  earlier: Judgments,
+  later: Judgments,
+) {
+  require metric is :reciprocal_rank(_), later.includes(earlier)
+  require hold_stakes(gaps, version, metric, query, ranking, earlier)
+
+  spec rise =
+    judged_points(metric, query, ranking, later) - judged_points(metric, query, ranking, earlier)
+
+  claim is_largest_stake(rise, gaps, version, query, later)
+
+  fewer = grades_for(metric, query, ranking, earlier)
+  more = grades_for(metric, query, ranking, later)
+  grades_stay(metric, query, ranking, earlier, later)
+  higher_grades_score_higher(metric, fewer, 0, more, 0, later.relevant_from)
+  prove every gap in gaps {
+    if later.call_relevant(query, gap.item) { gap.share(version) <= rise }
+  } by {
+    relevant_item_wins_its_stake(gap.item, metric, query, ranking, earlier, later)
+  }
+
+  if rise > 0 and more.find_where(grade => (grade else 0) >= later.relevant_from) is some(at) {
+    if ranking[at] is some(item) {
+      prove position_of(item, metric, ranking) == at
+      rise_is_from_a_new_grade(metric, fewer, more, at, later.relevant_from)
+      prove stake_of(item, metric, query, ranking, earlier) == rise
+    }
+  }
+}
+
+proof fn relevant_item_wins_its_stake(
+  item: Str,
+  metric: Metric,
+  query: Str,
+  ranking: Ranking,
+  earlier: Judgments,
+  later: Judgments,
+) {
+  require metric is :reciprocal_rank(_), later.call_relevant(query, item)
+
+  spec now = judged_points(metric, query, ranking, later)
+
+  claim stake_of(item, metric, query, ranking, earlier)
+    <= max(now - judged_points(metric, query, ranking, earlier), 0)
+
+  if position_of(item, metric, ranking) is some(at) {
+    prove (grades_for(metric, query, ranking, later)[at] else 0) >= later.relevant_from
+    prove now >= full_weight / (at + 1)
+  }
+}
+
+proof fn grades_stay(
+  metric: Metric,
+  query: Str,
+  ranking: Ranking,
+  earlier: Judgments,
+  later: Judgments,
+) {
+  require later.includes(earlier)
+
+  spec fewer = grades_for(metric, query, ranking, earlier)
+  spec more = grades_for(metric, query, ranking, later)
+
+  claim every item: Text {
+    grade_for(earlier, query, item) is none
+      or grade_for(later, query, item) == grade_for(earlier, query, item)
+  } by {
+    prove grade_for(earlier, query, item) == earlier.grade(query, item)
+    prove grade_for(later, query, item) == later.grade(query, item)
+  }
+
+  claim fewer.size == more.size and every at, grade in fewer { grade is none or grade == more[at] }
+}
+
+proof fn rise_is_from_a_new_grade(
+  metric: Metric,
+  fewer: [Grade?],
+  more: [Grade?],
+  at: Int,
+  from: Int,
+) {
+  require metric is :reciprocal_rank(_), from >= 1
+  require fewer.size == more.size, every i, grade in fewer { grade is none or grade == more[i] }
+  require more.find_where(grade => (grade else 0) >= from) == at
+  require points_for(metric, more, 0, from) != points_for(metric, fewer, 0, from)
+
+  claim fewer[at] is none
+}
+
+spec fn Judgments.call_relevant(self, query: Str, item: Str) -> Bool {
+  (grade_for(self, query, item) else 0) >= @relevant_from
+}
+
+spec fn is_largest_stake(
+  points: Int,
+  gaps: [Gap],
+  version: Version,
+  query: Str,
+  judgments: Judgments,
+) -> Bool {
+  points >= 0
+    and (every gap in gaps {
+      if judgments.call_relevant(query, gap.item) { gap.share(version) <= points }
+    })
+    and (points == 0 or any gap in gaps {
+      judgments.call_relevant(query, gap.item) and gap.share(version) == points
+    })
+}
+
+// Whether these are a query's merged gaps, given this version's own ranking and its rival's.
+spec fn are_gaps_of(
+  gaps: [Gap],
+  version: Version,
+  metric: Metric,
+  query: Str,
+  own: Ranking,
+  rival: Ranking,
+  judgments: Judgments,
+) -> Bool {
+  hold_stakes(gaps, version, metric, query, own, judgments)
+    and hold_stakes(gaps, version.rival(), metric, query, rival, judgments)
+}
+
+spec fn judged_lead(
+  metric: Metric,
+  query: Str,
+  own: Ranking,
+  rival: Ranking,
+  judgments: Judgments,
+) -> Int {
+  judged_points(metric, query, own, judgments) - judged_points(metric, query, rival, judgments)
+}
+
+spec fn excess_of(
+  item: Str,
+  metric: Metric,
+  query: Str,
+  own: Ranking,
+  rival: Ranking,
+  judgments: Judgments,
+) -> Int {
+  max(
+    stake_of(item, metric, query, own, judgments) - stake_of(item, metric, query, rival, judgments),
+    0,
+  )
+}
+
+// The most that an item could still add to a version's sum beyond its rival's.
+spec fn best_for(
+  item: Str,
+  metric: Metric,
+  query: Str,
+  own: Ranking,
+  rival: Ranking,
+  judgments: Judgments,
+) -> Int {
+  earned_by(item, metric, query, own, judgments)
+    - earned_by(item, metric, query, rival, judgments)
+    + excess_of(item, metric, query, own, rival, judgments)
+}
+
+proof fn sum_by_earlier_gaps(now: [Gap], was: [Gap], amount: fn(Text) -> Int) {
+  require has_each_item_once(now), has_each_item_once(was)
+  require every gap in now { amount(gap.item) == 0 or lists_item(was, gap.item) }
+  require every gap in was { amount(gap.item) == 0 or lists_item(now, gap.item) }
+
+  claim now.sum(gap => amount(gap.item)) == was.sum(gap => amount(gap.item))
+
+  sum_by_gaps(now.map(gap => some(gap.item)), was, amount)
+}
+
+// After new judgments, an end of a sum's change can still be added up over the earlier gaps.
+proof fn sum_end_moves(
+  was: [Gap],
+  now: [Gap],
+  version: Version,
+  metric: Metric,
+  query: Str,
+  own: Ranking,
+  rival: Ranking,
+  earlier: Judgments,
+  later: Judgments,
+) {
+  require metric is not :reciprocal_rank(_), later.includes(earlier)
+  require are_gaps_of(was, version, metric, query, own, rival, earlier)
+  require are_gaps_of(now, version, metric, query, own, rival, later)
+
+  claim judged_lead(metric, query, own, rival, later) + lead_for(metric, now, version)
+    == judged_lead(metric, query, own, rival, earlier)
+      + was.sum(gap => best_for(gap.item, metric, query, own, rival, later))
+
+  sum_moves(was, version, metric, query, own, earlier, later)
+  sum_moves(was, version.rival(), metric, query, rival, earlier, later)
+  sum_by_earlier_gaps(now, was, item => excess_of(item, metric, query, own, rival, later))
+}
+
+proof fn no_grade_beats_the_excess(
+  item: Str,
+  metric: Metric,
+  query: Str,
+  own: Ranking,
+  rival: Ranking,
+  earlier: Judgments,
+  later: Judgments,
+) {
+  require metric is not :reciprocal_rank(_), later.top_grade == earlier.top_grade
+  require grade_for(earlier, query, item) is none
+
+  claim best_for(item, metric, query, own, rival, later)
+    <= excess_of(item, metric, query, own, rival, earlier)
+
+  grade = grade_for(later, query, item) else 0
+  own_weight = if position_of(item, metric, own) is some(at) { discount_for(at) } else { 0 }
+  rival_weight = if position_of(item, metric, rival) is some(at) { discount_for(at) } else { 0 }
+  extreme_grades_gain_most(grade, later.top_grade, own_weight, rival_weight)
+}
+
+proof fn extreme_grades_gain_most(grade: Int, top: Int, own: Int, rival: Int) {
+  require 0 <= grade <= top
+
+  claim grade * own - grade * rival <= max(top * own - top * rival, 0)
+}
+
+// Whatever reciprocal rank gains is no longer at stake.
+proof fn stake_shrinks(
+  item: Str,
+  metric: Metric,
+  query: Str,
+  ranking: Ranking,
+  earlier: Judgments,
+  later: Judgments,
+) {
+  require metric is :reciprocal_rank(_), later.includes(earlier)
+
+  spec rise =
+    judged_points(metric, query, ranking, later) - judged_points(metric, query, ranking, earlier)
+
+  claim if rise >= 0 and grade_for(later, query, item) is none {
+    stake_of(item, metric, query, ranking, later)
+      == max(stake_of(item, metric, query, ranking, earlier) - rise, 0)
+  }
+
+  grades_stay(metric, query, ranking, earlier, later)
+}
+
+// The best that a version could do against its rival never improves.
+proof fn one_end_narrows(
+  was: [Gap],
+  now: [Gap],
+  version: Version,
+  metric: Metric,
+  query: Str,
+  own: Ranking,
+  rival: Ranking,
+  earlier: Judgments,
+  later: Judgments,
+) {
+  require later.includes(earlier)
+  require are_gaps_of(was, version, metric, query, own, rival, earlier)
+  require are_gaps_of(now, version, metric, query, own, rival, later)
+
+  claim judged_lead(metric, query, own, rival, later) + lead_for(metric, now, version)
+    <= judged_lead(metric, query, own, rival, earlier) + lead_for(metric, was, version)
+
+  if metric is :reciprocal_rank(_) {
+    reciprocal_moves(was, version, metric, query, own, earlier, later)
+    reciprocal_moves(was, version.rival(), metric, query, rival, earlier, later)
+    moved = judged_lead(metric, query, own, rival, later)
+      - judged_lead(metric, query, own, rival, earlier)
+    prove moved <= largest_excess(was, version)
+    prove every gap in now { moved + gap.excess(version) <= largest_excess(was, version) } by {
+      stake_shrinks(gap.item, metric, query, own, earlier, later)
+      stake_shrinks(gap.item, metric, query, rival, earlier, later)
+      prove excess_of(gap.item, metric, query, own, rival, earlier) <= largest_excess(was, version)
+    }
+  } else {
+    sum_end_moves(was, now, version, metric, query, own, rival, earlier, later)
+    prove every gap in was {
+      best_for(gap.item, metric, query, own, rival, later) <= gap.excess(version)
+    } by {
+      no_grade_beats_the_excess(gap.item, metric, query, own, rival, earlier, later)
+    }
+
+    sum_le(
+      was,
+      gap => best_for(gap.item, metric, query, own, rival, later),
+      gap => gap.excess(version),
+    )
+  }
+}
+
+proof fn one_change_narrows(
+  was: QueryComparison,
+  now: QueryComparison,
+  metric: Metric,
+  before: Ranking,
+  after: Ranking,
+  earlier: Judgments,
+  later: Judgments,
+) {
+  require later.includes(earlier), now.query == was.query
+  require was.is_for(metric, before, after, earlier), now.is_for(metric, before, after, later)
+
+  claim now.change.is_within(was.change)
+
+  one_end_narrows(was.gaps, now.gaps, :baseline, metric, was.query, before, after, earlier, later)
+  one_end_narrows(was.gaps, now.gaps, :candidate, metric, was.query, after, before, earlier, later)
+}
+
+proof fn change_sums_narrow(before: [Change], after: [Change]) {
+  require before.size == after.size, every at in 0..after.size { after[at].is_within(before[at]) }
+
+  claim before.sum(change => change.points_in_one) == after.sum(change => change.points_in_one)
+  claim before.sum(change => change.low_points) <= after.sum(change => change.low_points)
+  claim before.sum(change => change.high_points) >= after.sum(change => change.high_points)
+
+  if after.size > 0 {
+    change_sums_narrow(before[..before.size - 1], after[..after.size - 1])
+  }
+}
+
+spec fn judged_total(rows: [QueryComparison]) -> Int {
+  rows.map(row => row.candidate).sum(bounds => bounds.low_points)
+    - rows.map(row => row.baseline).sum(bounds => bounds.low_points)
+}
+
+// Every unjudged item could be irrelevant, so a change includes what that would give.
+proof fn changes_cover(rows: [QueryComparison]) {
+  spec changes = rows.map(row => row.change)
+
+  claim every row in rows { row.change.covers(row.baseline, row.candidate) }
+  claim changes.sum(change => change.low_points)
+    <= judged_total(rows)
+    <= changes.sum(change => change.high_points)
+  claim changes.sum(change => change.points_in_one)
+    == rows.map(row => row.baseline).sum(bounds => bounds.points_in_one)
+
+  if rows.size > 0 { changes_cover(rows[..rows.size - 1]) }
+}
+
+proof fn one_end_is_reached(
+  was: QueryComparison,
+  now: QueryComparison,
+  version: Version,
+  metric: Metric,
+  before: Ranking,
+  after: Ranking,
+  earlier: Judgments,
+  later: Judgments,
+) {
+  require later.includes(earlier), later.favor(version, was), now.query == was.query
+  require was.is_for(metric, before, after, earlier), now.is_for(metric, before, after, later)
+
+  claim was.change.ends_at(version, now.baseline, now.candidate)
+
+  match version {
+    :baseline => favoring_wins_the_lead(was, version, before, after, earlier, later)
+    :candidate => favoring_wins_the_lead(was, version, after, before, earlier, later)
+  }
+}
+
+proof fn favoring_wins_the_lead(
+  row: QueryComparison,
+  version: Version,
+  own: Ranking,
+  rival: Ranking,
+  earlier: Judgments,
+  later: Judgments,
+) {
+  require later.includes(earlier), later.favor(version, row)
+  require are_gaps_of(row.gaps, version, row.metric, row.query, own, rival, earlier)
+
+  spec metric = row.metric
+  spec query = row.query
+
+  claim judged_lead(metric, query, own, rival, later)
+    == judged_lead(metric, query, own, rival, earlier) + lead_for(metric, row.gaps, version)
+
+  if metric is :reciprocal_rank(_) {
+    reciprocal_moves(row.gaps, version, metric, query, own, earlier, later)
+    reciprocal_moves(row.gaps, version.rival(), metric, query, rival, earlier, later)
+  } else {
+    sum_moves(row.gaps, version, metric, query, own, earlier, later)
+    sum_moves(row.gaps, version.rival(), metric, query, rival, earlier, later)
+    sum_same(
+      row.gaps,
+      gap => earned_by(gap.item, metric, query, own, later)
+        - earned_by(gap.item, metric, query, rival, later),
+      gap => gap.excess(version),
+    )
+  }
+}
+
+// If every query is at an end of its change, then so is the mean.
+proof fn sums_reach(before: [QueryComparison], after: [QueryComparison], version: Version) {
+  require before.size == after.size
+
+  spec changes = before.map(row => row.change)
+
+  claim if every at, row in before {
+    row.change.ends_at(version, after[at].baseline, after[at].candidate)
+  } {
+    judged_total(after) == match version {
+      :baseline => changes.sum(change => change.low_points)
+      :candidate => changes.sum(change => change.high_points)
+    }
+  }
+
+  if after.size > 0 {
+    sums_reach(before[..before.size - 1], after[..after.size - 1], version)
+  }
+}

@@ -1,0 +1,106 @@
+// Rules about the change over several calls. Like those in laws.stet, they're only here to be
+// proved.
+part of relevance
+
+// More judgments never widen a change, for a query or for the mean.
+fn judging_narrows_the_change(
+  baseline: Results,
+  candidate: Results,
+  earlier: Judgments,
+  later: Judgments,
+  metric: Metric,
+) -> (Comparison, Comparison) {
+  proved require later.includes(earlier)
+
+  claim if succeeds {
+    (before, after) = result
+    after.change.is_within(before.change)
+      and after.queries.size == before.queries.size
+      and every at, row in after.queries { row.change.is_within(before.queries[at].change) }
+  }
+
+  // If `later` grades every item, then the low bounds are the true scores. So this says that their
+  // difference is within the earlier ends.
+  claim if succeeds {
+    (before, after) = result
+    before.change.covers(after.baseline, after.candidate)
+      and after.queries.size == before.queries.size
+      and every at, row in after.queries {
+        before.queries[at].change.covers(row.baseline, row.candidate)
+      }
+  }
+
+  before = compare(baseline, candidate, earlier, metric)
+  after = compare(baseline, candidate, later, metric)
+  prove every at in 0..after.queries.size {
+    after.queries[at].change.is_within(before.queries[at].change)
+  } by {
+    was = before.queries[at]
+    one_change_narrows(
+      was,
+      after.queries[at],
+      metric,
+      baseline.rankings.value_at(at),
+      candidate.rankings[was.query],
+      earlier,
+      later,
+    )
+  }
+
+  proof change_sums_narrow(
+    before.queries.map(row => row.change),
+    after.queries.map(row => row.change),
+  )
+  proof changes_cover(after.queries)
+  (before, after)
+}
+
+// A change is no wider than it has to be. Grading in a version's favor reaches that version's end.
+fn favoring_reaches_an_end(
+  baseline: Results,
+  candidate: Results,
+  earlier: Judgments,
+  later: Judgments,
+  metric: Metric,
+  version: Version,
+) -> (Comparison, Comparison) {
+  proved require later.includes(earlier)
+
+  claim if succeeds {
+    (before, after) = result
+    after.queries.size == before.queries.size and every at, row in before.queries {
+      if later.favor(version, row) {
+        row.change.ends_at(version, after.queries[at].baseline, after.queries[at].candidate)
+      }
+    }
+  }
+
+  claim if succeeds {
+    (before, after) = result
+    if every row in before.queries { later.favor(version, row) } {
+      before.change.ends_at(version, after.baseline, after.candidate)
+    }
+  }
+
+  before = compare(baseline, candidate, earlier, metric)
+  after = compare(baseline, candidate, later, metric)
+  prove every at, row in before.queries {
+    if later.favor(version, row) {
+      row.change.ends_at(version, after.queries[at].baseline, after.queries[at].candidate)
+    }
+  } by {
+    one_end_is_reached(
+      row,
+      after.queries[at],
+      version,
+      metric,
+      baseline.rankings.value_at(at),
+      candidate.rankings[row.query],
+      earlier,
+      later,
+    )
+  }
+
+  proof sums_reach(before.queries, after.queries, version)
+  (before, after)
+}
