@@ -12,7 +12,7 @@ must only panic explicitly
 part parts/judgments, parts/results, parts/bounds, parts/metrics, parts/evaluation, parts/comparison
 part parts/change, parts/highlights, parts/suggestions, parts/sign_suggestions
 part parts/definitions, parts/laws, parts/lemmas
-part parts/change_definitions, parts/change_laws, parts/change_lemmas
+part parts/change_definitions, parts/change_laws, parts/change_lemmas, parts/sign_lemmas
 
 // Input that's refused, because any score that came from it would be a guess.
 pub type Problem =

@@ -25,6 +25,17 @@ test "a lower rank never has more weight" (at: u32) {
   expect discount(Int(at) + 1) <= discount(at) and reciprocal(Int(at) + 1) <= reciprocal(at)
 }
 
+type EarlyPosition = Int where 0 <= it < 1_000_000_000
+
+// The proof that a known sign stands supposes this.
+test "in the first billion ranks, neighbors' discounts are at least two points apart" (
+  at: EarlyPosition,
+) {
+  for position in [Int(at), 999_999_999 - at] {
+    expect discount(position) >= discount(position + 1) + 2
+  }
+}
+
 expect List.filled_by(30, at => reciprocal(at) * (at + 1)).all(points => points == full_weight)
 
 // Returns log2(n) in units of 2^-56, one binary digit at a time, without using floats.

@@ -46,6 +46,12 @@ pub fn Change.is_exact(self) -> Bool {
 }
 
 pub fn Change.sign(self) -> Sign {
+  claim result.fits(self)
+
+  // The harm to rule out is a certain sign on a range that includes zero, or even touches it.
+  claim if result is :positive { @low_points > 0 }
+  claim if result is :negative { @high_points < 0 }
+
   if @low_points > @low_rounding { return :positive }
   if @high_points < -@high_rounding { return :negative }
   if @is_exact() { :zero } else { :unknown }
@@ -124,12 +130,14 @@ fn Metric.most_lead(self, gaps: [Gap], version: Version) -> i128 {
 // The most points that rounded weights can move that lead, counted as `rounding` does for a score.
 fn Metric.lead_rounding(self, gaps: [Gap], version: Version, top_grade: Grade) -> i128 {
   claim 0 <= result <= gaps.size * 2 * max_grade
+  claim result == lead_rounding_for(self, gaps, version, top_grade)
 
   if self is not :discounted_gain(_) { return 0 }
 
   var total: i128 = 0
   for at, gap in gaps {
     invariant 0 <= total <= at * 2 * max_grade
+    invariant total == lead_rounding_for(self, gaps[..at], version, top_grade)
 
     if gap.lead(version) > 0 {
       total += if gap.rival_stake(version) > 0 { 2 * top_grade } else { top_grade }
@@ -152,6 +160,9 @@ fn Metric.shared_rounding(
   spec are = grades_for(self, query, after, judgments)
 
   claim 0 <= result <= min(rounding_for(self, were, 0), rounding_for(self, are, 0))
+  claim if has_no_repeats(before) and has_no_repeats(after) {
+    result == shared_rounding_for(self, query, before, after, judgments)
+  }
 
   if self is not :discounted_gain(_) { return 0 }
 
@@ -159,6 +170,12 @@ fn Metric.shared_rounding(
   for at, grade in @grades(query, before, judgments) {
     invariant 0 <= total <= grade_total(were[..at], 0)
     invariant total <= grade_total(are[..min(at, are.size)], 0)
+    invariant if has_no_repeats(before) and has_no_repeats(after) {
+      total == item_sum(
+        before[..at],
+        item => unmoved_grade(item, self, query, before, after, judgments),
+      )
+    }
 
     if grade is some(known) and at < after.size and after[at] == before[at] { total += known }
   }

@@ -92,6 +92,8 @@ spec fn hold_stakes(
   ranking: Ranking,
   judgments: Judgments,
 ) -> Bool {
+  opaque
+
   has_no_repeats(ranking)
     and has_each_item_once(gaps)
     and (every gap in gaps {
@@ -204,4 +206,100 @@ spec fn QueryComparison.is_for(
   @baseline.are_for(metric, @query, before, judgments)
     and @candidate.are_for(metric, @query, after, judgments)
     and @has_all_gaps(metric, before, after, judgments)
+    and @allows_for_rounding(metric, before, after, judgments)
+}
+
+spec fn Sign.fits(self, change: Change) -> Bool {
+  is_above = change.low_points - change.low_rounding > 0
+  is_below = change.high_points + change.high_rounding < 0
+  match self {
+    :positive => is_above
+    :negative => is_below
+    :zero => change.low_points == change.high_points and not is_above and not is_below
+    :unknown => change.low_points < change.high_points and not is_above and not is_below
+  }
+}
+
+spec fn item_sum(slots: [Text?], amount: fn(Text) -> Int) -> Int {
+  slots.sum(slot => if slot is some(item) { amount(item) } else { 0 })
+}
+
+// An item's grade if it's scored at the same rank in both versions, and otherwise 0.
+spec fn unmoved_grade(
+  item: Str,
+  metric: Metric,
+  query: Str,
+  before: Ranking,
+  after: Ranking,
+  judgments: Judgments,
+) -> Int {
+  at = position_of(item, metric, before) else return 0
+  if position_of(item, metric, after) == at { grade_for(judgments, query, item) else 0 } else { 0 }
+}
+
+spec fn shared_rounding_for(
+  metric: Metric,
+  query: Str,
+  before: Ranking,
+  after: Ranking,
+  judgments: Judgments,
+) -> Int {
+  opaque
+
+  claim result >= 0 and (metric is :discounted_gain(_) or result == 0)
+
+  if metric is not :discounted_gain(_) { return 0 }
+  item_sum(
+    scored_part(metric, before),
+    item => unmoved_grade(item, metric, query, before, after, judgments),
+  )
+}
+
+// The allowance for an unjudged item with these stakes, at the end that favors the first.
+spec fn stake_rounding(own: Int, rival: Int, top_grade: Int) -> Int {
+  if own <= rival { 0 } else if rival == 0 { top_grade } else { 2 * top_grade }
+}
+
+spec fn lead_rounding_for(metric: Metric, gaps: [Gap], version: Version, top_grade: Int) -> Int {
+  if metric is not :discounted_gain(_) { return 0 }
+  gaps.sum(gap => stake_rounding(gap.share(version), gap.share(version.rival()), top_grade))
+}
+
+spec fn QueryComparison.allows_for_rounding(
+  self,
+  metric: Metric,
+  before: Ranking,
+  after: Ranking,
+  judgments: Judgments,
+) -> Bool {
+  opaque
+
+  judged = @baseline.low_rounding
+    + @candidate.low_rounding
+    - 2 * shared_rounding_for(metric, @query, before, after, judgments)
+  @change.low_rounding == judged + lead_rounding_for(metric, @gaps, :baseline, judgments.top_grade)
+    and @change.high_rounding
+      == judged + lead_rounding_for(metric, @gaps, :candidate, judgments.top_grade)
+}
+
+// Whether any two scored ranks differ in weight by more than rounding could explain. The prover
+// can't follow `log2`, so that's tested, for the first billion ranks.
+spec fn has_distinct_discounts(metric: Metric, ranking: Ranking) -> Bool {
+  metric is not :discounted_gain(_) or every j in 0..scored_part(metric, ranking).size {
+    every i in 0..j { discount_for(i) >= discount_for(j) + 2 }
+  }
+}
+
+spec fn Results.have_distinct_discounts(self, metric: Metric) -> Bool {
+  every _, ranking in @rankings { has_distinct_discounts(metric, ranking) }
+}
+
+// For discounted gain, a tied verdict can hide a change that the sign shows. See NOTES.md.
+spec fn Sign.agrees_with(self, verdict: Verdict, metric: Metric) -> Bool {
+  match verdict {
+    :better => self is :positive
+    :worse => self is :negative
+    :tied => self is :zero or metric is :discounted_gain(_)
+    :undecided => true
+  }
 }

@@ -104,3 +104,83 @@ fn favoring_reaches_an_end(
   proof sums_reach(before.queries, after.queries, version)
   (before, after)
 }
+
+// Once a sign is known, no further judgments alter it, for a query or for the mean.
+fn signs_stand(
+  baseline: Results,
+  candidate: Results,
+  earlier: Judgments,
+  later: Judgments,
+  metric: Metric,
+) -> (Comparison, Comparison) {
+  proved require later.includes(earlier)
+  proved require baseline.have_distinct_discounts(metric), candidate.have_distinct_discounts(metric)
+
+  claim if succeeds {
+    (before, after) = result
+    before.change.sign() is :unknown or after.change.sign() == before.change.sign()
+  }
+
+  claim if succeeds {
+    (before, after) = result
+    after.queries.size == before.queries.size and every at, row in before.queries {
+      row.change.sign() is :unknown or after.queries[at].change.sign() == row.change.sign()
+    }
+  }
+
+  before = compare(baseline, candidate, earlier, metric)
+  after = compare(baseline, candidate, later, metric)
+  prove every at in 0..after.queries.size {
+    after.queries[at].change.is_surely_within(before.queries[at].change)
+  } by {
+    was = before.queries[at]
+    one_sign_stands(
+      was,
+      after.queries[at],
+      metric,
+      baseline.rankings.value_at(at),
+      candidate.rankings[was.query],
+      earlier,
+      later,
+    )
+  }
+
+  proof sums_surely_narrow(
+    before.queries.map(row => row.change),
+    after.queries.map(row => row.change),
+  )
+  (before, after)
+}
+
+fn signs_agree_with_verdicts(
+  baseline: Results,
+  candidate: Results,
+  judgments: Judgments,
+  metric: Metric,
+) -> Comparison {
+  claim if succeeds {
+    result.change.sign().agrees_with(result.verdict, metric)
+      and every row in result.queries { row.change.sign().agrees_with(row.verdict, metric) }
+  }
+
+  comparison = compare(baseline, candidate, judgments, metric)
+  prove every at, row in comparison.queries {
+    row.change.refines(row.baseline, row.candidate, metric)
+  } by {
+    one_change_refines(
+      row,
+      metric,
+      baseline.rankings.value_at(at),
+      candidate.rankings[row.query],
+      judgments,
+    )
+  }
+
+  proof sums_refine(
+    comparison.queries.map(row => row.change),
+    comparison.queries.map(row => row.baseline),
+    comparison.queries.map(row => row.candidate),
+    metric,
+  )
+  comparison
+}

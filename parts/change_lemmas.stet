@@ -39,10 +39,6 @@ proof fn merging_keeps_stakes(
   }
 }
 
-spec fn item_sum(slots: [Text?], amount: fn(Text) -> Int) -> Int {
-  slots.sum(slot => if slot is some(item) { amount(item) } else { 0 })
-}
-
 // Adding up a ranking's items gives the same as adding up its gaps, if the others count for
 // nothing. This is what lets an item cancel out, whatever its two ranks are.
 proof fn sum_by_gaps(slots: [Text?], gaps: [Gap], amount: fn(Text) -> Int) {
@@ -67,6 +63,23 @@ proof fn sum_by_gaps(slots: [Text?], gaps: [Gap], amount: fn(Text) -> Int) {
       sum_by_gaps(slots, rest, amount)
     }
   }
+}
+
+// If only the gaps' amounts change, and those start at nothing, then the sum gains their new ones.
+proof fn item_sum_moves(slots: [Text?], gaps: [Gap], was: fn(Text) -> Int, now: fn(Text) -> Int) {
+  require has_no_repeats(slots), has_each_item_once(gaps)
+  require every slot in slots {
+    if slot is some(item) { now(item) == was(item) or lists_item(gaps, item) }
+  }
+
+  require every gap in gaps { was(gap.item) == 0 }
+  require every gap in gaps {
+    now(gap.item) == 0 or any slot in slots { slot == gap.item }
+  }
+
+  claim item_sum(slots, now) - item_sum(slots, was) == gaps.sum(gap => now(gap.item))
+
+  sum_by_gaps(slots, gaps, item => now(item) - was(item))
 }
 
 // What an item adds to `judged_points`, for the two metrics that are sums.
@@ -125,11 +138,11 @@ proof fn sum_moves(
   slots = scored_part(metric, ranking)
   points_by_item(metric, query, ranking, earlier, slots.size)
   points_by_item(metric, query, ranking, later, slots.size)
-  sum_by_gaps(
+  item_sum_moves(
     slots,
     gaps,
-    item => earned_by(item, metric, query, ranking, later)
-      - earned_by(item, metric, query, ranking, earlier),
+    item => earned_by(item, metric, query, ranking, earlier),
+    item => earned_by(item, metric, query, ranking, later),
   )
 }
 
@@ -259,6 +272,8 @@ spec fn are_gaps_of(
   rival: Ranking,
   judgments: Judgments,
 ) -> Bool {
+  opaque
+
   hold_stakes(gaps, version, metric, query, own, judgments)
     and hold_stakes(gaps, version.rival(), metric, query, rival, judgments)
 }
@@ -333,6 +348,28 @@ proof fn sum_end_moves(
 
   sum_moves(was, version, metric, query, own, earlier, later)
   sum_moves(was, version.rival(), metric, query, rival, earlier, later)
+  lead_moves(was, now, version, metric, query, own, rival, earlier, later)
+}
+
+proof fn lead_moves(
+  was: [Gap],
+  now: [Gap],
+  version: Version,
+  metric: Metric,
+  query: Str,
+  own: Ranking,
+  rival: Ranking,
+  earlier: Judgments,
+  later: Judgments,
+) {
+  require metric is not :reciprocal_rank(_), later.includes(earlier)
+  require are_gaps_of(was, version, metric, query, own, rival, earlier)
+  require are_gaps_of(now, version, metric, query, own, rival, later)
+
+  claim lead_for(metric, now, version)
+    == was.sum(gap => excess_of(gap.item, metric, query, own, rival, later))
+
+  grades_stay(metric, query, own, earlier, later)
   sum_by_earlier_gaps(now, was, item => excess_of(item, metric, query, own, rival, later))
 }
 

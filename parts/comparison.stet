@@ -79,7 +79,7 @@ pub fn compare(
   claim if succeeds {
     result.queries.size == baseline.rankings.size and every at, row in result.queries {
       candidate.rankings.get(row.query) is some(after)
-        and row.has_all_gaps(metric, baseline.rankings.value_at(at), after, judgments)
+        and row.is_for(metric, baseline.rankings.value_at(at), after, judgments)
     }
   }
 
@@ -103,6 +103,7 @@ pub fn compare(
         and row.candidate.are_for(metric, row.query, other, judgments)
         and row.asks_what_matters(metric, ranking, other, judgments)
         and row.has_all_gaps(metric, ranking, other, judgments)
+        and row.allows_for_rounding(metric, ranking, other, judgments)
     }
 
     query = baseline.rankings.key_at(at)
@@ -141,6 +142,7 @@ fn compare_query(
   claim result.asks_what_matters(metric, before, after, judgments)
   claim if has_no_repeats(before) and has_no_repeats(after) {
     result.has_all_gaps(metric, before, after, judgments)
+      and result.allows_for_rounding(metric, before, after, judgments)
   }
 
   baseline = score_query(query, before, judgments, metric)

@@ -1,0 +1,563 @@
+// Why the allowance for rounding never takes back a sign, or hides one that a verdict gives.
+part of relevance
+
+// Whether each end has moved in by at least as much as its allowance for rounding has changed.
+spec fn Change.is_surely_within(self, outer: Change) -> Bool {
+  (@low_rounding - outer.low_rounding).abs() <= @low_points - outer.low_points
+    and (@high_rounding - outer.high_rounding).abs() <= outer.high_points - @high_points
+}
+
+// An item's grade if it's judged and scored, and otherwise 0.
+spec fn scored_grade(
+  item: Str,
+  metric: Metric,
+  query: Str,
+  ranking: Ranking,
+  judgments: Judgments,
+) -> Int {
+  if position_of(item, metric, ranking) is none {
+    0
+  } else {
+    grade_for(judgments, query, item) else 0
+  }
+}
+
+// A judged item's part of a change's allowance.
+spec fn judged_rounding(
+  item: Str,
+  metric: Metric,
+  query: Str,
+  own: Ranking,
+  rival: Ranking,
+  judgments: Judgments,
+) -> Int {
+  scored_grade(item, metric, query, own, judgments)
+    + scored_grade(item, metric, query, rival, judgments)
+    - 2 * unmoved_grade(item, metric, query, own, rival, judgments)
+}
+
+// An unjudged item's part, at the end that favors `own`.
+spec fn open_rounding(
+  item: Str,
+  metric: Metric,
+  query: Str,
+  own: Ranking,
+  rival: Ranking,
+  judgments: Judgments,
+) -> Int {
+  stake_rounding(
+    stake_of(item, metric, query, own, judgments),
+    stake_of(item, metric, query, rival, judgments),
+    judgments.top_grade,
+  )
+}
+
+proof fn grades_by_item(
+  metric: Metric,
+  query: Str,
+  ranking: Ranking,
+  judgments: Judgments,
+  count: Int,
+) {
+  require has_no_repeats(ranking), 0 <= count <= scored_part(metric, ranking).size
+
+  claim grade_total(grades_for(metric, query, ranking, judgments)[..count], 0)
+    == item_sum(ranking[..count], item => scored_grade(item, metric, query, ranking, judgments))
+
+  if count > 0 { grades_by_item(metric, query, ranking, judgments, count - 1) }
+}
+
+proof fn grade_total_by_item(metric: Metric, query: Str, ranking: Ranking, judgments: Judgments) {
+  require has_no_repeats(ranking)
+
+  spec slots = scored_part(metric, ranking)
+
+  claim grade_total(grades_for(metric, query, ranking, judgments), 0)
+    == item_sum(slots, item => scored_grade(item, metric, query, ranking, judgments))
+
+  grades_by_item(metric, query, ranking, judgments, slots.size)
+}
+
+// For discounted gain, the gaps are unjudged, and include every scored item that is.
+proof fn gaps_are_the_unjudged(
+  gaps: [Gap],
+  version: Version,
+  metric: Metric,
+  query: Str,
+  own: Ranking,
+  rival: Ranking,
+  judgments: Judgments,
+) {
+  require metric is :discounted_gain(_),
+    are_gaps_of(gaps, version, metric, query, own, rival, judgments)
+
+  claim list_the_unjudged(gaps, metric, query, own, judgments)
+
+  prove every slot in scored_part(metric, own) {
+    if slot is some(item) and grade_for(judgments, query, item) is none {
+      stake_of(item, metric, query, own, judgments) > 0
+    }
+  }
+}
+
+spec fn list_the_unjudged(
+  gaps: [Gap],
+  metric: Metric,
+  query: Str,
+  ranking: Ranking,
+  judgments: Judgments,
+) -> Bool {
+  has_no_repeats(ranking)
+    and has_each_item_once(gaps)
+    and (every gap in gaps { grade_for(judgments, query, gap.item) is none })
+    and every slot in scored_part(metric, ranking) {
+      if slot is some(item) and grade_for(judgments, query, item) is none { lists_item(gaps, item) }
+    }
+}
+
+proof fn grade_total_moves(
+  gaps: [Gap],
+  metric: Metric,
+  query: Str,
+  ranking: Ranking,
+  earlier: Judgments,
+  later: Judgments,
+) {
+  require later.includes(earlier), list_the_unjudged(gaps, metric, query, ranking, earlier)
+
+  claim grade_total(grades_for(metric, query, ranking, later), 0)
+      - grade_total(grades_for(metric, query, ranking, earlier), 0)
+    == gaps.sum(gap => scored_grade(gap.item, metric, query, ranking, later))
+
+  slots = scored_part(metric, ranking)
+  grades_stay(metric, query, ranking, earlier, later)
+  grade_total_by_item(metric, query, ranking, earlier)
+  grade_total_by_item(metric, query, ranking, later)
+  item_sum_moves(
+    slots,
+    gaps,
+    item => scored_grade(item, metric, query, ranking, earlier),
+    item => scored_grade(item, metric, query, ranking, later),
+  )
+}
+
+proof fn shared_rounding_moves(
+  gaps: [Gap],
+  metric: Metric,
+  query: Str,
+  before: Ranking,
+  after: Ranking,
+  earlier: Judgments,
+  later: Judgments,
+) {
+  require metric is :discounted_gain(_)
+  require later.includes(earlier), list_the_unjudged(gaps, metric, query, before, earlier)
+
+  claim shared_rounding_for(metric, query, before, after, later)
+      - shared_rounding_for(metric, query, before, after, earlier)
+    == gaps.sum(gap => unmoved_grade(gap.item, metric, query, before, after, later))
+
+  grades_stay(metric, query, before, earlier, later)
+  item_sum_moves(
+    scored_part(metric, before),
+    gaps,
+    item => unmoved_grade(item, metric, query, before, after, earlier),
+    item => unmoved_grade(item, metric, query, before, after, later),
+  )
+}
+
+// A grade moves an end in by at least as much as it changes that end's allowance.
+proof fn grade_outweighs_its_rounding(
+  item: Str,
+  metric: Metric,
+  query: Str,
+  own: Ranking,
+  rival: Ranking,
+  earlier: Judgments,
+  later: Judgments,
+) {
+  require metric is :discounted_gain(_), later.top_grade == earlier.top_grade
+  require has_distinct_discounts(metric, own), has_distinct_discounts(metric, rival)
+  require grade_for(earlier, query, item) is none
+
+  spec narrowing = excess_of(item, metric, query, own, rival, earlier)
+    - best_for(item, metric, query, own, rival, later)
+
+  claim -narrowing
+    <= judged_rounding(item, metric, query, own, rival, later)
+      + open_rounding(item, metric, query, own, rival, later)
+      - open_rounding(item, metric, query, own, rival, earlier)
+    <= narrowing
+
+  grade = grade_for(later, query, item) else 0
+  own_weight = if position_of(item, metric, own) is some(at) { discount_for(at) } else { 0 }
+  rival_weight = if position_of(item, metric, rival) is some(at) { discount_for(at) } else { 0 }
+  if position_of(item, metric, own) != position_of(item, metric, rival) {
+    weights_outweigh(
+      grade,
+      later.top_grade,
+      max(own_weight, rival_weight),
+      min(own_weight, rival_weight),
+    )
+  }
+}
+
+proof fn weights_outweigh(grade: Int, top: Int, more: Int, less: Int) {
+  require 0 <= grade <= top, top >= 1, less >= 0, more >= less + 2
+
+  claim grade * more - grade * less >= 2 * grade
+  claim (top * more - top * less) - (grade * more - grade * less) >= 2 * (top - grade)
+  claim (top * less == 0) == (less == 0)
+}
+
+proof fn one_end_surely_narrows(
+  was: [Gap],
+  now: [Gap],
+  version: Version,
+  metric: Metric,
+  query: Str,
+  own: Ranking,
+  rival: Ranking,
+  earlier: Judgments,
+  later: Judgments,
+) {
+  require metric is :discounted_gain(_), later.includes(earlier)
+  require has_distinct_discounts(metric, own), has_distinct_discounts(metric, rival)
+  require are_gaps_of(was, version, metric, query, own, rival, earlier)
+  require are_gaps_of(now, version, metric, query, own, rival, later)
+
+  spec narrowing = judged_lead(metric, query, own, rival, earlier)
+    + lead_for(metric, was, version)
+    - judged_lead(metric, query, own, rival, later)
+    - lead_for(metric, now, version)
+
+  claim -narrowing
+    <= was.sum(gap => judged_rounding(gap.item, metric, query, own, rival, later))
+      + lead_rounding_for(metric, now, version, later.top_grade)
+      - lead_rounding_for(metric, was, version, earlier.top_grade)
+    <= narrowing
+
+  sum_end_moves(was, now, version, metric, query, own, rival, earlier, later)
+  lead_rounding_moves(was, now, version, metric, query, own, rival, earlier, later)
+  grades_outweigh_their_rounding(was, version, metric, query, own, rival, earlier, later)
+}
+
+proof fn lead_rounding_moves(
+  was: [Gap],
+  now: [Gap],
+  version: Version,
+  metric: Metric,
+  query: Str,
+  own: Ranking,
+  rival: Ranking,
+  earlier: Judgments,
+  later: Judgments,
+) {
+  require metric is :discounted_gain(_), later.includes(earlier)
+  require are_gaps_of(was, version, metric, query, own, rival, earlier)
+  require are_gaps_of(now, version, metric, query, own, rival, later)
+
+  claim lead_rounding_for(metric, now, version, later.top_grade)
+    == was.sum(gap => open_rounding(gap.item, metric, query, own, rival, later))
+
+  grades_stay(metric, query, own, earlier, later)
+  sum_by_earlier_gaps(now, was, item => open_rounding(item, metric, query, own, rival, later))
+}
+
+proof fn grades_outweigh_their_rounding(
+  gaps: [Gap],
+  version: Version,
+  metric: Metric,
+  query: Str,
+  own: Ranking,
+  rival: Ranking,
+  earlier: Judgments,
+  later: Judgments,
+) {
+  require metric is :discounted_gain(_), later.top_grade == earlier.top_grade
+  require has_distinct_discounts(metric, own), has_distinct_discounts(metric, rival)
+  require every gap in gaps {
+    gap.share(version) == stake_of(gap.item, metric, query, own, earlier)
+      and gap.share(version.rival()) == stake_of(gap.item, metric, query, rival, earlier)
+  }
+
+  spec narrowing = lead_for(metric, gaps, version)
+    - gaps.sum(gap => best_for(gap.item, metric, query, own, rival, later))
+
+  claim -narrowing
+    <= gaps.sum(gap => judged_rounding(gap.item, metric, query, own, rival, later))
+      + gaps.sum(gap => open_rounding(gap.item, metric, query, own, rival, later))
+      - lead_rounding_for(metric, gaps, version, earlier.top_grade)
+    <= narrowing
+
+  if gaps.last() is some(last) {
+    grades_outweigh_their_rounding(
+      gaps[..gaps.size - 1],
+      version,
+      metric,
+      query,
+      own,
+      rival,
+      earlier,
+      later,
+    )
+    grade_outweighs_its_rounding(last.item, metric, query, own, rival, earlier, later)
+  }
+}
+
+proof fn judged_rounding_adds_up(
+  gaps: [Gap],
+  metric: Metric,
+  query: Str,
+  before: Ranking,
+  after: Ranking,
+  judgments: Judgments,
+) {
+  spec total = gaps.sum(gap => scored_grade(gap.item, metric, query, before, judgments))
+    + gaps.sum(gap => scored_grade(gap.item, metric, query, after, judgments))
+    - 2 * gaps.sum(gap => unmoved_grade(gap.item, metric, query, before, after, judgments))
+
+  claim total == gaps.sum(gap => judged_rounding(gap.item, metric, query, before, after, judgments))
+  claim total == gaps.sum(gap => judged_rounding(gap.item, metric, query, after, before, judgments))
+
+  if gaps.size > 0 {
+    judged_rounding_adds_up(gaps[..gaps.size - 1], metric, query, before, after, judgments)
+  }
+}
+
+proof fn one_sign_stands(
+  was: QueryComparison,
+  now: QueryComparison,
+  metric: Metric,
+  before: Ranking,
+  after: Ranking,
+  earlier: Judgments,
+  later: Judgments,
+) {
+  require later.includes(earlier), now.query == was.query
+  require has_distinct_discounts(metric, before), has_distinct_discounts(metric, after)
+  require was.is_for(metric, before, after, earlier), now.is_for(metric, before, after, later)
+
+  claim now.change.is_surely_within(was.change)
+
+  if metric is :discounted_gain(_) {
+    (gaps, query) = (was.gaps, was.query)
+    gaps_are_the_unjudged(gaps, :baseline, metric, query, before, after, earlier)
+    gaps_are_the_unjudged(gaps, :candidate, metric, query, after, before, earlier)
+    grade_total_moves(gaps, metric, query, before, earlier, later)
+    grade_total_moves(gaps, metric, query, after, earlier, later)
+    shared_rounding_moves(gaps, metric, query, before, after, earlier, later)
+    judged_rounding_adds_up(gaps, metric, query, before, after, later)
+    one_end_surely_narrows(gaps, now.gaps, :baseline, metric, query, before, after, earlier, later)
+    one_end_surely_narrows(gaps, now.gaps, :candidate, metric, query, after, before, earlier, later)
+  } else {
+    // The other metrics' allowances never change.
+    one_change_narrows(was, now, metric, before, after, earlier, later)
+  }
+}
+
+proof fn sums_surely_narrow(before: [Change], after: [Change]) {
+  require before.size == after.size,
+    every at in 0..after.size { after[at].is_surely_within(before[at]) }
+
+  spec rise = after.sum(change => change.low_points) - before.sum(change => change.low_points)
+  spec fall = before.sum(change => change.high_points) - after.sum(change => change.high_points)
+
+  claim -rise
+    <= after.sum(change => change.low_rounding) - before.sum(change => change.low_rounding)
+    <= rise
+  claim -fall
+    <= after.sum(change => change.high_rounding) - before.sum(change => change.high_rounding)
+    <= fall
+
+  if after.size > 0 {
+    sums_surely_narrow(before[..before.size - 1], after[..after.size - 1])
+  }
+}
+
+// Whether a change says at least as much as the two versions' bounds do, allowing for rounding.
+spec fn Change.refines(self, baseline: Bounds, candidate: Bounds, metric: Metric) -> Bool {
+  gain_rounding = candidate.low_rounding + baseline.high_rounding
+  loss_rounding = baseline.low_rounding + candidate.high_rounding
+  @low_points - @low_rounding >= candidate.low_points - baseline.high_points - gain_rounding
+    and @high_points + @high_rounding <= candidate.high_points - baseline.low_points + loss_rounding
+    and (metric is :discounted_gain(_)
+      or (@low_rounding == gain_rounding and @high_rounding == loss_rounding))
+}
+
+// A stake, with what it would add to its version's allowance for rounding.
+spec fn with_rounding(stake: Int, metric: Metric, top_grade: Int) -> Int {
+  if stake > 0 and metric is :discounted_gain(_) { stake + top_grade } else { stake }
+}
+
+// How far a high bound and its allowance are above the low bound and its allowance.
+spec fn room_in(metric: Metric, grades: [Grade?], judgments: Judgments) -> Int {
+  points_for(metric, grades, judgments.top_grade, judgments.relevant_from)
+    + rounding_for(metric, grades, judgments.top_grade)
+    - points_for(metric, grades, 0, judgments.relevant_from)
+    - rounding_for(metric, grades, 0)
+}
+
+spec fn room_of(
+  item: Str,
+  metric: Metric,
+  query: Str,
+  ranking: Ranking,
+  judgments: Judgments,
+) -> Int {
+  with_rounding(stake_of(item, metric, query, ranking, judgments), metric, judgments.top_grade)
+}
+
+proof fn room_by_item(
+  metric: Metric,
+  query: Str,
+  ranking: Ranking,
+  judgments: Judgments,
+  count: Int,
+) {
+  require metric is not :reciprocal_rank(_), has_no_repeats(ranking)
+  require 0 <= count <= scored_part(metric, ranking).size
+
+  claim room_in(metric, grades_for(metric, query, ranking, judgments)[..count], judgments)
+    == item_sum(ranking[..count], item => room_of(item, metric, query, ranking, judgments))
+
+  if count > 0 {
+    room_by_item(metric, query, ranking, judgments, count - 1)
+    prove if ranking[count - 1] is some(item) { position_of(item, metric, ranking) == count - 1 }
+  }
+}
+
+proof fn leads_fit_the_stakes(
+  gaps: [Gap],
+  version: Version,
+  metric: Metric,
+  query: Str,
+  own: Ranking,
+  rival: Ranking,
+  judgments: Judgments,
+) {
+  require metric is not :reciprocal_rank(_)
+  require every gap in gaps {
+    gap.share(version) == stake_of(gap.item, metric, query, own, judgments)
+      and gap.share(version.rival()) == stake_of(gap.item, metric, query, rival, judgments)
+  }
+
+  claim lead_for(metric, gaps, version)
+      + lead_rounding_for(metric, gaps, version, judgments.top_grade)
+    <= gaps.sum(gap => room_of(gap.item, metric, query, own, judgments))
+
+  if gaps.last() is some(last) {
+    leads_fit_the_stakes(gaps[..gaps.size - 1], version, metric, query, own, rival, judgments)
+    stake = last.share(version.rival())
+    prove if metric is :discounted_gain(_) { stake == 0 or stake >= judgments.top_grade }
+  }
+}
+
+// A version can't gain more on its rival than its own bounds leave room for.
+proof fn lead_fits_the_room(
+  gaps: [Gap],
+  version: Version,
+  metric: Metric,
+  query: Str,
+  own: Ranking,
+  rival: Ranking,
+  judgments: Judgments,
+) {
+  require are_gaps_of(gaps, version, metric, query, own, rival, judgments)
+
+  spec grades = grades_for(metric, query, own, judgments)
+  spec top = judgments.top_grade
+
+  claim lead_for(metric, gaps, version) + lead_rounding_for(metric, gaps, version, top)
+    <= room_in(metric, grades, judgments)
+
+  if metric is :reciprocal_rank(_) {
+    higher_grades_score_higher(metric, grades, 0, grades, top, judgments.relevant_from)
+    prove every gap in gaps { gap.share(version) <= room_in(metric, grades, judgments) } by {
+      stake_fits_the_room(gap.item, metric, query, own, judgments)
+    }
+  } else {
+    slots = scored_part(metric, own)
+    room_by_item(metric, query, own, judgments, slots.size)
+    sum_by_gaps(slots, gaps, item => room_of(item, metric, query, own, judgments))
+    leads_fit_the_stakes(gaps, version, metric, query, own, rival, judgments)
+  }
+}
+
+proof fn stake_fits_the_room(
+  item: Str,
+  metric: Metric,
+  query: Str,
+  ranking: Ranking,
+  judgments: Judgments,
+) {
+  require metric is :reciprocal_rank(_)
+
+  spec grades = grades_for(metric, query, ranking, judgments)
+
+  claim stake_of(item, metric, query, ranking, judgments)
+    <= max(room_in(metric, grades, judgments), 0)
+
+  if position_of(item, metric, ranking) is some(at) and grade_for(judgments, query, item) is none {
+    prove grades[at] is none
+    prove points_for(metric, grades, judgments.top_grade, judgments.relevant_from)
+      >= full_weight / (at + 1)
+  }
+}
+
+proof fn row_has_its_gaps(
+  row: QueryComparison,
+  metric: Metric,
+  before: Ranking,
+  after: Ranking,
+  judgments: Judgments,
+) {
+  require row.has_all_gaps(metric, before, after, judgments)
+
+  claim are_gaps_of(row.gaps, :baseline, metric, row.query, before, after, judgments)
+  claim are_gaps_of(row.gaps, :candidate, metric, row.query, after, before, judgments)
+}
+
+proof fn one_change_refines(
+  row: QueryComparison,
+  metric: Metric,
+  before: Ranking,
+  after: Ranking,
+  judgments: Judgments,
+) {
+  require row.is_for(metric, before, after, judgments)
+
+  claim row.change.refines(row.baseline, row.candidate, metric)
+
+  row_has_its_gaps(row, metric, before, after, judgments)
+  lead_fits_the_room(row.gaps, :baseline, metric, row.query, before, after, judgments)
+  lead_fits_the_room(row.gaps, :candidate, metric, row.query, after, before, judgments)
+}
+
+proof fn sums_refine(changes: [Change], before: [Bounds], after: [Bounds], metric: Metric) {
+  require changes.size == before.size, changes.size == after.size
+  require every at, change in changes { change.refines(before[at], after[at], metric) }
+
+  spec low_rounding = changes.sum(change => change.low_rounding)
+  spec high_rounding = changes.sum(change => change.high_rounding)
+  spec gain_rounding =
+    after.sum(bounds => bounds.low_rounding) + before.sum(bounds => bounds.high_rounding)
+  spec loss_rounding =
+    before.sum(bounds => bounds.low_rounding) + after.sum(bounds => bounds.high_rounding)
+
+  claim changes.sum(change => change.low_points) - low_rounding
+    >= after.sum(bounds => bounds.low_points)
+      - before.sum(bounds => bounds.high_points)
+      - gain_rounding
+  claim changes.sum(change => change.high_points) + high_rounding
+    <= after.sum(bounds => bounds.high_points)
+      - before.sum(bounds => bounds.low_points)
+      + loss_rounding
+  claim metric is :discounted_gain(_)
+    or (low_rounding == gain_rounding and high_rounding == loss_rounding)
+
+  last = changes.size - 1
+  if last >= 0 {
+    sums_refine(changes[..last], before[..last], after[..last], metric)
+  }
+}
