@@ -106,6 +106,8 @@ spec fn hold_stakes(
 
 // The most that the gaps could add to this version's points beyond its rival's.
 spec fn lead_for(metric: Metric, gaps: [Gap], version: Version) -> Int {
+  claim result >= 0 and (result == 0) == every gap in gaps { gap.excess(version) == 0 }
+
   if metric is :reciprocal_rank(_) {
     largest_excess(gaps, version)
   } else {
@@ -302,4 +304,17 @@ spec fn Sign.agrees_with(self, verdict: Verdict, metric: Metric) -> Bool {
     :tied => self is :zero or metric is :discounted_gain(_)
     :undecided => true
   }
+}
+
+// Whether every gap is worth the same to both versions.
+spec fn all_cancel(gaps: [Gap]) -> Bool {
+  every gap in gaps { gap.share(:baseline) == gap.share(:candidate) }
+}
+
+spec fn largest_share(gaps: [Gap], version: Version) -> Int {
+  claim result >= 0 and every gap in gaps { gap.share(version) <= result }
+  claim result == 0 or any gap in gaps { gap.share(version) == result }
+
+  last = gaps.last() else return 0
+  max(largest_share(gaps[..gaps.size - 1], version), last.share(version))
 }

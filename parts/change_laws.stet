@@ -184,3 +184,83 @@ fn signs_agree_with_verdicts(
   )
   comparison
 }
+
+// A query whose results are the same in both versions has no change, and nobody is asked about it.
+fn unchanged_queries_are_left_alone(
+  baseline: Results,
+  candidate: Results,
+  judgments: Judgments,
+  metric: Metric,
+  count: Size,
+) -> (List<Suggestion>, Comparison) {
+  claim if succeeds {
+    every next in result.0 {
+      judgments.grade(next.query, next.item) is none
+        and baseline.rankings.get(next.query) != candidate.rankings.get(next.query)
+    }
+  }
+
+  claim if succeeds {
+    every row in result.1.queries {
+      if baseline.rankings.get(row.query) == candidate.rankings.get(row.query) {
+        row.change.sign() is :zero
+      }
+    }
+  }
+
+  comparison = compare(baseline, candidate, judgments, metric)
+  prove every at, row in comparison.queries {
+    if baseline.rankings.get(row.query) == candidate.rankings.get(row.query) {
+      row.change.sign() is :zero
+    }
+  } by {
+    same_results_cancel(
+      row,
+      metric,
+      baseline.rankings.value_at(at),
+      candidate.rankings[row.query],
+      judgments,
+    )
+  }
+
+  (comparison.grade_for_sign(count), comparison)
+}
+
+// Grading what's suggested ends in a known sign, whatever grades the items get, and takes no more
+// rounds than there are unjudged results.
+fn grading_settles_the_sign(
+  baseline: Results,
+  candidate: Results,
+  take judgments: Judgments,
+  answers: Judgments,
+  metric: Metric,
+  rounds: Size,
+) -> Comparison {
+  proved require answers.top_grade == judgments.top_grade
+  proved require rounds >= baseline.unjudged_count(judgments) + candidate.unjudged_count(judgments)
+
+  claim succeeds
+    == (not baseline.rankings.is_empty()
+      and baseline.has_queries_of(candidate)
+      and candidate.has_queries_of(baseline))
+  claim if succeeds { result.change.sign() is not :unknown }
+
+  for round in 0..rounds + 1 {
+    invariant answers.top_grade == judgments.top_grade
+    invariant round + baseline.unjudged_count(judgments) + candidate.unjudged_count(judgments)
+      <= rounds
+
+    comparison = compare(baseline, candidate, judgments, metric)
+    next = comparison.grade_for_sign(1).first() else return comparison
+
+    spec earlier = judgments
+    prove earlier.grade(next.query, next.item) is none
+    prove baseline.has_item(next.query, next.item) or candidate.has_item(next.query, next.item)
+    judgments.add(next.query, next.item, answers.grade(next.query, next.item) else 0)
+    proof fewer_unjudged(baseline.rankings.entry_list(), earlier, judgments, next.query, next.item)
+    proof fewer_unjudged(candidate.rankings.entry_list(), earlier, judgments, next.query, next.item)
+  }
+
+  // The invariant shows that the rounds can't run out.
+  never
+}

@@ -589,3 +589,34 @@ proof fn sums_reach(before: [QueryComparison], after: [QueryComparison], version
     sums_reach(before[..before.size - 1], after[..after.size - 1], version)
   }
 }
+
+// If every query's change is exact, then so is their mean.
+proof fn exact_change_sums(all: [Change]) {
+  claim all.sum(change => change.low_points) == all.sum(change => change.high_points)
+    or any change in all { not change.is_exact() }
+
+  if all.size > 0 { exact_change_sums(all[..all.size - 1]) }
+}
+
+// For reciprocal rank, this gap moves an end in by at least this much if it's relevant.
+spec fn least_narrowing(gaps: [Gap], gap: Gap, version: Version) -> Int {
+  largest_excess(gaps, version) - largest_share(gaps, version) + gap.share(version.rival())
+}
+
+proof fn a_highest_item_narrows(gaps: [Gap]) {
+  claim all_cancel(gaps) or any gap in gaps {
+    least_narrowing(gaps, gap, :baseline) + least_narrowing(gaps, gap, :candidate) > 0
+  }
+}
+
+proof fn same_results_cancel(
+  row: QueryComparison,
+  metric: Metric,
+  before: Ranking,
+  after: Ranking,
+  judgments: Judgments,
+) {
+  require row.is_for(metric, before, after, judgments)
+
+  claim if before == after { row.change.low_points == 0 and row.change.high_points == 0 }
+}

@@ -23,6 +23,7 @@ pub type Comparison {
   claim if @verdict is :undecided {
     any row in @queries { not row.gaps.is_empty() }
   }
+  claim @change.is_exact() or any row in @queries { not row.change.is_exact() }
 
 pub type QueryComparison {
   pub readonly query: Text,
@@ -38,6 +39,7 @@ pub type QueryComparison {
   claim (@baseline.is_exact() and @candidate.is_exact()) or not @gaps.is_empty()
   claim @change.fits_one_query() and every gap in @gaps { gap.has_small_stakes() }
   claim @change.has_ends_for(@metric, @baseline, @candidate, @gaps)
+  claim @change.is_exact() == all_cancel(@gaps)
 
 // Compares two versions, query by query and by their means. Both need results for the same
 // queries: scoring one that was left out as 0 could turn a lost export into a certain verdict.
@@ -117,6 +119,7 @@ pub fn compare(
   // A mean that isn't exact has a query that isn't, which has something to suggest.
   proof exact_sums(queries.map(row => row.baseline))
   proof exact_sums(queries.map(row => row.candidate))
+  proof exact_change_sums(queries.map(row => row.change))
   Comparison {
     verdict: Verdict.of(before, after),
     baseline: before,

@@ -4,6 +4,16 @@ part of relevance
 // Suggests at most `count` items that would help to settle the change's sign, or none if it's
 // known. The first is the one that could narrow the change most.
 pub fn Comparison.grade_for_sign(self, count: Size) -> List<Suggestion> {
+  claim result.size <= count
+  claim result.is_empty() == (count == 0 or @change.sign() is not :unknown)
+  claim every next in result {
+    any row in @queries {
+      row.query == next.query
+        and not row.change.is_exact()
+        and has_gap(row.gaps, next.item, next.rank)
+    }
+  }
+
   if @change.sign() is not :unknown { return [] }
   gaps_by_query = @queries.map(row => (row.query[..], row.metric.change_gaps(row.gaps)))
   suggest(gaps_by_query.map(((query, gaps)) => (query, gaps[..])), count, @baseline)
@@ -11,6 +21,12 @@ pub fn Comparison.grade_for_sign(self, count: Size) -> List<Suggestion> {
 
 // The same, to settle just this query's sign.
 pub fn QueryComparison.grade_for_sign(self, count: Size) -> List<Suggestion> {
+  claim result.size <= count
+  claim result.is_empty() == (count == 0 or @change.sign() is not :unknown)
+  claim every next in result {
+    next.query == @query and has_gap(@gaps, next.item, next.rank)
+  }
+
   if @change.sign() is not :unknown { return [] }
   gaps = @metric.change_gaps(@gaps)
   suggest([(@query[..], gaps[..])], count, @baseline)
@@ -21,6 +37,9 @@ pub fn QueryComparison.grade_for_sign(self, count: Size) -> List<Suggestion> {
 fn Metric.change_gaps(self, gaps: [Gap]) -> List<Gap> {
   proved require every gap in gaps { gap.has_small_stakes() }
 
+  claim result.is_empty() == all_cancel(gaps)
+  claim every gap in result { has_gap(gaps, gap.item, gap.rank) }
+
   impacts = match self {
     // Any grade settles an item's part of a sum, and leaves the other parts as they were.
     :precision(_) | :discounted_gain(_) =>
@@ -30,6 +49,8 @@ fn Metric.change_gaps(self, gaps: [Gap]) -> List<Gap> {
 
   var kept = List<Gap>()
   for at, gap in gaps {
+    invariant kept.is_empty() == every earlier in 0..at { impacts[earlier] <= 0 }
+
     if impacts[at] > 0 {
       kept.push(Gap { item: gap.item, rank: gap.rank, points: impacts[at] })
     }
@@ -43,9 +64,13 @@ fn reciprocal_impacts(gaps: [Gap]) -> List<Int> {
   proved require every gap in gaps { gap.has_small_stakes() }
 
   claim result.size == gaps.size
+  claim all_cancel(gaps) == every impact in result { impact <= 0 }
 
   low = narrowings(gaps, :baseline)
   high = narrowings(gaps, :candidate)
+
+  // Even where several items tie for an end, one that's ranked highest narrows the change.
+  proof a_highest_item_narrows(gaps)
   List.filled_by(gaps.size, at => {
     max(low[at].if_irrelevant + high[at].if_irrelevant, low[at].if_relevant + high[at].if_relevant)
   })
@@ -65,9 +90,17 @@ fn narrowings(gaps: [Gap], version: Version) -> List<Narrowing> {
         <= max_item_points - gap.stake(version) + gap.rival_stake(version)
   }
 
+  claim result.size == gaps.size and every at, gap in gaps {
+    result[at].if_irrelevant <= gap.excess(version)
+      and least_narrowing(gaps, gap, version)
+        <= result[at].if_relevant
+        <= largest_excess(gaps, version) - gap.share(version) + gap.share(version.rival())
+  }
+
   var most = 0, second = 0
-  for gap in gaps {
+  for done, gap in gaps {
     invariant 0 <= second <= most <= max_item_points
+    invariant most == largest_excess(gaps[..done], version)
 
     second = max(second, min(most, gap.lead(version)))
     most = max(most, gap.lead(version))
@@ -86,8 +119,10 @@ fn narrowings(gaps: [Gap], version: Version) -> List<Narrowing> {
 fn leads_if_relevant(gaps: [Gap], version: Version) -> List<Int> {
   proved require every gap in gaps { gap.has_small_stakes() }
 
+  spec largest = largest_share(gaps, version)
+
   claim result.size == gaps.size and every at, gap in gaps {
-    gap.stake(version) - gap.rival_stake(version) <= result[at] <= max_item_points
+    gap.stake(version) <= result[at] + gap.rival_stake(version) <= largest <= max_item_points
   }
 
   var order =
@@ -98,16 +133,23 @@ fn leads_if_relevant(gaps: [Gap], version: Version) -> List<Int> {
   // An item that the rival ranks lower adds nothing more to the rival's score.
   var best_stake = 0
   for (at, stake, rival_stake) in order {
-    invariant best_stake <= max_item_points and every lead in leads { lead <= max_item_points }
+    invariant best_stake <= largest and leads.size == gaps.size
+    invariant every i, gap in gaps {
+      gap.stake(version) <= leads[i] + gap.rival_stake(version) <= largest
+    }
 
     best_stake = max(best_stake, stake)
     leads[at] = best_stake - rival_stake
   }
 
   // One that the rival ranks higher only helps if it sets both scores.
-  var best_lead = -full_weight
-  for (at, stake, rival_stake) in reverse order {
-    invariant best_lead <= max_item_points and every lead in leads { lead <= max_item_points }
+  var best_lead = -max_item_points
+  for left, (at, stake, rival_stake) in reverse order {
+    invariant leads.size == gaps.size
+    invariant every i in 0..left { best_lead + order[i].2 <= largest }
+    invariant every i, gap in gaps {
+      gap.stake(version) <= leads[i] + gap.rival_stake(version) <= largest
+    }
 
     best_lead = max(best_lead, stake - rival_stake)
     leads[at] = max(leads[at], best_lead)
