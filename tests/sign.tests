@@ -92,6 +92,16 @@ test "rounding gives no sign to a change that's zero, or that could be" {
   }
 }
 
+test "rounding gives no sign where an unjudged item that moved could make the change zero" {
+  n = each(2..12)
+  metric: Metric = :discounted_gain(2000)
+  grades: List<(Str, Int)> = [("bad", 0), ("good", 2)]
+  far = at_rank(n - 1, "good ") + at_rank(n * n * n - n, "new")
+  near = at_rank(n - 1, "new")
+  expect compare_one(far, near, grades, metric).change.sign() == :unknown
+  expect compare_one(near, far, grades, metric).change.sign() == :unknown
+}
+
 fn fine_judgments() -> Judgments {
   var judgments = Judgments.new(1_000_000)
   judgments.add("q", "bad", 0)

@@ -34,6 +34,12 @@ test "for reciprocal rank, an item above those that moved matters too" {
   expect suggested("s x y", "s y x", [("x", 0), ("y", 1)], metric) == "s@1 0.167"
 }
 
+test "two items that tie for an end still leave something to grade" {
+  // One moves from rank 3 to 2 and the other from 6 to 3, so either would gain 1/6.
+  expect suggested("z z x z z y", "z x y", [("z", 0)], :reciprocal_rank(6))
+    == "x@2 0.167, y@3 0.167"
+}
+
 test "a query's sign can be unknown when the comparison's is known" {
   baseline = results_of([("q1", "s"), ("q2", ""), ("q3", "s y"), ("q4", "u")])
   candidate = results_of([("q1", "s y"), ("q2", "y z"), ("q3", "s"), ("q4", "v")])
