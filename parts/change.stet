@@ -115,7 +115,6 @@ fn Metric.most_lead(self, gaps: [Gap], version: Version) -> i128 {
   var most: i128 = 0
   for at, gap in gaps {
     invariant 0 <= most <= at * max_item_points
-    invariant most == lead_for(self, gaps[..at], version)
 
     most = match self {
       :precision(_) | :discounted_gain(_) => most + gap.lead(version)
@@ -135,10 +134,7 @@ fn Metric.lead_rounding(self, gaps: [Gap], version: Version, top_grade: Grade) -
   if self is not :discounted_gain(_) { return 0 }
 
   var total: i128 = 0
-  for at, gap in gaps {
-    invariant 0 <= total <= at * 2 * max_grade
-    invariant total == lead_rounding_for(self, gaps[..at], version, top_grade)
-
+  for gap in gaps {
     if gap.lead(version) > 0 {
       total += if gap.rival_stake(version) > 0 { 2 * top_grade } else { top_grade }
     }

@@ -246,7 +246,6 @@ fn grading_settles_the_sign(
   claim if succeeds { result.change.sign() is not :unknown }
 
   for round in 0..rounds + 1 {
-    invariant answers.top_grade == judgments.top_grade
     invariant round + baseline.unjudged_count(judgments) + candidate.unjudged_count(judgments)
       <= rounds
 

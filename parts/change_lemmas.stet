@@ -176,7 +176,6 @@ proof fn reciprocal_moves(
 
   if rise > 0 and more.find_where(grade => (grade else 0) >= later.relevant_from) is some(at) {
     if ranking[at] is some(item) {
-      prove position_of(item, metric, ranking) == at
       rise_is_from_a_new_grade(metric, fewer, more, at, later.relevant_from)
       prove stake_of(item, metric, query, ranking, earlier) == rise
     }
@@ -198,10 +197,7 @@ proof fn relevant_item_wins_its_stake(
   claim stake_of(item, metric, query, ranking, earlier)
     <= max(now - judged_points(metric, query, ranking, earlier), 0)
 
-  if position_of(item, metric, ranking) is some(at) {
-    prove (grades_for(metric, query, ranking, later)[at] else 0) >= later.relevant_from
-    prove now >= full_weight / (at + 1)
-  }
+  if position_of(item, metric, ranking) is some(at) { prove now >= full_weight / (at + 1) }
 }
 
 proof fn grades_stay(
@@ -219,9 +215,6 @@ proof fn grades_stay(
   claim every item: Text {
     grade_for(earlier, query, item) is none
       or grade_for(later, query, item) == grade_for(earlier, query, item)
-  } by {
-    prove grade_for(earlier, query, item) == earlier.grade(query, item)
-    prove grade_for(later, query, item) == later.grade(query, item)
   }
 
   claim fewer.size == more.size and every at, grade in fewer { grade is none or grade == more[at] }
@@ -446,7 +439,6 @@ proof fn one_end_narrows(
     reciprocal_moves(was, version.rival(), metric, query, rival, earlier, later)
     moved = judged_lead(metric, query, own, rival, later)
       - judged_lead(metric, query, own, rival, earlier)
-    prove moved <= largest_excess(was, version)
     prove every gap in now { moved + gap.excess(version) <= largest_excess(was, version) } by {
       stake_shrinks(gap.item, metric, query, own, earlier, later)
       stake_shrinks(gap.item, metric, query, rival, earlier, later)
@@ -459,12 +451,6 @@ proof fn one_end_narrows(
     } by {
       no_grade_beats_the_excess(gap.item, metric, query, own, rival, earlier, later)
     }
-
-    sum_le(
-      was,
-      gap => best_for(gap.item, metric, query, own, rival, later),
-      gap => gap.excess(version),
-    )
   }
 }
 

@@ -132,7 +132,7 @@ proof fn grade_total_moves(
   slots = scored_part(metric, ranking)
   grades_stay(metric, query, ranking, earlier, later)
   grade_total_by_item(metric, query, ranking, earlier)
-  grade_total_by_item(metric, query, ranking, later)
+  grade_total_by_item(metric, query, ranking, later)  // Both totals are over the same items.
   item_sum_moves(
     slots,
     gaps,
@@ -157,7 +157,6 @@ proof fn shared_rounding_moves(
       - shared_rounding_for(metric, query, before, after, earlier)
     == gaps.sum(gap => unmoved_grade(gap.item, metric, query, before, after, later))
 
-  grades_stay(metric, query, before, earlier, later)
   item_sum_moves(
     scored_part(metric, before),
     gaps,
@@ -448,8 +447,6 @@ proof fn leads_fit_the_stakes(
 
   if gaps.last() is some(last) {
     leads_fit_the_stakes(gaps[..gaps.size - 1], version, metric, query, own, rival, judgments)
-    stake = last.share(version.rival())
-    prove if metric is :discounted_gain(_) { stake == 0 or stake >= judgments.top_grade }
   }
 }
 
@@ -472,7 +469,6 @@ proof fn lead_fits_the_room(
     <= room_in(metric, grades, judgments)
 
   if metric is :reciprocal_rank(_) {
-    higher_grades_score_higher(metric, grades, 0, grades, top, judgments.relevant_from)
     prove every gap in gaps { gap.share(version) <= room_in(metric, grades, judgments) } by {
       stake_fits_the_room(gap.item, metric, query, own, judgments)
     }
@@ -499,23 +495,9 @@ proof fn stake_fits_the_room(
     <= max(room_in(metric, grades, judgments), 0)
 
   if position_of(item, metric, ranking) is some(at) and grade_for(judgments, query, item) is none {
-    prove grades[at] is none
     prove points_for(metric, grades, judgments.top_grade, judgments.relevant_from)
       >= full_weight / (at + 1)
   }
-}
-
-proof fn row_has_its_gaps(
-  row: QueryComparison,
-  metric: Metric,
-  before: Ranking,
-  after: Ranking,
-  judgments: Judgments,
-) {
-  require row.has_all_gaps(metric, before, after, judgments)
-
-  claim are_gaps_of(row.gaps, :baseline, metric, row.query, before, after, judgments)
-  claim are_gaps_of(row.gaps, :candidate, metric, row.query, after, before, judgments)
 }
 
 proof fn one_change_refines(
@@ -529,7 +511,6 @@ proof fn one_change_refines(
 
   claim row.change.refines(row.baseline, row.candidate, metric)
 
-  row_has_its_gaps(row, metric, before, after, judgments)
   lead_fits_the_room(row.gaps, :baseline, metric, row.query, before, after, judgments)
   lead_fits_the_room(row.gaps, :candidate, metric, row.query, after, before, judgments)
 }

@@ -98,9 +98,8 @@ fn narrowings(gaps: [Gap], version: Version) -> List<Narrowing> {
   }
 
   var most = 0, second = 0
-  for done, gap in gaps {
+  for gap in gaps {
     invariant 0 <= second <= most <= max_item_points
-    invariant most == largest_excess(gaps[..done], version)
 
     second = max(second, min(most, gap.lead(version)))
     most = max(most, gap.lead(version))
@@ -134,9 +133,6 @@ fn leads_if_relevant(gaps: [Gap], version: Version) -> List<Int> {
   var best_stake = 0
   for (at, stake, rival_stake) in order {
     invariant best_stake <= largest and leads.size == gaps.size
-    invariant every i, gap in gaps {
-      gap.stake(version) <= leads[i] + gap.rival_stake(version) <= largest
-    }
 
     best_stake = max(best_stake, stake)
     leads[at] = best_stake - rival_stake
@@ -145,11 +141,7 @@ fn leads_if_relevant(gaps: [Gap], version: Version) -> List<Int> {
   // One that the rival ranks higher only helps if it sets both scores.
   var best_lead = -max_item_points
   for left, (at, stake, rival_stake) in reverse order {
-    invariant leads.size == gaps.size
     invariant every i in 0..left { best_lead + order[i].2 <= largest }
-    invariant every i, gap in gaps {
-      gap.stake(version) <= leads[i] + gap.rival_stake(version) <= largest
-    }
 
     best_lead = max(best_lead, stake - rival_stake)
     leads[at] = max(leads[at], best_lead)
