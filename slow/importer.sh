@@ -80,9 +80,22 @@ fn compares(baseline: Results, candidate: Results, judgments: Judgments, metric:
     and (comparison.queries.first()?.grade_next(5).size else 0) <= 5
 }
 
+fn finds_the_sign(before: Results, after: Results, judgments: Judgments, metric: Metric) -> Bool {
+  claim if succeeds { result }
+
+  comparison = compare(before, after, judgments, metric)
+  next = comparison.grade_for_sign(5)
+  next.is_empty() == (comparison.change.sign() is not :unknown)
+    and next.all(it => judgments.grade(it.query, it.item) is none)
+    and comparison.rises(5).all(row => row.change.sign() is :positive)
+    and comparison.falls(5).all(row => row.change.sign() is :negative)
+    and (comparison.queries.first()?.grade_for_sign(5).size else 0) <= 5
+}
+
 fn main() {
   judgments = Judgments.new(3)
   Console.print("{keeps_a_grade("tea", "mug")} {evaluates("tea", [], judgments, :precision(1))}")
   Console.print("{compares(Results.new(), Results.new(), judgments, :precision(1))}")
+  Console.print("{finds_the_sign(Results.new(), Results.new(), judgments, :precision(1))}")
 }
 END
