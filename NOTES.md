@@ -32,3 +32,4 @@
 - A gain in about the 11th digit of a mean may be called tied, though `gains` lists the query.
 - A version's bounds print with three places, so two that are apart may look the same.
 - Reciprocal rank doesn't tell neighboring ranks apart from rank 1,526,174 on. An unjudged item there that can't move the rounded score isn't suggested, and leaves the score exact.
+- Past a billion ranks in one query, neighboring ranks' discounts can be within rounding of each other, so grading an item that moved between them could alter a sign that only just clears its allowance.

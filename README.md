@@ -6,30 +6,53 @@ Add it to a program with `stet add PATH/TO/THIS/FOLDER search/relevance`. That t
 ```stet
 import search/relevance { Judgments, Results, compare }
 
+// Stands in for a person who's asked to grade an item from 0 to 3.
+table ask_grader(query: Str, item: Str) -> Int {
+  "teapot" | "glass teapot" => 3
+  _        | _              => 0
+}
+
 fn main() {
   var baseline = Results.new(), candidate = Results.new()
-  baseline.add("teapot", ["tea cozy", "iron teapot"])
+  baseline.add("teapot", ["iron teapot", "tea cozy"])
   candidate.add("teapot", ["iron teapot", "glass teapot"])
+  baseline.add("mug", ["stone mug", "travel mug"])
+  candidate.add("mug", ["stone mug"])
+  baseline.add("kettle", ["electric kettle", "kettlebell"])
+  candidate.add("kettle", ["electric kettle", "kettlebell"])
 
   var judgments = Judgments.new(top_grade: 3)
-  judgments.add("teapot", "iron teapot", 3)
-  judgments.add("teapot", "glass teapot", 2)
+  judgments.add("mug", "travel mug", 1)
 
-  before = compare(baseline, candidate, judgments, :discounted_gain(10))
-  Console.print("{before.verdict}: was {before.baseline}, now {before.candidate}")
-  for next in before.grade_next(5) { Console.print("grade {next.item} for {next.query}") }
+  var comparison = compare(baseline, candidate, judgments, :discounted_gain(10))
+  while comparison.grade_for_sign(1) is [next] {
+    Console.print("{comparison.change}: grade {next.item} for {next.query}")
+    judgments.add(next.query, next.item, ask_grader(next.query, next.item))
+    comparison = compare(baseline, candidate, judgments, :discounted_gain(10))
+  }
 
-  judgments.add("teapot", "tea cozy", 0)
-  after = compare(baseline, candidate, judgments, :discounted_gain(10))
-  Console.print("{after.verdict}: was {after.baseline}, now {after.candidate}")
+  Console.print("{comparison.change}: {comparison.change.sign()}")
+  for row in comparison.rises(5) { Console.print("{row.query} rose: {row.change}") }
+  for row in comparison.falls(5) { Console.print("{row.query} fell: {row.change}") }
+  Console.print("{comparison.verdict}: was {comparison.baseline}, now {comparison.candidate}")
 }
 ```
 ```text
-undecided: was 1.893 to 4.893, now 4.262
-grade tea cozy for teapot
-better: was 1.893, now 4.262
+-0.841 to +0.421: grade tea cozy for teapot
+-0.210 to +0.421: grade glass teapot for teapot
++0.421: positive
+teapot rose: +1.893
+mug fell: -0.631
+undecided: was 0.210 to 3.841, now 0.631 to 4.262
 ```
-demo/main.stet is a longer example, with several queries.
+Two of the six missing grades showed which way the score moved. The verdict in the last line needs more, and demo/main.stet shows how to grade for that.
+
+## A sign or a verdict
+Both say for certain which way the score moved, but they go by different things.
+- A **sign** goes by the change, which is the candidate's score minus the baseline's. An item that both versions return for a query has the same grade in both, even while nobody knows it, so whatever didn't change cancels out. `grade_for_sign` says what to grade for it.
+- A **verdict** goes by each version's own bounds, and calls one better only when they don't overlap. Nothing cancels out, so it usually takes far more grades, but you also learn more about the scores themselves. `grade_next` says what to grade for it.
+
+Where there's a verdict, the sign agrees: better is positive, worse is negative and tied is zero. The one exception is a real change in about the 11th digit of discounted gain, which a verdict may call tied and a sign still show. NOTES.md says why.
 
 ## Inputs
 - `Judgments.new(top_grade, relevant_from = 1)` sets the scale, from 0 up to `top_grade`, which is at most 1,000,000. `add(query, item, grade)` records a judgment, and `grade(query, item)` returns it, or none if the item is unjudged.
@@ -59,16 +82,21 @@ A score is a `Bounds`. Its `low()` supposes that every unjudged item has the gra
 |-|-|
 | `baseline`, `candidate` | Each version's mean score. |
 | `verdict` | `:better` or `:worse` if the candidate's bounds are wholly above or below the baseline's, `:tied` if both scores are known and the same, and otherwise `:undecided`. |
-| `queries` | Each `query`, with its own `baseline`, `candidate`, `verdict` and `grade_next(n)`. |
-| `gains(n)`, `losses(n)` | The queries that are certainly better or worse, largest sure change first. |
+| `change` | The candidate's score minus the baseline's, which is the mean of the queries' changes. |
+| `queries` | Each `query`, with its own `baseline`, `candidate`, `verdict`, `change`, `grade_next(n)` and `grade_for_sign(n)`. |
+| `rises(n)`, `falls(n)` | The queries whose sign is positive, highest low end first, or negative, lowest high end first. |
+| `grade_for_sign(n)` | The unjudged items that could narrow the change most. It's empty once the sign is known. |
+| `gains(n)`, `losses(n)` | The queries whose verdict is better or worse, largest sure change first. |
 | `open_queries(n)` | The undecided queries, widest bounds first. |
 | `grade_next(n)` | The unjudged items that could narrow the two versions' bounds most. It's empty once there's a verdict. |
 
-A suggestion has its `query`, `item`, `rank` and `impact`, which is the most that its grade could narrow the bounds.
+A `Change` has `low()`, `high()` and `is_exact()` too. Its ends are the least and the most that any grading of the unjudged items would give, and either may be negative. Its `sign()` is `:positive` if the low end is above zero, `:negative` if the high end is below zero, `:zero` if it's exact and neither of those, and otherwise `:unknown`, even if it only touches zero. It prints as `+0.250` or `-0.500 to +1.000`. An end gets more places if it would look like zero, as in `+0.0001`, and prints as `0.000` if it is zero or rounding could explain it.
 
-A certain verdict is about these queries and these grades. It isn't a significance test, and says nothing of queries that you didn't try.
+A suggestion has its `query`, `item`, `rank` and `impact`, which is the most that its grade could narrow the bounds or the change that it was suggested for.
 
-Scores are added up in whole numbers, so the order of the queries can't affect them. Precision is exact. The other metrics round each rank's weight to about 12 places, and a verdict ignores any difference that this rounding could explain, which is never more than a ten-billionth of the score (or of 1, if that's more). The order of a list doesn't: it goes by the rounded numbers.
+A certain verdict or sign is about these queries and these grades. It isn't a significance test, and says nothing of queries that you didn't try.
+
+Scores are added up in whole numbers, so the order of the queries can't affect them. Precision is exact. The other metrics round each rank's weight to about 12 places, and a verdict ignores any difference that this rounding could explain, which is never more than a ten-billionth of the score (or of 1, if that's more). So does a sign. The order of a list doesn't: it goes by the rounded numbers.
 
 ## What's proved
 - An item is unjudged until you give it a grade. Adding a judgment changes no other, and is refused only if it's off the scale or contradicts an earlier one.
@@ -85,17 +113,28 @@ Scores are added up in whole numbers, so the order of the queries can't affect t
 - Every suggestion is unjudged, and a version returned it at the rank given. If it then gets the top grade, a low bound that it was suggested for rises. That its `impact` is right, and that no better item was left out, is only tested.
 - Grading the first suggestion and comparing again, over and over, always ends in a verdict, whatever grades the items get. It takes at most one round for each unjudged result.
 
-These are about calls that return, and about the whole numbers inside a `Bounds`. `low()` and `high()` are proved to divide the right ones, but how those floats round and print is only tested, and so are the logarithmic weights and that the allowance for rounding is large enough.
+And of the change:
+- However the unjudged items get graded, the change ends up within its ends, and more judgments never widen them, for any metric, query or mean.
+- Each end is reached, by giving the top grade to the items that are worth more to one version and 0 to the rest. For reciprocal rank, only those that favor it most get the top grade.
+- A sign follows the rule above, and so is never positive or negative when the range includes or touches zero.
+- No later judgment alters a known sign. For discounted gain, that supposes that the scored ranks' weights are at least two points apart, which is only tested, and stops being so somewhere past a billion ranks.
+- The sign is positive wherever the verdict is better, and negative wherever it's worse. For precision and reciprocal rank, it's zero wherever the verdict is tied.
+- `rises` and `falls` each return the first n of all the queries that belong there, in the order given above, with ties in the baseline's order.
+- A comparison or a query always has a suggestion for its sign while that's unknown, and none once it's known. Each is unjudged, and a version returned it at the rank given. That it can narrow the change, that its `impact` is right, and that no better item was left out, is only tested.
+- A query whose results are the same in both versions has the sign zero, and `grade_for_sign` never asks about it.
+- Grading a comparison's first suggestion for the sign and comparing again, over and over, always ends in a known sign, whatever grades the items get.
+
+These are about calls that return, and about the whole numbers inside a `Bounds` or a `Change`. `low()` and `high()` are proved to divide the right ones, but how those floats round and print is only tested, and so are the logarithmic weights and that the allowance for rounding is large enough.
 
 ## What's checked at run time
 - A scale or a depth that's out of range, or a negative n, is the caller's bug, and panics.
 - The package has one call of `panic`, which `stet add` reports. It checks that a rank's logarithmic weight is from 1/57 to 1, since the prover can't follow `log2`. Only a wrong `log2` could reach it, and the proofs about discounted gain suppose that it isn't reached.
 
 ## What's only tested
-- The bounds and verdicts agree with a plain model that tries every way to grade small, generated cases.
-- They also agree with a second model, on generated cases with any scale, up to 9 queries and ranks down to 100. It checks the lists of queries and of suggestions too.
+- The bounds, verdicts, changes and signs agree with a plain model that tries every way to grade small, generated cases.
+- The bounds, verdicts and changes also agree with a second model, on generated cases with any scale, up to 9 queries and ranks down to 100. It checks the lists of queries and of suggestions too.
 - The logarithmic weights are within about half a point of a logarithm that's worked out in whole numbers, where 2.3 trillion points make a score of 1.
-- Every item that can move a score is suggested, once, with the right impact and in the right order. Following the suggestions ends in the verdict that grading everything would give.
+- Every item that can move a score, or narrow a change, is suggested for it, once, with the right impact and in the right order. Following `grade_next` ends in the verdict that grading everything would give.
 - A long query or item isn't read again for each result or query.
 - A program that adds the package can prove claims of its own, including ones that rest on those above. slow/importer.sh tries two such programs.
-- test/large.stet compares a million results for each version. With ten million each, nine tenths of them unjudged, a comparison took up to 3 seconds, its suggestions up to 2 more, and the program 2 GB.
+- test/large.stet compares a million results for each version. With ten million each, nine tenths of them unjudged, a comparison took up to 2 seconds, each kind of suggestion up to 2 more, and the program 3 GB. With all ten million in one query, shuffled and unjudged, a comparison and its suggestions for the sign took up to 5 seconds each. Ten million queries of one result each took 8 and 3 seconds, and 10 GB.
