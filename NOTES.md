@@ -1,7 +1,7 @@
 # Notes
 
 ## Open questions
-- **May a sign be positive or negative where the verdict is tied?** Here it may, for a real change in about the 11th digit of discounted gain, though the ticket "Bound the change itself" says that they agree. Its rules can't all hold there. Say that the top grade is 1,000,000, an item with grade 1 moves from rank 60 to 59, and a second query has the same 1,000 unjudged results in both versions. The verdict ends up better if those all get 0, and tied if they all get the top grade, since its allowance for rounding grows with the scores. By rule 10 the sign is known without them, and by rule 8 it then stays, so it can't agree with both. It's positive, which is the truth. Having it follow a tied verdict would break rule 8, and having the verdict follow it would change an answer that callers already get.
+None.
 
 ## Rules that must always hold
 1. An item that nobody has judged is never taken for an irrelevant one.
@@ -14,10 +14,14 @@
 8. However the unjudged items get graded, the change ends up within the ends that I was given. Adding a judgment never widens them, and never alters a known sign.
 9. The change is no wider than it has to be: some grading reaches each end.
 10. Grading what's suggested for the change always settles its sign, and I'm never asked there about a query whose results are the same in both versions.
+11. Renaming never moves a result to another rank or query.
+12. A renaming that's refused changes nothing.
 
 ## Other rules
 - Queries and items are matched by their exact text, with no trimming or change of case.
 - The same judgment may be added twice. There's no way to change or remove one, so a correction means building the judgments again.
+- Where a renaming gives several of a query's results the same name, the highest keeps it and the rest are repeats, as rule 2 requires. No later renaming tells them apart again.
+- A pair that leaves a name as it is still gives it a new name, so a to a clashes with a to x. If several old names clash, the problem names the one in the first pair that contradicts an earlier pair.
 - A scale whose `relevant_from` isn't from 1 to `top_grade`, or a depth under 1, is the caller's bug, and panics.
 - Every query counts the same in a mean, even one with no judgments or no results. Judgments for a query that the results don't have are ignored.
 - Bounds that only touch, such as 0.5 against 0.5 to 1, are undecided.
@@ -25,7 +29,8 @@
 - Each suggestion's impact is worked out as if it alone were graded. For reciprocal rank, one grade can make the other suggestions for its query needless.
 - Weakest queries go by their high bound, and then by their low one.
 - An unjudged item that both versions return cancels out only in the change. Two identical versions have the sign zero at once, but their verdict is undecided until their results are graded.
-- A sign agrees with any verdict of better, worse or tied, apart from the open question above. Its allowance for rounding is a verdict's, except that in discounted gain an item at the same rank in both versions adds nothing to it.
+- A sign agrees with any verdict of better, worse or tied, apart from the case in the next line. Its allowance for rounding is a verdict's, except that in discounted gain an item at the same rank in both versions adds nothing to it.
+- A sign may show a real change in about the 11th digit of discounted gain where the verdict is tied. A verdict's allowance for rounding grows with the scores, so there an unchanged query's grades can decide between better and tied. By rules 8 and 10, the sign is known without those grades and then stays.
 - A change's `low()` and `high()` keep any rounding, so one whose sign is zero may be off 0 in the last places.
 - A comparison's suggestions for the change include items of queries whose own sign is known, since those still narrow the mean.
 - Lists go by their rounded numbers, so two entries that are equal only before rounding aren't a tie.

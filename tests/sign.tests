@@ -118,7 +118,7 @@ test "unjudged items don't hold back a sign that's sure without them" {
   expect compare(higher, lower, fine_judgments(), metric).change.sign() == :negative
 }
 
-// This is the open question in NOTES.md.
+// This is the one case where a sign differs from a verdict. NOTES.md says why.
 test "an unchanged query's grades never alter the sign, even where they tie the verdict" {
   (grade, verdict) = each((0, Verdict.better), (1_000_000, Verdict.tied))
   same = List.filled_by(1000, n => "item-{n}")
