@@ -19,6 +19,7 @@ pub type Problem =
   | grade_off_scale(query: Text, item: Text, grade: Int)
   | already_judged(query: Text, item: Text, grade: Int)
   | query_repeated(query: Text)
+  | two_new_names(item: Text, first: Text, second: Text)
   | no_queries
   | not_in_baseline(query: Text)
   | not_in_candidate(query: Text)
@@ -31,6 +32,8 @@ Problem is Shown {
       :already_judged(query, item, grade) =>
         "\"{item}\" already has the grade {grade} for \"{query}\""
       :query_repeated(query) => "the results for \"{query}\" were given twice"
+      :two_new_names(item, first, second) =>
+        "\"{item}\" can't be renamed to both \"{first}\" and \"{second}\""
       :no_queries => "there are no queries to score"
       :not_in_baseline(query) => "only the candidate has results for \"{query}\""
       :not_in_candidate(query) => "only the baseline has results for \"{query}\""

@@ -32,6 +32,14 @@ pub fn Results.add(edit self, query: Str, items: [Text]) fails Problem {
   @rankings[query] = without_repeats(items)
 }
 
+// Renames the items of every query so far, given pairs of an old name and a new one. The pairs all
+// apply at once, so two names can swap. Each result stays at its rank, and one that ends up with
+// the name of a result above it becomes a repeat.
+pub fn Results.rename(edit self, pairs: [(Text, Text)]) fails Problem {
+  new_names = new_names_from(pairs)
+  for _, edit ranking in @rankings { ranking = renamed(ranking, new_names) }
+}
+
 fn Results.query_not_in(self, other: Results) -> Str? {
   claim (result is none) == other.has_queries_of(self)
 
@@ -76,4 +84,26 @@ fn without_repeats(items: [Text]) -> Ranking {
   }
 
   ranking
+}
+
+// Maps each old name to its new one. Picking one of two would be a guess at an item's grade.
+fn new_names_from(pairs: [(Text, Text)]) -> Map<Str, Str> {
+  var new_names = Map<Str, Str>()
+  for (item, name) in pairs {
+    first = new_names.get_or_insert(item, name)
+    if first != name { fail Problem.two_new_names(item, first, name) }
+  }
+
+  new_names
+}
+
+// A repeat stays one, since it would get the same new name as the item that it repeats.
+fn renamed(ranking: Ranking, new_names: Map<Str, Str>) -> Ranking {
+  var slots: Ranking = [], seen = Set<Str>()
+  for slot in ranking {
+    name = slot.map(item => new_names.get(item) else item)
+    slots.push(if name is some(item) and seen.add(item) { item } else { none })
+  }
+
+  slots
 }
