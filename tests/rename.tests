@@ -1,5 +1,6 @@
 import relevance { Judgments, Metric, Results, Suggestion, compare, evaluate }
 import ./helpers { judgments_of, results_of }
+import ./model { Item, World }
 
 fn score(results: Results, judgments: Judgments, metric: Metric) -> Text {
   "{evaluate(results, judgments, metric).mean}"
@@ -7,7 +8,7 @@ fn score(results: Results, judgments: Judgments, metric: Metric) -> Text {
 
 // With nothing judged, each result but a repeat is suggested. This lists them by rank and query.
 fn listed(results: Results) -> Text {
-  suggestions = evaluate(results, judgments_of([]), :precision(9)).grade_next(99)
+  suggestions = evaluate(results, judgments_of([]), :precision(1000)).grade_next(2000)
   suggestions.map(it => "{it.query}/{it.item}@{it.rank}").join(" ")
 }
 
@@ -144,4 +145,38 @@ test "a copy of the results keeps the old names" {
   kept = results
   results.rename([("a", "x")])
   expect listed(kept) == "q/a@1" and listed(results) == "q/x@1"
+}
+
+// Longer lists of pairs would nearly always be refused.
+type Pairs = List<(Item, Item)> where it.size <= 5
+
+fn is_contradictory(pairs: Pairs) -> Bool {
+  pairs.any(one => pairs.any(other => one.0 == other.0 and one.1 != other.1))
+}
+
+test "renamed results are the ones that adding the new names would give" (
+  world: World,
+  renamings: [Pairs; 3],
+) {
+  var results = world.results(case => case.baseline), model = world
+  for pairs in renamings {
+    names = pairs.map(((item, name)) => (copy item.name, copy name.name))
+    if is_contradictory(pairs) {
+      expect results.rename(names) fails :two_new_names(_, _, _)
+    } else {
+      results.rename(names)
+      for edit case in model.cases {
+        case.baseline =
+          case.baseline.map(item => { pairs.first_where(pair => pair.0 == item)?.1 else item })
+      }
+    }
+
+    added = model.results(case => case.baseline)
+    expect listed(results) == listed(added)
+    for metric in world.metrics() {
+      comparison = compare(results, added, world.judgments(), metric)
+      expect comparison.queries.all(row => "{row.baseline}" == "{row.candidate}")
+      expect comparison.queries.all(row => row.change.sign() == :zero)
+    }
+  }
 }
