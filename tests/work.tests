@@ -51,3 +51,18 @@ test "no call reads a long text again for each result or query" {
   expect comparison.grade_for_sign(1).size == expected
   expect comparison.queries[0].grade_for_sign(1).size == expected
 }
+
+test "a renaming doesn't read a long query for each result, or a long pair for each query" {
+  count = 50_000
+  document = "x".repeat(4_000_000)
+  items = List.filled_by(count, n => "item {n}")
+  var results = Results.new()
+  results.add(document, items)
+  for item in items { results.add(item, [item]) }
+
+  var pairs = items.map(item => (copy item, "new {item}"))
+  pairs.push((document, document))
+  results.rename(pairs)
+  next = evaluate(results, Judgments.new(3), :precision(1)).grade_next(3)
+  expect next.map(it => it.item) == ["new item 0", "new item 0", "new item 1"]
+}
