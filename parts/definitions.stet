@@ -270,3 +270,30 @@ spec fn QueryComparison.sure_loss(self) -> Int { @baseline.low_points - @candida
 spec fn QueryComparison.doubt(self) -> Int {
   (@baseline.high_points - @baseline.low_points) + (@candidate.high_points - @candidate.low_points)
 }
+
+// Whether no old name is given two different new ones.
+spec fn are_consistent(pairs: [(Text, Text)]) -> Bool {
+  every one in pairs {
+    every other in pairs { one.0 != other.0 or one.1 == other.1 }
+  }
+}
+
+// What an item is called after a renaming.
+spec fn name_for(item: Str, pairs: [(Text, Text)]) -> Str {
+  if pairs.find_where(pair => pair.0 == item) is some(at) { pairs[at].1 } else { item }
+}
+
+// Whether each result has its new name at its old rank, unless it was a repeat or now is one.
+spec fn is_renaming_of(after: [Text?], before: [Text?], pairs: [(Text, Text)]) -> Bool {
+  after.size == before.size and every at, slot in before {
+    if slot is some(item) and not gets_name(before[..at], name_for(item, pairs), pairs) {
+      after[at] == name_for(item, pairs)
+    } else {
+      after[at] is none
+    }
+  }
+}
+
+spec fn gets_name(ranking: [Text?], name: Str, pairs: [(Text, Text)]) -> Bool {
+  any slot in ranking { slot is some(item) and name_for(item, pairs) == name }
+}

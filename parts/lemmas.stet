@@ -266,3 +266,27 @@ proof fn fewer_unjudged(
     fewer_unjudged(entries[..entries.size - 1], earlier, later, query, item)
   }
 }
+
+// Renaming the ranking that was kept gives the one that the renamed items would have made.
+proof fn repeats_need_no_names(
+  after: [Text?],
+  before: [Text?],
+  items: [Text],
+  new_items: [Text],
+  pairs: [(Text, Text)],
+) {
+  require lists_once(before, items), is_renaming_of(after, before, pairs)
+  require new_items.size == items.size
+  require every at, item in items { new_items[at] == name_for(item, pairs) }
+
+  claim lists_once(after, new_items)
+
+  // Every item is in the ranking where it first appears, so its new name is taken from there on.
+  prove every at, item in items {
+    items.find(item) is some(first) and first <= at and before[first] == item
+  }
+
+  prove every at, name in new_items {
+    gets_name(before[..at], name, pairs) == new_items[..at].has(name)
+  }
+}

@@ -36,6 +36,15 @@ pub fn Results.add(edit self, query: Str, items: [Text]) fails Problem {
 // apply at once, so two names can swap. Each result stays at its rank, and one that ends up with
 // the name of a result above it becomes a repeat.
 pub fn Results.rename(edit self, pairs: [(Text, Text)]) fails Problem {
+  claim succeeds == are_consistent(pairs)
+  claim if fails { identical(self, old self) }
+  claim @rankings.keys() == (old @rankings).keys()
+  claim if succeeds {
+    every query, before in old @rankings {
+      @rankings.get(query) is some(after) and is_renaming_of(after, before, pairs)
+    }
+  }
+
   new_names = new_names_from(pairs)
   for _, edit ranking in @rankings { ranking = renamed(ranking, new_names) }
 }
@@ -88,8 +97,18 @@ fn without_repeats(items: [Text]) -> Ranking {
 
 // Maps each old name to its new one. Picking one of two would be a guess at an item's grade.
 fn new_names_from(pairs: [(Text, Text)]) -> Map<Str, Str> {
+  claim succeeds == are_consistent(pairs)
+  claim if succeeds {
+    every item: Text { (result.get(item) else item) == name_for(item, pairs) }
+  }
+
   var new_names = Map<Str, Str>()
-  for (item, name) in pairs {
+  for at, (item, name) in pairs {
+    invariant every pair in pairs[..at] { new_names.get(pair.0) == pair.1 }
+    invariant every old_name, new_name in new_names {
+      any pair in pairs[..at] { pair.0 == old_name and pair.1 == new_name }
+    }
+
     first = new_names.get_or_insert(item, name)
     if first != name { fail Problem.two_new_names(item, first, name) }
   }
@@ -99,11 +118,35 @@ fn new_names_from(pairs: [(Text, Text)]) -> Map<Str, Str> {
 
 // A repeat stays one, since it would get the same new name as the item that it repeats.
 fn renamed(ranking: Ranking, new_names: Map<Str, Str>) -> Ranking {
+  claim has_no_repeats(result)
+  claim item_count(result) <= max_entries
+  claim result.size == ranking.size and every at, slot in ranking {
+    if slot is some(item) and not maps_to(ranking[..at], new_names.get(item) else item, new_names) {
+      result[at] == (new_names.get(item) else item)
+    } else {
+      result[at] is none
+    }
+  }
+
   var slots: Ranking = [], seen = Set<Str>()
-  for slot in ranking {
+  for at, slot in ranking {
+    invariant every name: Text { seen.has(name) == maps_to(ranking[..at], name, new_names) }
+    invariant every kept in slots {
+      if kept is some(name) { seen.has(name) }
+    }
+
+    invariant has_no_repeats(slots)
+    invariant item_count(slots) == seen.size
+
     name = slot.map(item => new_names.get(item) else item)
     slots.push(if name is some(item) and seen.add(item) { item } else { none })
   }
 
   slots
+}
+
+spec fn maps_to(ranking: [Text?], name: Str, new_names: Map<Str, Str>) -> Bool {
+  any slot in ranking {
+    slot is some(item) and (new_names.get(item) else item) == name
+  }
 }
