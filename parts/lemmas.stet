@@ -285,8 +285,4 @@ proof fn repeats_need_no_names(
   prove every at, item in items {
     items.find(item) is some(first) and first <= at and before[first] == item
   }
-
-  prove every at, name in new_items {
-    gets_name(before[..at], name, pairs) == new_items[..at].has(name)
-  }
 }

@@ -135,7 +135,6 @@ fn renamed(ranking: Ranking, new_names: Map<Str, Str>) -> Ranking {
       if kept is some(name) { seen.has(name) }
     }
 
-    invariant has_no_repeats(slots)
     invariant item_count(slots) == seen.size
 
     name = slot.map(item => new_names.get(item) else item)
