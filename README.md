@@ -56,9 +56,28 @@ Where there's a verdict, the sign agrees: better is positive, worse is negative 
 
 ## Inputs
 - `Judgments.new(top_grade, relevant_from = 1)` sets the scale, from 0 up to `top_grade`, which is at most 1,000,000. `add(query, item, grade)` records a judgment, and `grade(query, item)` returns it, or none if the item is unjudged.
-- `Results.new()` holds one version, and `add(query, items)` records a query's results, best first. A repeated item keeps its rank, and earns nothing there.
+- `Results.new()` holds one version, and `add(query, items)` records a query's results, best first. A repeated item keeps its rank, and earns nothing there. `rename(pairs)` gives its items new names, as below.
 
-A call fails with a `Problem`, and changes nothing, if a grade is off the scale or contradicts an earlier one, if a query's results are given twice, if there are no queries, or if only one of two versions has a query. When a query found nothing, add it with an empty list.
+A call fails with a `Problem`, and changes nothing, if a grade is off the scale or contradicts an earlier one, if a query's results are given twice, if an item is given two different new names, if there are no queries, or if only one of two versions has a query. When a query found nothing, add it with an empty list.
+
+## Renaming items
+When a catalog is indexed again, its items often get new names. A baseline that was recorded under the old ones then matches neither the candidate nor today's grades, so nothing cancels out. Rename its items, with pairs of an old name and a new one, and compare again.
+
+```stet
+var baseline = Results.new(), candidate = Results.new()
+baseline.add("teapot", ["sku-17", "sku-42"])
+candidate.add("teapot", ["iron teapot", "tea cozy"])
+judgments = Judgments.new(top_grade: 3)
+Console.print("{compare(baseline, candidate, judgments, :precision(2)).change}")  // -1.000 to +1.000
+
+baseline.rename([("sku-17", "iron teapot"), ("sku-42", "tea cozy")])
+Console.print("{compare(baseline, candidate, judgments, :precision(2)).change}")  // 0.000
+```
+- The pairs apply to every query that the version has so far. Queries that you add later are taken as given.
+- Each result stays at its rank, and from then on is graded, matched and suggested by its new name. Judgments aren't renamed, and answers that you already have don't change.
+- Names match by their exact text. All the pairs apply at once, so a result is renamed at most once, and two names can swap.
+- Several old names may have the same new one. If a query then has a name more than once, all but the highest are repeats, and earn nothing.
+- A pair may be given twice, leave a name as it is, or name an item that was never returned. But two different new names for one old name fail with `:two_new_names(item, first, second)`, even if it was never returned.
 
 ## Metrics
 Each takes the number of ranks to look at.
@@ -101,6 +120,7 @@ Scores are added up in whole numbers, so the order of the queries can't affect t
 ## What's proved
 - An item is unjudged until you give it a grade. Adding a judgment changes no other, and is refused only if it's off the scale or contradicts an earlier one.
 - `Results.add` puts a new query after the earlier ones, and the answers list the queries in that order.
+- A renaming keeps the queries and their order, and leaves each query just as if its results had been added under their new names, at the same ranks. It's refused exactly when an old name has two different new ones, and then changes nothing. Which names the problem gives is only tested.
 - Each query's bounds are its scores with the unjudged items at 0 and at the top grade, and a repeated result earns credit only where it first appears. The mean's bounds are the mean of those.
 - An unjudged item in the ranks that are scored always leaves its query's score open. For reciprocal rank, that's if no relevant item is above it, and only in the first million ranks.
 - More judgments never widen the bounds, for any metric, query or mean. So however the rest get graded, the score ends up within them.
@@ -135,6 +155,7 @@ These are about calls that return, and about the whole numbers inside a `Bounds`
 - The bounds, verdicts and changes also agree with a second model, on generated cases with any scale, up to 9 queries and ranks down to 100. It checks the lists of queries and of suggestions too.
 - The logarithmic weights are within about half a point of a logarithm that's worked out in whole numbers, where 2.3 trillion points make a score of 1.
 - Every item that can move a score, or narrow a change, is suggested for it, once, with the right impact and in the right order. Following `grade_next` ends in the verdict that grading everything would give.
-- A long query or item isn't read again for each result or query.
+- A long query or item isn't read again for each result or query. A renamed result does get its own copy of its new name, as it would from `add`.
 - A program that adds the package can prove claims of its own, including ones that rest on those above. slow/importer.sh tries two such programs.
 - test/large.stet compares a million results for each version. With ten million each, nine tenths of them unjudged, a comparison took up to 2 seconds, each kind of suggestion up to 2 more, and the program 3 GB. With all ten million in one query, shuffled and unjudged, a comparison and its suggestions for the sign took up to 5 seconds each. Ten million queries of one result each took 8 and 3 seconds, and 10 GB.
+- test/large_rename.stet renames a million results. Renaming ten million by a million pairs took 3 seconds as one query, 5 as queries of 1,000 results, and 6 as queries of one.

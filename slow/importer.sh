@@ -92,10 +92,19 @@ fn finds_the_sign(before: Results, after: Results, judgments: Judgments, metric:
     and (comparison.queries.first()?.grade_for_sign(5).size else 0) <= 5
 }
 
+fn renames(take results: Results, item: Text, name: Text) -> Bool {
+  claim succeeds and result
+
+  results.rename([(item, name), (item, name)])
+  results.rename([(item, "cup"), (item, "pot")]) catch _ { return true }
+  false
+}
+
 fn main() {
   judgments = Judgments.new(3)
   Console.print("{keeps_a_grade("tea", "mug")} {evaluates("tea", [], judgments, :precision(1))}")
   Console.print("{compares(Results.new(), Results.new(), judgments, :precision(1))}")
   Console.print("{finds_the_sign(Results.new(), Results.new(), judgments, :precision(1))}")
+  Console.print("{renames(Results.new(), "mug", "cup")}")
 }
 END
