@@ -118,36 +118,48 @@ A certain verdict or sign is about these queries and these grades. It isn't a si
 Scores are added up in whole numbers, so the order of the queries can't affect them. Precision is exact. The other metrics round each rank's weight to about 12 places, and a verdict ignores any difference that this rounding could explain, which is never more than a ten-billionth of the score (or of 1, if that's more). So does a sign. The order of a list doesn't: it goes by the rounded numbers.
 
 ## What's proved
+Scores are kept as whole numbers of *points*, and the proofs are about those. They suppose that no call panics, which the next section covers. These parts are only tested:
+- How `low()` and `high()` round to floats, and how scores and changes print.
+- That discounted gain's weights match the logarithm, and that the allowance for rounding is large enough. The allowance is the tiny difference that a verdict or a sign ignores.
+- Which `Problem` a refused call gives, and what it names.
+- That a list of suggestions has the best items, once each, in order and with the right `impact`.
+
+### Inputs
 - An item is unjudged until you give it a grade. Adding a judgment changes no other, and is refused only if it's off the scale or contradicts an earlier one.
-- `Results.add` puts a new query after the earlier ones, and the answers list the queries in that order.
-- A renaming keeps the queries and their order, and leaves each query just as if its results had been added under their new names, at the same ranks. It's refused exactly when an old name has two different new ones, and then changes nothing. Which names the problem gives is only tested.
-- Each query's bounds are its scores with the unjudged items at 0 and at the top grade, and a repeated result earns credit only where it first appears. The mean's bounds are the mean of those.
-- An unjudged item in the ranks that are scored always leaves its query's score open. For reciprocal rank, that's if no relevant item is above it, and only in the first million ranks.
+- Answers list the queries in the order that they were added. A comparison uses the baseline's order.
+- A renaming keeps the queries and their order. It leaves each query just as if its results had been added under their new names, at the same ranks.
+- A renaming is refused exactly when an old name has two different new ones, and then changes nothing.
+- No sum overflows and no index is out of range, for input of any size that a List or a Map can hold.
+
+### Scores
+- A query's bounds are its scores with the unjudged items at 0 and at the top grade. The mean's bounds are the mean of those. A low bound is never above its high one.
+- A repeated result earns credit only where it first appears.
+- If an item in the scored ranks is unjudged, its query's score isn't exact. For reciprocal rank, the item has to be in the first million ranks, with no relevant item above it.
 - More judgments never widen the bounds, for any metric, query or mean. So however the rest get graded, the score ends up within them.
 - `is_exact()` is true just when the two bounds are the same, and no later judgment moves such a score.
-- A version or a query is called better or worse exactly when the bounds are apart by more than the allowance for rounding, and so never when they overlap or touch. It always is when they're apart by more than a ten-billionth of the upper one's low bound (or of 1, if that's more).
+
+### Verdicts
+- A version or a query is called better or worse exactly when the bounds are apart by more than the allowance, and so never when they overlap or touch.
+- Bounds that are apart by more than a ten-billionth of the better score (or of 1, if that's more) always get such a verdict.
 - No later judgment changes a verdict of better, worse or tied.
-- A low bound is never above its high one. No sum overflows and no index is out of range, for input of any size that a List or a Map can hold.
-- `weakest_queries`, `gains`, `losses` and `open_queries` each return the first n of all the queries that belong there, in the order given above, with ties in the order that they were added.
-- An undecided comparison or query always has a suggestion, and a decided one has none. An evaluation has one whenever its mean isn't exact.
-- Every suggestion is unjudged, and a version returned it at the rank given. If it then gets the top grade, a low bound that it was suggested for rises. That its `impact` is right, and that no better item was left out, is only tested.
-- Grading the first suggestion and comparing again, over and over, always ends in a verdict, whatever grades the items get. It takes at most one round for each unjudged result.
 
-And of the change:
-- However the unjudged items get graded, the change ends up within its ends, and more judgments never widen them, for any metric, query or mean.
-- Each end is reached, by giving the top grade to the items that are worth more to one version and 0 to the rest. For reciprocal rank, only those that favor it most get the top grade.
-- A sign follows the rule above, and so is never positive or negative when the range includes or touches zero.
-- No later judgment alters a known sign. For discounted gain, that supposes that the scored ranks' weights are at least two points apart, which is only tested, and stops being so somewhere past a billion ranks.
+### Changes and signs
+- More judgments never widen a change, for any metric, query or mean. However the rest get graded, it ends up within its ends.
+- A change is no wider than it has to be: some grading of the unjudged items reaches each end.
+- A sign is positive or negative exactly when the whole range is on that side of zero by more than the allowance, and so never when it includes or touches zero. Otherwise it's zero if the change is exact, and unknown if it isn't.
+- No later judgment alters a known sign. For discounted gain, the proof supposes that each rank weighs at least two points more than the next. That's only tested, and stops being so somewhere past a billion ranks.
 - The sign is positive wherever the verdict is better, and negative wherever it's worse. For precision and reciprocal rank, it's zero wherever the verdict is tied.
-- `rises` and `falls` each return the first n of all the queries that belong there, in the order given above, with ties in the baseline's order.
-- A comparison or a query always has a suggestion for its sign while that's unknown, and none once it's known. Each is unjudged, and a version returned it at the rank given. That it can narrow the change, that its `impact` is right, and that no better item was left out, is only tested.
 - A query whose results are the same in both versions has the sign zero, and `grade_for_sign` never asks about it.
-- Grading a comparison's first suggestion for the sign and comparing again, over and over, always ends in a known sign, whatever grades the items get.
 
-These are about calls that return, and about the whole numbers inside a `Bounds` or a `Change`. `low()` and `high()` are proved to divide the right ones, but how those floats round and print is only tested, and so are the logarithmic weights and that the allowance for rounding is large enough.
+### Lists and suggestions
+- `weakest_queries`, `gains`, `losses`, `open_queries`, `rises` and `falls` each return the first n of all the queries that belong there, in the order given under Answers. `weakest_queries` goes by the high bound, and then by the low one. Queries that still tie keep their order.
+- Every suggestion is unjudged, and a version returned it at the rank given.
+- `grade_next` has a suggestion whenever a verdict is undecided or an evaluation's mean isn't exact, and none once there's a verdict. If its item gets the top grade, a version's low bound rises.
+- `grade_for_sign` has a suggestion whenever the sign is unknown, and none once it's known. That grading it can narrow the change is only tested.
+- If you keep grading a comparison's first suggestion and comparing again, `grade_next` always ends in a verdict, and `grade_for_sign` in a known sign, whatever grades you give. Either takes at most one round for each unjudged result.
 
 ## What's checked at run time
-- A scale or a depth that's out of range, or a negative n, is the caller's bug, and panics.
+- A scale, a depth or an n that's out of range is the caller's bug, and panics. An n is from 0 to `Size.largest()`, so use that, and not `Int.max_value()`, to get a whole list.
 - The package has one call of `panic`, which `stet add` reports. It checks that a rank's logarithmic weight is from 1/57 to 1, since the prover can't follow `log2`. Only a wrong `log2` could reach it, and the proofs about discounted gain suppose that it isn't reached.
 
 ## What's only tested
