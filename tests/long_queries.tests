@@ -1,0 +1,64 @@
+// In a search for similar documents, each query is a document. These tests fail if the work inside
+// `within_room` takes more memory than it's given.
+import relevance { Judgments, Metric, Results, compare, evaluate }
+import tasks
+
+const megabyte = 1_000_000
+
+fn within_room<E: Copy>(bytes: Int, work: concurrent fn() fails E) {
+  tasks.isolated(limits: tasks.Limits { memory: bytes }, work)
+}
+
+// Returns different queries that are all this long.
+fn documents(count: Size, length: Size) -> List<Text> {
+  List.filled_by(count, n => "{n}".pad_end(length, 'x'))
+}
+
+// Gives every query the same items, which are named as in "old 0".
+fn results_for(queries: [Text], prefix: Str, depth: Size) -> Results {
+  items = List.filled_by(depth, n => "{prefix} {n}")
+  var results = Results.new()
+  for query in queries { results.add(query, items) }
+  results
+}
+
+type Goal = score | verdict | sign
+
+test "a whole list for 1,000 queries of 20 KB takes under 400 MB" {
+  goal = each(Goal.all)
+  within_room(400 * megabyte, () => {
+    queries = documents(1000, 20_000)
+    baseline = results_for(queries, "old", 100)
+    candidate = results_for(queries, "new", 100)
+    judgments = Judgments.new(3)
+    metric: Metric = :discounted_gain(100)
+    all = match goal {
+      :score => evaluate(baseline, judgments, metric).grade_next(Size.largest())
+      :verdict => compare(baseline, candidate, judgments, metric).grade_next(Size.largest())
+      :sign => compare(baseline, candidate, judgments, metric).grade_for_sign(Size.largest())
+    }
+
+    expect all.size == if goal is :score { 100_000 } else { 200_000 }
+    expect all[0].query[..] == queries[0] and all[all.size - 1].query[..] == queries[999]
+  })
+}
+
+test "the own list of a query of 1 MB takes under 100 MB, and gives the whole query" {
+  goal = each(Goal.verdict, :sign)
+  within_room(100 * megabyte, () => {
+    queries = documents(1, megabyte)
+    baseline = results_for(queries, "old", 1000)
+    candidate = results_for(queries, "new", 1000)
+    var judgments = Judgments.new(3)
+    for size in [2000, 1999] {
+      row = compare(baseline, candidate, judgments, :discounted_gain(1000)).queries[0]
+      all = if goal is :sign { row.grade_for_sign(9999) } else { row.grade_next(9999) }
+      expect all.size == size
+      if size == 2000 {
+        expect all[..2].map(it => it.item) == ["old 0", "new 0"]
+        expect all[..2].all(it => it.query[..] == queries[0] and it.rank == 1 and it.impact == 3.0)
+        judgments.add(all[0].query, all[0].item, 1)
+      }
+    }
+  })
+}
