@@ -1,6 +1,7 @@
 // In a search for similar documents, each query is a document. These tests fail if the work inside
 // `within_room` takes more memory than it's given.
-import relevance { Judgments, Metric, Results, compare, evaluate }
+import relevance { Comparison, Evaluation, Judgments, Metric, Results, Suggestion }
+import relevance { compare, evaluate }
 import tasks
 
 const megabyte = 1_000_000
@@ -61,4 +62,66 @@ test "the own list of a query of 1 MB takes under 100 MB, and gives the whole qu
       }
     }
   })
+}
+
+// Every call that gives a list of suggestions.
+type Call = for_score | for_verdict | for_sign | for_own_verdict | for_own_sign
+
+fn ask(
+  call: Call,
+  evaluation: Evaluation,
+  comparison: Comparison,
+  count: Size,
+) -> List<Suggestion> {
+  match call {
+    :for_score => evaluation.grade_next(count)
+    :for_verdict => comparison.grade_next(count)
+    :for_sign => comparison.grade_for_sign(count)
+    :for_own_verdict => comparison.queries[0].grade_next(count)
+    :for_own_sign => comparison.queries[0].grade_for_sign(count)
+  }
+}
+
+type QueryCount = Int where 1 <= it <= 8
+type Kilobytes = Int where 0 <= it <= 200
+type Depth = Int where 1 <= it <= 200
+type Count = Int where 0 <= it <= 4000
+
+test "any list takes room for each of its queries once, and a little for each item" (
+  query_count: QueryCount,
+  kilobytes: Kilobytes,
+  depth: Depth,
+  count: Count,
+) {
+  queries = documents(query_count, kilobytes * 1000)
+  baseline = results_for(queries, "old", depth)
+  candidate = results_for(queries, "new", depth)
+  metrics: List<Metric> = [:precision(depth), :reciprocal_rank(depth), :discounted_gain(depth)]
+  for metric in metrics {
+    evaluation = evaluate(baseline, Judgments.new(3), metric)
+    comparison = compare(baseline, candidate, Judgments.new(3), metric)
+    for call in Call.all {
+      source_count = if call is :for_own_verdict | :for_own_sign { 1 } else { query_count }
+      for_queries = min(count, source_count) * kilobytes * 1100
+      for_items = source_count * depth * 1000
+      within_room(for_queries + for_items + 100_000, () => {
+        expect ask(call, evaluation, comparison, count).is_empty() == (count == 0)
+      })
+    }
+  }
+}
+
+// Reading the query again, even without keeping it, would pass the limit on a test's steps.
+test "no whole list reads a long query again for each of its items" {
+  depth = 20_000
+  queries = documents(2, 4 * megabyte)
+  baseline = results_for(queries, "old", depth)
+  candidate = results_for(queries, "new", depth)
+  evaluation = evaluate(baseline, Judgments.new(3), :precision(depth))
+  comparison = compare(baseline, candidate, Judgments.new(3), :precision(depth))
+  for call in Call.all {
+    within_room(100 * megabyte, () => {
+      expect ask(call, evaluation, comparison, Size.largest()).size >= 2 * depth
+    })
+  }
 }
