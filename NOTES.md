@@ -16,6 +16,7 @@ None.
 10. Grading what's suggested for the change always settles its sign, and I'm never asked there about a query whose results are the same in both versions.
 11. Renaming never moves a result to another rank or query.
 12. A renaming that's refused changes nothing.
+13. A list of suggestions takes room for each query's text once, however many of its items are listed.
 
 ## Other rules
 - Queries and items are matched by their exact text, with no trimming or change of case.

@@ -113,6 +113,14 @@ A `Change` has `low()`, `high()` and `is_exact()` too. Its ends are the least an
 
 A suggestion has its `query`, `item`, `rank` and `impact`, which is the most that its grade could narrow the bounds or the change that it was suggested for.
 
+A query may be a whole document, so a list holds each query's text once, and its suggestions share it. That makes a suggestion's `query` a `Frozen<Text>`, which you can print, store or pass to a function as you would a Text, and keep after the comparison is gone. To compare it with a text, or join it to one, add `.value`. To build a suggestion yourself, use `Frozen.of`.
+
+```stet
+if next.query.value == "teapot" { Console.print("for " + next.query.value) }
+listed = comparison.grade_next(5).map(it => it.query.value).join(", ")
+expected = Suggestion { query: Frozen.of("teapot"), item: "tea cozy", rank: 2, impact: 0.5 }
+```
+
 A certain verdict or sign is about these queries and these grades. It isn't a significance test, and says nothing of queries that you didn't try.
 
 Scores are added up in whole numbers, so the order of the queries can't affect them. Precision is exact. The other metrics round each rank's weight to about 12 places, and a verdict ignores any difference that this rounding could explain, which is never more than a ten-billionth of the score (or of 1, if that's more). So does a sign. The order of a list doesn't: it goes by the rounded numbers.
@@ -168,6 +176,7 @@ Scores are kept as whole numbers of *points*, and the proofs are about those. Th
 - The logarithmic weights are within about half a point of a logarithm that's worked out in whole numbers, where 2.3 trillion points make a score of 1.
 - Every item that can move a score, or narrow a change, is suggested for it, once, with the right impact and in the right order. Following `grade_next` ends in the verdict that grading everything would give.
 - A long query or item isn't read again for each result or query. A renamed result does get its own copy of its new name, as it would from `add`.
+- A list of suggestions takes room for each query's text once. A program that lists all 200,000 for 1,000 queries of 20 KB takes about 90 MB.
 - A program that adds the package can prove claims of its own, including ones that rest on those above. slow/importer.sh tries two such programs.
 - test/large.stet compares a million results for each version. With ten million each, nine tenths of them unjudged, a comparison took up to 2 seconds, each kind of suggestion up to 2 more, and the program 3 GB. With all ten million in one query, shuffled and unjudged, a comparison and its suggestions for the sign took up to 5 seconds each. Ten million queries of one result each took 8 and 3 seconds, and 10 GB.
 - test/large_rename.stet renames a million results. Renaming ten million by a million pairs took 3 seconds as one query, 5 as queries of 1,000 results, and 6 as queries of one.

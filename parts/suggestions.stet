@@ -3,7 +3,9 @@ part of relevance
 
 // An unjudged item that's worth grading for a query.
 pub data Suggestion {
-  query: Text,
+  // A query may be as long as a document, so its suggestions in a list share one copy of it. This
+  // prints, and can be passed, as a Text does. To compare it with one, use `query.value`.
+  query: Frozen<Text>,
   item: Text,
   // Where it was returned, counting from 1. If it matters to both versions, this is the higher
   // rank.
@@ -182,18 +184,33 @@ fn suggest(gaps_by_query: [(Str, [Gap])], count: Size, bounds: Bounds) -> List<S
   claim if count > 0 and any entry in gaps_by_query { entry.1.size > 0 } { not result.is_empty() }
   claim every next in result { is_among(gaps_by_query, next.query, next.item, next.rank) }
 
-  var all = List<(Str, read Gap)>()
-  for (query, gaps) in gaps_by_query {
-    invariant every kept in all { is_among(gaps_by_query, kept.0, kept.1.item, kept.1.rank) }
+  // Each gap goes with its query's position, since looking a query up by its text would read it.
+  var all = List<(Int, read Gap)>()
+  for at, (_, gaps) in gaps_by_query {
+    invariant all.size == gaps_by_query[..at].sum(entry => entry.1.size)
+    invariant every kept in all {
+      0 <= kept.0 < at and has_gap(gaps_by_query[kept.0].1, kept.1.item, kept.1.rank)
+    }
 
-    for gap in gaps { all.push((query, gap)) }
+    for gap in gaps { all.push((at, gap)) }
   }
 
   all.sort_by(((_, gap)) => (-gap.points, gap.rank))
-  all.first_items(count).map(((query, gap)) => Suggestion {
-    query,
-    item: gap.item,
-    rank: gap.rank,
-    impact: F64(gap.points) / F64(bounds.points_in_one),
+
+  // A query is copied when it's first listed, so a short list doesn't pay for the others.
+  var copies = List<Frozen<Text>?>.filled(gaps_by_query.size, none)
+  all.first_items(count).map(((at, gap)) => {
+    invariant copies.size == gaps_by_query.size and every position, slot in copies {
+      if slot is some(kept) { kept == gaps_by_query[position].0 }
+    }
+
+    query = copies[at] else Frozen.of(copy gaps_by_query[at].0)
+    copies[at] = query
+    Suggestion {
+      query,
+      item: gap.item,
+      rank: gap.rank,
+      impact: F64(gap.points) / F64(bounds.points_in_one),
+    }
   })
 }

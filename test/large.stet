@@ -34,7 +34,7 @@ fn main() {
 
     // The candidate's first item is unjudged, and nothing else has as much weight.
     if comparison.verdict != :undecided
-        or next[0].query != "query 0"
+        or next[0].query.value != "query 0"
         or next[0].item != items[depth - 1] {
       fail WrongAnswer { metric }
     }
@@ -44,7 +44,7 @@ fn main() {
       comparison.change.sign() == :zero and for_sign.is_empty()
     } else {
       comparison.change.sign() == :unknown
-        and for_sign[0].query == "query 0"
+        and for_sign[0].query.value == "query 0"
         and for_sign[0].item == items[depth - 1]
     }
 

@@ -125,3 +125,18 @@ test "no whole list reads a long query again for each of its items" {
     })
   }
 }
+
+fn first_suggestions() -> List<Suggestion> {
+  results = results_for(["teapot", "mug"], "item", 2)
+  evaluate(results, Judgments.new(3), :precision(2)).grade_next(3)
+}
+
+test "a suggestion's query can be used as README.md shows, after its evaluation is gone" {
+  all = first_suggestions()
+  next = all[0]
+  stored: Text = next.query
+  expect "{next.query}" == "teapot" and stored == "teapot"
+  expect next.query.value == "teapot" and "for " + next.query.value == "for teapot"
+  expect all.map(it => it.query.value).join(", ") == "teapot, mug, teapot"
+  expect next == Suggestion { query: Frozen.of("teapot"), item: "item 0", rank: 1, impact: 0.25 }
+}

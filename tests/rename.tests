@@ -67,7 +67,7 @@ test "a grade stays with the old name" {
   results.rename([("a", "x")])
   expect score(results, judgments, :precision(1)) == "0.000 to 1.000"
   expect evaluate(results, judgments, :precision(1)).grade_next(9)
-    == [Suggestion { query: "q", item: "x", rank: 1, impact: 1.0 }]
+    == [Suggestion { query: Frozen.of("q"), item: "x", rank: 1, impact: 1.0 }]
   expect judgments.grade("q", "a") == 3 and judgments.grade("q", "x") is none
 }
 
@@ -77,10 +77,10 @@ test "a renaming goes by exact text, and covers the items of the queries so far"
   evaluation = evaluate(results, judgments_of([]), :precision(2))
   expect evaluation.queries.map(row => row.query) == ["q1", "q2", "a"]
   expect evaluation.grade_next(9) == [
-    Suggestion { query: "q1", item: "x", rank: 1, impact: 1.0 / 6.0 },
-    Suggestion { query: "q2", item: "s", rank: 1, impact: 1.0 / 6.0 },
-    Suggestion { query: "a", item: "A", rank: 1, impact: 1.0 / 6.0 },
-    Suggestion { query: "q2", item: "x", rank: 2, impact: 1.0 / 6.0 },
+    Suggestion { query: Frozen.of("q1"), item: "x", rank: 1, impact: 1.0 / 6.0 },
+    Suggestion { query: Frozen.of("q2"), item: "s", rank: 1, impact: 1.0 / 6.0 },
+    Suggestion { query: Frozen.of("a"), item: "A", rank: 1, impact: 1.0 / 6.0 },
+    Suggestion { query: Frozen.of("q2"), item: "x", rank: 2, impact: 1.0 / 6.0 },
   ]
 
   results.add("q4", ["b"])

@@ -82,7 +82,7 @@ fn plain_suggestions(study: Study, queries: [Query], metric: Metric) -> List<Sug
 
       (rank, version) = places.min() else panic("it moves the change, and so it moves a score")
       impact = F64(points) / F64(i128(points_in_one(metric)) * queries.size)
-      suggestion = Suggestion { query: query.name, item: item.name, rank, impact }
+      suggestion = Suggestion { query: Frozen.of(query.name), item: item.name, rank, impact }
       rows.push(((-points, rank, query_at, version), suggestion))
     }
   }
@@ -126,7 +126,7 @@ test "grading what's suggested settles the sign, and never touches an unchanged 
   for metric in study.metrics() {
     var judgments = study.judgments()
     while compare(baseline, candidate, judgments, metric).grade_for_sign(1) is [next] {
-      expect next.query != "unchanged" and judgments.grade(next.query, next.item) is none
+      expect next.query.value != "unchanged" and judgments.grade(next.query, next.item) is none
       item = Item.from_name(next.item) else panic("the filler is judged")
       judgments.add(next.query, next.item, study.grade_of(answers[Int(item)]))
     }

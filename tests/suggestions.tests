@@ -13,7 +13,7 @@ test "only unjudged items within the depth are suggested, once each, from the to
   expect evaluation.grade_next(9).map(it => "{it.query}/{it.item}")
     == ["soup/mug", "tea/pot", "tea/tin"]
   expect evaluation.grade_next(1)
-    == [Suggestion { query: "soup", item: "mug", rank: 1, impact: 0.125 }]
+    == [Suggestion { query: Frozen.of("soup"), item: "mug", rank: 1, impact: 0.125 }]
   expect evaluation.grade_next(0).is_empty()
 }
 
@@ -44,7 +44,7 @@ fn expect_measured_impacts(
         most = max(most, start - width_with(judgments))
       }
 
-      found = suggestions.filter(it => it.query == "{at}" and it.item == item.name)
+      found = suggestions.filter(it => it.query.value == "{at}" and it.item == item.name)
       expect found.size == if most > 0.0 { 1 } else { 0 }
       expect found.all(it => is_close(it.impact, most))
     }
@@ -181,7 +181,7 @@ fn plain_suggestions(
 
       (rank, version) = places.min() else continue
       impact = F64(points) / F64(i128(points_in_one(metric)) * queries.size)
-      suggestion = Suggestion { query: query.name, item: item.name, rank, impact }
+      suggestion = Suggestion { query: Frozen.of(query.name), item: item.name, rank, impact }
       rows.push(((-points, rank, query_at, version), suggestion))
     }
   }

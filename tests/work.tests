@@ -37,13 +37,13 @@ test "no call reads a long text again for each result or query" {
 
   evaluation = evaluate(baseline, judgments, metric)
   expect evaluation.weakest_queries(1)[0].query == "query 0"
-  expect evaluation.grade_next(1)[0].query == query
+  expect evaluation.grade_next(1)[0].query.value == query
 
   comparison = compare(baseline, candidate, judgments, metric)
   expect comparison.gains(1).is_empty() and comparison.losses(1).is_empty()
   expect comparison.open_queries(1)[0].query == query
-  expect comparison.grade_next(1)[0].query == query
-  expect comparison.queries[0].grade_next(1)[0].query == query
+  expect comparison.grade_next(1)[0].query.value == query
+  expect comparison.queries[0].grade_next(1)[0].query.value == query
   expect comparison.rises(1).is_empty() and comparison.falls(1).is_empty()
 
   // Reversing the items can't change precision.
