@@ -95,3 +95,27 @@ test "bounds that narrow in points never widen as floats" (outer: Bounds, rise: 
   inner = Bounds { ..outer, low_points, high_points }
   expect 0.0 <= outer.low() <= inner.low() <= inner.high() <= outer.high() < F64.infinity()
 }
+
+type FewPoints = Int where -4 <= it <= 4
+type FewRounding = Int where 0 <= it <= 3
+
+test "a change prints as 0.000, and has the sign zero, just when both ends are in their allowance" (
+  ends: [FewPoints; 2],
+  allowances: [FewRounding; 2],
+) {
+  (low, high) = (min(ends[0], ends[1]), max(ends[0], ends[1]))
+
+  // An exact change has just one allowance.
+  high_rounding = if low == high { allowances[0] } else { allowances[1] }
+  change = Change {
+    low_points: low,
+    high_points: high,
+    points_in_one: full_weight,
+    low_rounding: allowances[0],
+    high_rounding,
+  }
+
+  is_explained = low.abs() <= allowances[0] and high.abs() <= high_rounding
+  expect (change.sign() == :zero) == is_explained
+  expect ("{change}" == "0.000") == is_explained
+}

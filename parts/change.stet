@@ -17,6 +17,7 @@ pub type Change {
     and low_rounding >= 0
     and high_rounding >= 0
   claim -3 * max_total_points <= @low_points and @high_points <= 3 * max_total_points
+  claim @low_points < @high_points or @low_rounding == @high_rounding
 
 // Which way the score moved.
 // - `positive` and `negative` hold however the unjudged items get graded.

@@ -211,14 +211,21 @@ spec fn QueryComparison.is_for(
     and @allows_for_rounding(metric, before, after, judgments)
 }
 
+// Whether rounding could explain both ends.
+spec fn Change.could_be_rounding(self) -> Bool {
+  -@low_rounding <= @low_points <= @low_rounding
+    and -@high_rounding <= @high_points <= @high_rounding
+}
+
 spec fn Sign.fits(self, change: Change) -> Bool {
   is_above = change.low_points - change.low_rounding > 0
   is_below = change.high_points + change.high_rounding < 0
   match self {
     :positive => is_above
     :negative => is_below
-    :zero => change.low_points == change.high_points and not is_above and not is_below
-    :unknown => change.low_points < change.high_points and not is_above and not is_below
+    :zero => change.could_be_rounding()
+    :unknown => change.low_points < change.high_points
+      and not (is_above or is_below or change.could_be_rounding())
   }
 }
 

@@ -13,6 +13,8 @@ proof fn change_sums_fit(all: [Change]) {
   claim all.size <= all.sum(change => change.points_in_one) <= most
   claim 0 <= all.sum(change => change.low_rounding) <= most
   claim 0 <= all.sum(change => change.high_rounding) <= most
+  claim all.sum(change => change.low_points) < all.sum(change => change.high_points)
+    or all.sum(change => change.low_rounding) == all.sum(change => change.high_rounding)
 
   if all.size > 0 { change_sums_fit(all[..all.size - 1]) }
 }

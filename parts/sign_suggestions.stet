@@ -6,6 +6,7 @@ part of relevance
 pub fn Comparison.grade_for_sign(self, count: Size) -> List<Suggestion> {
   claim result.size <= count
   claim result.is_empty() == (count == 0 or @change.sign() is not :unknown)
+  claim if @change.could_be_rounding() { result.is_empty() }
   claim every next in result {
     any row in @queries {
       row.query == next.query
@@ -23,6 +24,7 @@ pub fn Comparison.grade_for_sign(self, count: Size) -> List<Suggestion> {
 pub fn QueryComparison.grade_for_sign(self, count: Size) -> List<Suggestion> {
   claim result.size <= count
   claim result.is_empty() == (count == 0 or @change.sign() is not :unknown)
+  claim if @change.could_be_rounding() { result.is_empty() }
   claim every next in result {
     next.query == @query and has_gap(@gaps, next.item, next.rank)
   }

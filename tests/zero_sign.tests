@@ -1,5 +1,5 @@
 // Changes that rounding could explain, though their ends aren't the same.
-import relevance { Comparison, Judgments, Metric, Results, compare }
+import relevance { Comparison, Judgments, Metric, Results, Sign, compare }
 import ./helpers { at_rank, judgments_of, results_of }
 
 fn u_then_r(u_rank: Int, r_rank: Int) -> Text {
@@ -99,4 +99,51 @@ test "precision has no allowance, however many queries there are" {
   comparison = compare_beside(99_999, "", "u", all_but_u(), :precision(10))
   expect "{comparison.change}" == "0.000 to +0.000001" and comparison.change.sign() == :unknown
   expect comparison.grade_for_sign(9).map(it => "{it.item}@{it.rank}") == ["u@1"]
+}
+
+// In exact fractions, u would add the same to both versions, and q2 makes up for r's move.
+test "every change in the first 100 reciprocal ranks that's truly zero has the sign zero" {
+  var pairs_by_gain = Map<(Int, Int), List<(Int, Int)>>()
+  for r in 2..=100 {
+    for u in 1..r {
+      divisor = (r - u).gcd(u * r)
+      pairs_by_gain.get_or_insert(((r - u) / divisor, u * r / divisor), []).push((u, r))
+    }
+  }
+
+  var inexact_count = 0
+  for _, pairs in pairs_by_gain {
+    for before in pairs {
+      for after in pairs.filter(pair => pair != before) {
+        baseline = results_for(u_then_r(before.0, before.1), after.1)
+        candidate = results_for(u_then_r(after.0, after.1), before.1)
+        comparison = compare(baseline, candidate, all_but_u(), :reciprocal_rank(100))
+        expect_zero(comparison)
+        if not comparison.change.is_exact() { inexact_count += 1 }
+      }
+    }
+  }
+
+  expect inexact_count > 0
+}
+
+test "one query's discounted gain has the sign zero by the same rule, and keeps it" {
+  (swapped_count, sign) = each((50_000, Sign.unknown), (70_000, Sign.zero))
+  depth = 100_000
+
+  // Judged items that trade places add to the allowance, and not to the change.
+  var judgments = all_but_u()
+  items = List.filled_by(swapped_count, n => "item-{n}")
+  for item in items { judgments.add("q1", item, 3) }
+  before = items.join(" ") + " " + at_rank(depth - swapped_count, "u")
+  after = items.reversed().join(" ") + " " + at_rank(depth - swapped_count - 1, "u")
+
+  row = compare_beside(0, before, after, judgments, :discounted_gain(depth)).queries[0]
+  expect row.change.sign() == sign and not row.change.is_exact()
+  expect ("{row.change}" == "0.000") == (sign == :zero)
+  expect row.grade_for_sign(9).is_empty() == (sign == :zero)
+
+  judgments.add("q1", "u", 3)
+  graded = compare_beside(0, before, after, judgments, :discounted_gain(depth)).queries[0]
+  expect graded.change.sign() == if sign == :zero { Sign.zero } else { :positive }
 }
