@@ -109,7 +109,7 @@ A score is a `Bounds`. Its `low()` supposes that every unjudged item has the gra
 | `open_queries(n)` | The undecided queries, widest bounds first. |
 | `grade_next(n)` | The unjudged items that could narrow the two versions' bounds most. It's empty once there's a verdict. |
 
-A `Change` has `low()`, `high()` and `is_exact()` too. Its ends are the least and the most that any grading of the unjudged items would give, and either may be negative. Its `sign()` is `:positive` if the low end is above zero, `:negative` if the high end is below zero, `:zero` if it's exact and neither of those, and otherwise `:unknown`, even if it only touches zero. It prints as `+0.250` or `-0.500 to +1.000`. An end gets more places if it would look like zero, as in `+0.0001`, and prints as `0.000` if it is zero or rounding could explain it.
+A `Change` has `low()`, `high()` and `is_exact()` too. Its ends are the least and the most that any grading of the unjudged items would give, and either may be negative. Its `sign()` is `:positive` if the low end is above zero, `:negative` if the high end is below zero, `:zero` if rounding could explain both ends, and otherwise `:unknown`, even if it only touches zero. It prints as `+0.250` or `-0.500 to +1.000`. An end gets more places if it would look like zero, as in `+0.0001`, and prints as `0.000` if it is zero or rounding could explain it. A change whose sign is zero prints as just `0.000`. Its ends keep any rounding, so it may not be exact.
 
 A suggestion has its `query`, `item`, `rank` and `impact`, which is the most that its grade could narrow the bounds or the change that it was suggested for.
 
@@ -124,6 +124,8 @@ expected = Suggestion { query: Frozen.of("teapot"), item: "tea cozy", rank: 2, i
 A certain verdict or sign is about these queries and these grades. It isn't a significance test, and says nothing of queries that you didn't try.
 
 Scores are added up in whole numbers, so the order of the queries can't affect them. Precision is exact. The other metrics round each rank's weight to about 12 places, and a verdict ignores any difference that this rounding could explain, which is never more than a ten-billionth of the score (or of 1, if that's more). So does a sign. The order of a list doesn't: it goes by the rounded numbers.
+
+Past rank 30 in reciprocal rank, rounding can leave the ends of a known change a trace apart, as in `-0.010 to -0.010`. The item that causes it may still be suggested while the sign is unknown for other reasons.
 
 ## What's proved
 Scores are kept as whole numbers of *points*, and the proofs are about those. They suppose that no call panics, which the next section covers. These parts are only tested:
@@ -154,16 +156,16 @@ Scores are kept as whole numbers of *points*, and the proofs are about those. Th
 ### Changes and signs
 - More judgments never widen a change, for any metric, query or mean. However the rest get graded, it ends up within its ends.
 - A change is no wider than it has to be: some grading of the unjudged items reaches each end.
-- A sign is positive or negative exactly when the whole range is on that side of zero by more than the allowance, and so never when it includes or touches zero. Otherwise it's zero if the change is exact, and unknown if it isn't.
-- No later judgment alters a known sign. For discounted gain, the proof supposes that each rank weighs at least two points more than the next. That's only tested, and stops being so somewhere past a billion ranks.
+- A sign is positive or negative exactly when the whole range is on that side of zero by more than the allowance, and so never when it includes or touches zero. It's zero exactly when both ends are within the allowance of zero, and otherwise unknown. An exact change's sign is never unknown.
+- No later judgment alters a known sign, even a zero whose change isn't exact. For discounted gain, the proof supposes that each rank weighs at least two points more than the next. That's only tested, and stops being so somewhere past a billion ranks.
 - The sign is positive wherever the verdict is better, and negative wherever it's worse. For precision and reciprocal rank, it's zero wherever the verdict is tied.
-- A query whose results are the same in both versions has the sign zero, and `grade_for_sign` never asks about it.
+- A query whose results are the same in both versions has an exact change with the sign zero, and `grade_for_sign` never asks about it.
 
 ### Lists and suggestions
 - `weakest_queries`, `gains`, `losses`, `open_queries`, `rises` and `falls` each return the first n of all the queries that belong there, in the order given under Answers. `weakest_queries` goes by the high bound, and then by the low one. Queries that still tie keep their order.
 - Every suggestion is unjudged, and a version returned it at the rank given.
 - `grade_next` has a suggestion whenever a verdict is undecided or an evaluation's mean isn't exact, and none once there's a verdict. If its item gets the top grade, a version's low bound rises.
-- `grade_for_sign` has a suggestion whenever the sign is unknown, and none once it's known. That grading it can narrow the change is only tested.
+- `grade_for_sign` has a suggestion whenever the sign is unknown, and none once it's known, so none when both ends are within the allowance of zero. That grading it can narrow the change is only tested.
 - If you keep grading a comparison's first suggestion and comparing again, `grade_next` always ends in a verdict, and `grade_for_sign` in a known sign, whatever grades you give. Either takes at most one round for each unjudged result.
 
 ## What's checked at run time

@@ -36,3 +36,5 @@ It ran in a separate program that added the package, and went where the review a
 Neither gives a wrong verdict or a wrong known sign. The two points above are still open.
 1. **Each suggestion has its own copy of its query, so a whole list for long queries takes a lot of memory.** Take 1,000 queries of 20 KB, as in a search for similar documents, with 100 different unjudged results in each version. With `grade_next(10)` the program took 134 MB, and with `grade_next(Size.largest())` 3.9 GB. One query of 1 MB with 5,000 results took 4.8 GB. `grade_for_sign` copies them too. README.md says that "a long query or item isn't read again for each result or query", and names only renaming as an exception. Should it name this too, or should suggestions share their query?
 2. **In reciprocal rank past rank 30, rounding alone can make a change look open.** The baseline has an unjudged u at rank 24 and a relevant item at 32, the candidate has them at 32 and 48, and the rest have grade 0. At depth 50 the change is -1/96 whatever u gets, but `is_exact()` is false and it prints "-0.010 to -0.010". Add a query whose relevant item rises from 48 to 32, and the true change is exactly 0. It prints "0.000 to 0.000", its sign is `:unknown`, and u is suggested with an impact of 2e-13. Either grade then gives `:zero`, so the cost is one needless grade. This follows README.md's rule that only an exact change is `:zero`, but it also says that a sign ignores what rounding could explain, and NOTES.md doesn't name the case. Should it?
+
+The owner has since settled all four points. The first review's two stay as the program has them. Suggestions now share their query, and a change that rounding could explain has the sign zero.

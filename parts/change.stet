@@ -21,7 +21,7 @@ pub type Change {
 
 // Which way the score moved.
 // - `positive` and `negative` hold however the unjudged items get graded.
-// - `zero` means that the change is exact, and is neither of those.
+// - `zero` means that rounding could explain both ends, even if they aren't the same.
 // - `unknown` means that its range includes or touches zero, and more judgments are needed.
 // An end that rounding could explain counts as zero.
 pub type Sign = positive | negative | zero | unknown
@@ -55,13 +55,13 @@ pub fn Change.sign(self) -> Sign {
 
   if @low_points > @low_rounding { return :positive }
   if @high_points < -@high_rounding { return :negative }
-  if @is_exact() { :zero } else { :unknown }
+  if @low_points >= -@low_rounding and @high_points <= @high_rounding { :zero } else { :unknown }
 }
 
 pub Change is Shown {
   fn text(self) -> Text {
     low = end_text(@low(), @low_points.abs() <= @low_rounding)
-    if @is_exact() { return low }
+    if @is_exact() or @sign() is :zero { return low }
     "{low} to {end_text(@high(), @high_points.abs() <= @high_rounding)}"
   }
 }

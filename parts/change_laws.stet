@@ -132,6 +132,7 @@ fn signs_stand(
   after = compare(baseline, candidate, later, metric)
   prove every at in 0..after.queries.size {
     after.queries[at].change.is_surely_within(before.queries[at].change)
+      and after.queries[at].change.has_close_allowances()
   } by {
     was = before.queries[at]
     one_sign_stands(
@@ -143,8 +144,16 @@ fn signs_stand(
       earlier,
       later,
     )
+    allowances_are_close(
+      after.queries[at],
+      metric,
+      baseline.rankings.value_at(at),
+      candidate.rankings[was.query],
+      later,
+    )
   }
 
+  proof sums_stay_close(after.queries.map(row => row.change))
   proof sums_surely_narrow(
     before.queries.map(row => row.change),
     after.queries.map(row => row.change),
@@ -203,7 +212,7 @@ fn unchanged_queries_are_left_alone(
   claim if succeeds {
     every row in result.1.queries {
       if baseline.rankings.get(row.query) == candidate.rankings.get(row.query) {
-        row.change.sign() is :zero
+        row.change.sign() is :zero and row.change.is_exact()
       }
     }
   }
@@ -211,7 +220,7 @@ fn unchanged_queries_are_left_alone(
   comparison = compare(baseline, candidate, judgments, metric)
   prove every at, row in comparison.queries {
     if baseline.rankings.get(row.query) == candidate.rankings.get(row.query) {
-      row.change.sign() is :zero
+      row.change.sign() is :zero and row.change.is_exact()
     }
   } by {
     same_results_cancel(

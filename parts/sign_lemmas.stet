@@ -374,6 +374,89 @@ proof fn sums_surely_narrow(before: [Change], after: [Change]) {
   }
 }
 
+// Whether the two ends' allowances differ by no more than the ends do. Without this, a zero could
+// narrow to where one end is past its own allowance.
+spec fn Change.has_close_allowances(self) -> Bool {
+  (@high_rounding - @low_rounding).abs() <= @high_points - @low_points
+}
+
+proof fn excess_outweighs_its_rounding(
+  item: Str,
+  metric: Metric,
+  query: Str,
+  own: Ranking,
+  rival: Ranking,
+  judgments: Judgments,
+) {
+  require metric is :discounted_gain(_)
+  require has_distinct_discounts(metric, own), has_distinct_discounts(metric, rival)
+
+  claim 0
+    <= open_rounding(item, metric, query, own, rival, judgments)
+    <= excess_of(item, metric, query, own, rival, judgments)
+
+  own_weight = if position_of(item, metric, own) is some(at) { discount_for(at) } else { 0 }
+  rival_weight = if position_of(item, metric, rival) is some(at) { discount_for(at) } else { 0 }
+  if position_of(item, metric, own) != position_of(item, metric, rival) {
+    top = judgments.top_grade
+    weights_outweigh(top, top, max(own_weight, rival_weight), min(own_weight, rival_weight))
+  }
+}
+
+proof fn lead_outweighs_its_rounding(
+  gaps: [Gap],
+  version: Version,
+  metric: Metric,
+  query: Str,
+  own: Ranking,
+  rival: Ranking,
+  judgments: Judgments,
+) {
+  require has_distinct_discounts(metric, own), has_distinct_discounts(metric, rival)
+  require every gap in gaps {
+    gap.share(version) == stake_of(gap.item, metric, query, own, judgments)
+      and gap.share(version.rival()) == stake_of(gap.item, metric, query, rival, judgments)
+  }
+
+  claim 0
+    <= lead_rounding_for(metric, gaps, version, judgments.top_grade)
+    <= lead_for(metric, gaps, version)
+
+  if metric is :discounted_gain(_) and gaps.last() is some(last) {
+    rest = gaps[..gaps.size - 1]
+    lead_outweighs_its_rounding(rest, version, metric, query, own, rival, judgments)
+    excess_outweighs_its_rounding(last.item, metric, query, own, rival, judgments)
+  }
+}
+
+proof fn allowances_are_close(
+  row: QueryComparison,
+  metric: Metric,
+  before: Ranking,
+  after: Ranking,
+  judgments: Judgments,
+) {
+  require has_distinct_discounts(metric, before), has_distinct_discounts(metric, after)
+  require row.is_for(metric, before, after, judgments)
+
+  claim row.change.has_close_allowances()
+
+  lead_outweighs_its_rounding(row.gaps, :baseline, metric, row.query, before, after, judgments)
+  lead_outweighs_its_rounding(row.gaps, :candidate, metric, row.query, after, before, judgments)
+}
+
+proof fn sums_stay_close(all: [Change]) {
+  require every change in all { change.has_close_allowances() }
+
+  spec width = all.sum(change => change.high_points) - all.sum(change => change.low_points)
+
+  claim -width
+    <= all.sum(change => change.high_rounding) - all.sum(change => change.low_rounding)
+    <= width
+
+  if all.size > 0 { sums_stay_close(all[..all.size - 1]) }
+}
+
 // Whether a change says at least as much as the two versions' bounds do, allowing for rounding.
 spec fn Change.refines(self, baseline: Bounds, candidate: Bounds, metric: Metric) -> Bool {
   gain_rounding = candidate.low_rounding + baseline.high_rounding

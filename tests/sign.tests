@@ -17,7 +17,7 @@ test "a range that touches zero is unknown" {
 fn plain_sign(low: F64, high: F64) -> Sign {
   if low > 1e-9 { return :positive }
   if high < -1e-9 { return :negative }
-  if is_close(low, high) { :zero } else { :unknown }
+  if is_close(low, 0.0) and is_close(high, 0.0) { :zero } else { :unknown }
 }
 
 test "signs agree with the plain model" (world: World) {

@@ -55,6 +55,15 @@ test "a change that's really open by one rank stays unknown" {
   expect (next[0].impact - 1.0 / 4704.0).abs() < 1e-12
 }
 
+test "an item that only rounding leaves open is suggested while the sign is unknown anyway" {
+  var baseline = results_for(u_then_r(24, 32), 48), candidate = results_for(u_then_r(32, 48), 32)
+  baseline.add("q3", [])
+  candidate.add("q3", ["new"])
+  comparison = compare(baseline, candidate, all_but_u(), :reciprocal_rank(50))
+  expect "{comparison.queries[0].change}" == "-0.010 to -0.010"
+  expect comparison.grade_for_sign(9).map(it => it.item) == ["new", "u"]
+}
+
 // Compares two versions of the query "q1", beside others that return nothing in both.
 fn compare_beside(
   empty_count: Size,
