@@ -394,13 +394,6 @@ proof fn excess_outweighs_its_rounding(
   claim 0
     <= open_rounding(item, metric, query, own, rival, judgments)
     <= excess_of(item, metric, query, own, rival, judgments)
-
-  own_weight = if position_of(item, metric, own) is some(at) { discount_for(at) } else { 0 }
-  rival_weight = if position_of(item, metric, rival) is some(at) { discount_for(at) } else { 0 }
-  if position_of(item, metric, own) != position_of(item, metric, rival) {
-    top = judgments.top_grade
-    weights_outweigh(top, top, max(own_weight, rival_weight), min(own_weight, rival_weight))
-  }
 }
 
 proof fn lead_outweighs_its_rounding(
