@@ -1,5 +1,6 @@
 // In a search for similar documents, each query is a document. These tests fail if the work inside
-// `within_room` takes more memory than it's given.
+// `within_room` takes more memory than it's given. stet notes that the first test copies many large
+// values, which is right, since each call copies each of its 1,000 queries.
 import relevance { Comparison, Evaluation, Judgments, Metric, Results, Suggestion }
 import relevance { compare, evaluate }
 import tasks
@@ -111,7 +112,7 @@ test "any list takes room for each of its queries once, and a little for each it
   }
 }
 
-// Reading the query again, even without keeping it, would pass the limit on a test's steps.
+// Reading the query again, even without keeping it, would pass the test's limit on time.
 test "no whole list reads a long query again for each of its items" {
   depth = 20_000
   queries = documents(2, 4 * megabyte)
