@@ -52,6 +52,13 @@ test "each end has the fewest places that keep it from printing as zero" {
     == "0.000 to +0.0000000000000000001, unknown"
 }
 
+test "half a thousandth prints away from zero, in a score and in a change" {
+  gain = compare_one("", "r", [("r", 1)], :precision(16))
+  expect gain.candidate.is_exact() and gain.candidate.low() == 0.0625
+  expect "{gain.candidate}" == "0.063" and "{gain.change}" == "+0.063"
+  expect "{compare_one("r", "", [("r", 1)], :precision(16)).change}" == "-0.063"
+}
+
 test "an end that rounding could explain prints as zero" {
   grades: List<(Str, Int)> = [("x", 1), ("y", 2), ("z", 0)]
   metric: Metric = :discounted_gain(10)

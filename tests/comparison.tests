@@ -1,4 +1,4 @@
-import relevance { Bounds, Judgments, Metric, Results, Verdict, compare, evaluate }
+import relevance { Bounds, Judgments, Metric, Results, Suggestion, Verdict, compare, evaluate }
 import ./helpers { at_rank, judgments_of, results_of }
 import ./model { World, is_close }
 import ./studies { Rank, Study, TopGrade, TrueBounds, true_mean }
@@ -116,6 +116,35 @@ test "both versions need the same queries, and at least one" {
   expect compare(two, one, judgments, :precision(1)) fails :not_in_candidate("soup")
   expect compare(one, two, judgments, :precision(1)) fails :not_in_baseline("soup")
   expect compare(Results.new(), Results.new(), judgments, :precision(1)) fails :no_queries
+}
+
+test "queries and items are matched by their exact text" {
+  baseline = results_of([("tea", "mug Mug")])
+  var candidate = results_of([("Tea", "mug")])
+  judgments = judgments_of([("tea", "Mug", 1), ("Tea", "mug", 1)])
+  evaluation = evaluate(baseline, judgments, :precision(2))
+  expect "{evaluation.mean}" == "0.500 to 1.000"
+  expect evaluation.grade_next(9)
+    == [Suggestion { query: Frozen.of("tea"), item: "mug", rank: 1, impact: 0.5 }]
+
+  expect compare(baseline, candidate, judgments, :precision(2)) fails :not_in_candidate("tea")
+  candidate.add("tea", [])
+  expect compare(baseline, candidate, judgments, :precision(2)) fails :not_in_baseline("Tea")
+}
+
+test "a comparison that's kept doesn't follow later judgments" {
+  baseline = results_of([("q", "a")])
+  candidate = results_of([("q", "b")])
+  var judgments = judgments_of([])
+  kept = compare(baseline, candidate, judgments, :precision(1))
+  judgments.add("q", "a", 0)
+  judgments.add("q", "b", 1)
+
+  fresh = compare(baseline, candidate, judgments, :precision(1))
+  expect fresh.verdict == :better and "{fresh.change}" == "+1.000"
+  expect kept.verdict == :undecided and "{kept.change}" == "-1.000 to +1.000"
+  expect kept.grade_next(9).map(it => it.item) == ["a", "b"]
+  expect kept.grade_for_sign(9).map(it => it.item) == ["a", "b"]
 }
 
 fn plain_verdict(baseline: (F64, F64), candidate: (F64, F64)) -> Verdict {

@@ -132,6 +132,21 @@ test "a repeat stays one through later renamings" {
   expect listed(results) == "q/y@1 q/c@4"
 }
 
+test "merging two names can break a tie, and renaming back doesn't restore it" {
+  var baseline = results_of([("q", "a b")])
+  candidate = results_of([("q", "x y")])
+  judgments = judgments_of([("q", "a", 1), ("q", "b", 1), ("q", "x", 1), ("q", "y", 1)])
+  expect compare(baseline, candidate, judgments, :precision(2)).verdict == :tied
+
+  renamings: List<List<(Text, Text)>> = [[("a", "x"), ("b", "x")], [("x", "a")]]
+  for pairs in renamings {
+    baseline.rename(pairs)
+    comparison = compare(baseline, candidate, judgments, :precision(2))
+    expect "{comparison.baseline}" == "0.500" and comparison.verdict == :better
+    expect "{comparison.change}" == "+0.500"
+  }
+}
+
 test "a name may be empty, or differ from another only by a space" {
   var results = Results.new()
   results.add("q", ["", "a ", "a"])

@@ -1,4 +1,4 @@
-import relevance { Bounds, Metric, Results, evaluate }
+import relevance { Bounds, Metric, Results, Suggestion, evaluate }
 import ./helpers { judgments_of, results_of }
 import ./model { Item, Level, World, is_close }
 import ./studies { Study, TrueBounds, true_mean }
@@ -66,6 +66,17 @@ test "discounted gain rewards good items near the top" {
 
 test "an unjudged item may gain anything up to the top grade" {
   expect score("fair bad new", :discounted_gain(3)) == "1.000 to 2.500"
+}
+
+test "discounted gain takes no notice of where relevance begins" {
+  expect score("good fair new", :precision(3), relevant_from: 3) == "0.000 to 0.333"
+  expect score("good fair new", :reciprocal_rank(3), relevant_from: 3) == "0.000 to 0.333"
+
+  judgments = judgments_of([("q", "x", 2), ("q", "y", 1)], relevant_from: 3)
+  evaluation = evaluate(results_of([("q", "x y u")]), judgments, :discounted_gain(3))
+  expect "{evaluation.mean}" == "2.631 to 4.131"
+  expect evaluation.grade_next(9)
+    == [Suggestion { query: Frozen.of("q"), item: "u", rank: 3, impact: 1.5 }]
 }
 
 test "a repeat gains nothing" {

@@ -40,6 +40,14 @@ test "two items that tie for an end still leave something to grade" {
     == "x@2 0.167, y@3 0.167"
 }
 
+test "an item is listed at the highest rank where it matters to a version" {
+  // In the baseline, u is at rank 3 but below a relevant item.
+  comparison = compare_one("z r u", "v y z u", [("r", 1), ("y", 0), ("z", 0)], :reciprocal_rank(4))
+  expect comparison.verdict == :undecided and "{comparison.change}" == "-0.500 to +0.500"
+  expect listed(comparison.grade_next(9)) == "v@1 1.000, u@4 0.250"
+  expect listed(comparison.grade_for_sign(9)) == "v@1 1.000, u@4 0.250"
+}
+
 test "a query's sign can be unknown when the comparison's is known" {
   baseline = results_of([("q1", "s"), ("q2", ""), ("q3", "s y"), ("q4", "u")])
   candidate = results_of([("q1", "s y"), ("q2", "y z"), ("q3", "s"), ("q4", "v")])
@@ -53,6 +61,27 @@ test "a query's sign can be unknown when the comparison's is known" {
   last = comparison.queries[3]
   expect "{last.change}" == "-0.500 to +0.500"
   expect listed(last.grade_for_sign(9)) == "u@1 0.500, v@1 0.500"
+}
+
+test "the mean's list has the items of a query whose own sign is known" {
+  baseline = results_of([("q1", ""), ("q2", "z v w")])
+  candidate = results_of([("q1", "r u"), ("q2", "")])
+  var judgments = judgments_of([("q1", "r", 1), ("q2", "z", 0)])
+  first = compare(baseline, candidate, judgments, :precision(3))
+  expect "{first.change}" == "-0.167 to +0.333"
+  expect first.queries[0].change.sign() == :positive
+  expect first.queries[0].grade_for_sign(9).is_empty()
+  expect listed(first.grade_for_sign(9)) == "u@2 0.167, v@2 0.167, w@3 0.167"
+
+  judgments.add("q1", "u", 1)
+  second = compare(baseline, candidate, judgments, :precision(3))
+  expect "{second.change}" == "0.000 to +0.333" and second.change.sign() == :unknown
+
+  judgments.add("q2", "v", 0)
+  third = compare(baseline, candidate, judgments, :precision(3))
+  expect "{third.change}" == "+0.167 to +0.333" and third.change.sign() == :positive
+  expect third.grade_for_sign(9).is_empty()
+  expect listed(third.queries[1].grade_for_sign(9)) == "w@3 0.333"
 }
 
 // Lists every suggestion for these queries, by trying each grade for each unjudged item.
