@@ -78,7 +78,7 @@ fn end_text(end: F64, counts_as_zero: Bool) -> Text {
   "{if end > 0.0 { "+" } else { "-" }}{end.abs().to_fixed(places)}"
 }
 
-// Bounds one query's change, given both versions' bounds and their merged gaps.
+// Bounds one query's change, given both versions' bounds and their gaps.
 fn Metric.change(
   self,
   baseline: Bounds,
@@ -88,7 +88,7 @@ fn Metric.change(
   top_grade: Grade,
 ) -> Change {
   proved require baseline.fit_one_query() and candidate.fit_one_query()
-  proved require gaps.size <= 2 * max_entries, every gap in gaps { gap.has_small_stakes() }
+  proved require gaps.size <= 2 * max_entries
   proved require 0 <= shared_rounding <= min(baseline.low_rounding, candidate.low_rounding)
 
   claim result.fits_one_query()
@@ -108,8 +108,6 @@ fn Metric.change(
 
 // The most that the unjudged items could add to this version's score beyond the other's.
 fn Metric.most_lead(self, gaps: [Gap], version: Version) -> i128 {
-  proved require every gap in gaps { gap.has_small_stakes() }
-
   claim 0 <= result <= gaps.size * max_item_points
   claim result == lead_for(self, gaps, version)
 

@@ -1,10 +1,6 @@
 // What the claims mean by a change. None of this is compiled.
 part of relevance
 
-spec fn Gap.has_small_stakes(self) -> Bool {
-  @points - @candidate_points <= max_item_points and @candidate_points <= max_item_points
-}
-
 // Whether this is small enough to add up over all of the queries.
 spec fn Change.fits_one_query(self) -> Bool {
   most = 3 * max_query_points
@@ -66,21 +62,41 @@ spec fn Version.rival(self) -> Version {
 }
 
 spec fn Gap.share(self, version: Version) -> Int {
-  if version is :baseline { @points - @candidate_points } else { @candidate_points }
+  if version is :baseline { @baseline_points } else { @candidate_points }
 }
 
 spec fn Gap.excess(self, version: Version) -> Int {
   max(@share(version) - @share(version.rival()), 0)
 }
 
-spec fn has_each_item_once(gaps: [Gap]) -> Bool {
-  every j in 0..gaps.size {
-    every i in 0..j { gaps[i].item != gaps[j].item }
+spec fn has_each_item_once<T: Unjudged>(all: [T]) -> Bool {
+  every j in 0..all.size {
+    every i in 0..j { all[i].impact().item != all[j].impact().item }
   }
 }
 
-spec fn lists_item(gaps: [Gap], item: Str) -> Bool {
-  any gap in gaps { gap.item == item }
+spec fn lists_item<T: Unjudged>(all: [T], item: Str) -> Bool {
+  any one in all { one.impact().item == item }
+}
+
+// Whether these are all of the stakes in one version's ranking, and no more.
+spec fn are_stakes_of(
+  stakes: [Stake],
+  metric: Metric,
+  query: Str,
+  ranking: Ranking,
+  judgments: Judgments,
+) -> Bool {
+  opaque
+
+  has_no_repeats(ranking)
+    and has_each_item_once(stakes)
+    and (every stake in stakes {
+      stake.points == stake_of(stake.item, metric, query, ranking, judgments)
+    })
+    and every item: Text {
+      stake_of(item, metric, query, ranking, judgments) == 0 or lists_item(stakes, item)
+    }
 }
 
 // Whether the gaps have all that's at stake in this version's ranking, and no more.
@@ -151,18 +167,18 @@ spec fn Change.has_ends_for(
     and @points_in_one == baseline.points_in_one
 }
 
-// Whether `merged` has the baseline's gaps and then the candidate's others, with each one's points.
-spec fn are_merged(merged: [Gap], baseline: [Gap], candidate: [Gap]) -> Bool {
-  merged.size >= baseline.size
-    and has_each_item_once(merged)
-    and (every at, gap in baseline {
-      merged[at].item == gap.item and merged[at].share(:baseline) == gap.points
+// Whether the gaps have the baseline's stakes and then the candidate's others, with their points.
+spec fn are_merged(gaps: [Gap], baseline: [Stake], candidate: [Stake]) -> Bool {
+  gaps.size >= baseline.size
+    and has_each_item_once(gaps)
+    and (every at, stake in baseline {
+      gaps[at].item == stake.item and gaps[at].baseline_points == stake.points
     })
-    and (every at in baseline.size..merged.size { merged[at].share(:baseline) == 0 })
-    and (every gap in merged { gap.candidate_points == 0 or lists_item(candidate, gap.item) })
-    and every gap in candidate {
-      any kept in merged {
-        kept.item == gap.item and kept.candidate_points == gap.points
+    and (every at in baseline.size..gaps.size { gaps[at].baseline_points == 0 })
+    and (every gap in gaps { gap.candidate_points == 0 or lists_item(candidate, gap.item) })
+    and every stake in candidate {
+      any gap in gaps {
+        gap.item == stake.item and gap.candidate_points == stake.points
       }
     }
 }

@@ -19,25 +19,21 @@ proof fn change_sums_fit(all: [Change]) {
   if all.size > 0 { change_sums_fit(all[..all.size - 1]) }
 }
 
-// Until gaps are merged, all of their points count as the baseline's.
 proof fn merging_keeps_stakes(
-  merged: [Gap],
-  baseline: [Gap],
-  candidate: [Gap],
+  gaps: [Gap],
+  baseline_stakes: [Stake],
+  candidate_stakes: [Stake],
   metric: Metric,
   query: Str,
   before: Ranking,
   after: Ranking,
   judgments: Judgments,
 ) {
-  require every gap in baseline { gap.candidate_points == 0 }
-  require every gap in candidate { gap.candidate_points == 0 }
-
-  claim if are_merged(merged, baseline, candidate)
-      and hold_stakes(baseline, :baseline, metric, query, before, judgments)
-      and hold_stakes(candidate, :baseline, metric, query, after, judgments) {
-    hold_stakes(merged, :baseline, metric, query, before, judgments)
-      and hold_stakes(merged, :candidate, metric, query, after, judgments)
+  claim if are_merged(gaps, baseline_stakes, candidate_stakes)
+      and are_stakes_of(baseline_stakes, metric, query, before, judgments)
+      and are_stakes_of(candidate_stakes, metric, query, after, judgments) {
+    hold_stakes(gaps, :baseline, metric, query, before, judgments)
+      and hold_stakes(gaps, :candidate, metric, query, after, judgments)
   }
 }
 

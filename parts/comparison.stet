@@ -37,7 +37,7 @@ pub type QueryComparison {
   claim @verdict.fits(@baseline, @candidate)
   claim @verdict.hides_no_change(@baseline, @candidate)
   claim (@baseline.is_exact() and @candidate.is_exact()) or not @gaps.is_empty()
-  claim @change.fits_one_query() and every gap in @gaps { gap.has_small_stakes() }
+  claim @change.fits_one_query()
   claim @change.has_ends_for(@metric, @baseline, @candidate, @gaps)
   claim @change.is_exact() == all_cancel(@gaps)
 
@@ -150,9 +150,9 @@ fn compare_query(
 
   baseline = score_query(query, before, judgments, metric)
   candidate = score_query(query, after, judgments, metric)
-  gaps = merge_gaps(baseline.gaps, candidate.gaps)
+  gaps = merge_stakes(baseline.stakes, candidate.stakes)
   proof merging_keeps_stakes(
-    gaps, baseline.gaps, candidate.gaps, metric, query, before, after, judgments,
+    gaps, baseline.stakes, candidate.stakes, metric, query, before, after, judgments,
   )
   shared = metric.shared_rounding(query, before, after, judgments)
   QueryComparison {

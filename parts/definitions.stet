@@ -128,9 +128,13 @@ spec fn QueryComparison.asks_what_matters(
   }
 }
 
-// Whether one of the gaps is this item, at this rank.
-spec fn has_gap(gaps: [Gap], item: Str, rank: Int) -> Bool {
-  any gap in gaps { gap.item == item and gap.rank == rank }
+// Whether one of them is this item, at this rank.
+spec fn lists_at_rank<T: Unjudged>(all: [T], item: Str, rank: Int) -> Bool {
+  any one in all { one.impact().item == item and one.impact().rank == rank }
+}
+
+spec fn is_among<T: Unjudged>(by_query: [(Str, [T])], query: Str, item: Str, rank: Int) -> Bool {
+  any entry in by_query { entry.0 == query and lists_at_rank(entry.1, item, rank) }
 }
 
 // The number that a caller sees for some points. The prover knows nothing of how this rounds.

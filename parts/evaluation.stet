@@ -7,12 +7,11 @@ pub type Evaluation {
   // In the order that they were added to the results.
   pub readonly queries: List<QueryScore>,
 }
-  claim @mean.is_exact() or any row in @queries { not row.gaps.is_empty() }
+  claim @mean.is_exact() or any row in @queries { not row.stakes.is_empty() }
 
-pub type QueryScore { pub readonly query: Text, pub readonly score: Bounds, gaps: List<Gap> }
-  claim every gap in @gaps { gap.points <= max_item_points and gap.candidate_points == 0 }
-  claim @gaps.size <= max_entries
-  claim @score.is_exact() or not @gaps.is_empty()
+pub type QueryScore { pub readonly query: Text, pub readonly score: Bounds, stakes: List<Stake> }
+  claim @stakes.size <= max_entries
+  claim @score.is_exact() or not @stakes.is_empty()
 
 // Scores each query that the results have. Judgments for other queries are ignored.
 pub fn evaluate(results: Results, judgments: Judgments, metric: Metric) -> Evaluation
@@ -31,8 +30,8 @@ pub fn evaluate(results: Results, judgments: Judgments, metric: Metric) -> Evalu
 
   claim if succeeds {
     every row in result.queries {
-      results.rankings.get(row.query) is some(ranking) and every gap in row.gaps {
-        is_worth_grading(gap.item, gap.rank, metric, row.query, ranking, judgments)
+      results.rankings.get(row.query) is some(ranking) and every stake in row.stakes {
+        is_worth_grading(stake.item, stake.rank, metric, row.query, ranking, judgments)
       }
     }
   }
@@ -61,11 +60,11 @@ fn score_query(query: Str, ranking: Ranking, judgments: Judgments, metric: Metri
   claim result.query == query and result.score.are_for(metric, query, ranking, judgments)
   claim result.score.fit_one_query()
   claim if has_no_repeats(ranking) {
-    hold_stakes(result.gaps, :baseline, metric, query, ranking, judgments)
+    are_stakes_of(result.stakes, metric, query, ranking, judgments)
   }
 
-  claim every gap in result.gaps {
-    is_worth_grading(gap.item, gap.rank, metric, query, ranking, judgments)
+  claim every stake in result.stakes {
+    is_worth_grading(stake.item, stake.rank, metric, query, ranking, judgments)
   }
 
   grades = metric.grades(query, ranking, judgments)
@@ -73,7 +72,7 @@ fn score_query(query: Str, ranking: Ranking, judgments: Judgments, metric: Metri
   // This is why the score fits, however many repeats the ranking has.
   proof only_items_earn(grades, ranking)
   score = metric.bounds(grades, judgments)
-  gaps = find_gaps(ranking, grades, score, metric, judgments.top_grade)
+  stakes = find_stakes(ranking, grades, score, metric, judgments.top_grade)
   proof exact_with_nothing_at_stake(metric, grades, judgments.top_grade, judgments.relevant_from)
-  QueryScore { query, score, gaps }
+  QueryScore { query, score, stakes }
 }

@@ -164,14 +164,15 @@ fn suggestions_move_the_mean(
 
   (before, after) = judging_only_narrows(results, earlier, later, metric)
   prove every at, row in before.queries {
-    every gap in row.gaps {
-      if later.has_top_grade(row.query, gap.item) { after.queries[at].score.rose_from(row.score) }
+    every stake in row.stakes {
+      if later.has_top_grade(row.query, stake.item) { after.queries[at].score.rose_from(row.score) }
     }
   } by {
     one_query_rises(
       row.score,
       after.queries[at].score,
-      row.gaps,
+      stake.item,
+      stake.rank,
       metric,
       row.query,
       results.rankings.value_at(at),
@@ -228,7 +229,8 @@ fn suggestions_move_a_comparison(
     one_query_rises(
       row.baseline,
       now.baseline,
-      row.gaps,
+      gap.item,
+      gap.rank,
       metric,
       row.query,
       baseline.rankings.value_at(at),
@@ -238,7 +240,8 @@ fn suggestions_move_a_comparison(
     one_query_rises(
       row.candidate,
       now.candidate,
-      row.gaps,
+      gap.item,
+      gap.rank,
       metric,
       row.query,
       candidate.rankings[row.query],

@@ -199,30 +199,29 @@ proof fn something_is_at_stake(metric: Metric, grades: [Grade?], at: Int, top: G
   claim stake_for(metric, at, points_for(metric, grades, 0, from), top) > 0
 }
 
+// An item that was worth grading raises its query's low bound, if it gets the top grade.
 proof fn one_query_rises(
   before: Bounds,
   after: Bounds,
-  gaps: [Gap],
+  item: Str,
+  rank: Int,
   metric: Metric,
   query: Str,
   ranking: Ranking,
   earlier: Judgments,
   later: Judgments,
 ) {
-  require later.includes(earlier)
+  require later.includes(earlier), later.has_top_grade(query, item)
   require before.are_for(metric, query, ranking, earlier),
     after.are_for(metric, query, ranking, later)
 
-  claim every gap in gaps {
-    if is_worth_grading(gap.item, gap.rank, metric, query, ranking, earlier)
-        and later.has_top_grade(query, gap.item) {
-      after.rose_from(before)
-    }
+  claim if is_worth_grading(item, rank, metric, query, ranking, earlier) {
+    after.rose_from(before)
   } by {
     fewer = grades_for(metric, query, ranking, earlier)
     more = grades_for(metric, query, ranking, later)
-    top_grade_wins_the_stake(metric, fewer, gap.rank - 1, later.top_grade, later.relevant_from)
-    one_more = fewer.with_item_at(gap.rank - 1, later.top_grade)
+    top_grade_wins_the_stake(metric, fewer, rank - 1, later.top_grade, later.relevant_from)
+    one_more = fewer.with_item_at(rank - 1, later.top_grade)
     higher_grades_score_higher(metric, one_more, 0, more, 0, later.relevant_from)
   }
 }

@@ -11,13 +11,13 @@ pub fn Comparison.grade_for_sign(self, count: Size) -> List<Suggestion> {
     any row in @queries {
       row.query == next.query
         and not row.change.is_exact()
-        and has_gap(row.gaps, next.item, next.rank)
+        and lists_at_rank(row.gaps, next.item, next.rank)
     }
   }
 
   if @change.sign() is not :unknown { return [] }
-  gaps_by_query = @queries.map(row => (row.query[..], row.metric.change_gaps(row.gaps)))
-  suggest(gaps_by_query.map(((query, gaps)) => (query, gaps[..])), count, @baseline)
+  by_query = @queries.map(row => (row.query[..], row.metric.impacts_on_change(row.gaps)))
+  suggest(by_query.map(((query, impacts)) => (query, impacts[..])), count, @change.points_in_one)
 }
 
 // The same, to settle just this query's sign.
@@ -26,45 +26,40 @@ pub fn QueryComparison.grade_for_sign(self, count: Size) -> List<Suggestion> {
   claim result.is_empty() == (count == 0 or @change.sign() is not :unknown)
   claim if @change.could_be_rounding() { result.is_empty() }
   claim every next in result {
-    next.query == @query and has_gap(@gaps, next.item, next.rank)
+    next.query == @query and lists_at_rank(@gaps, next.item, next.rank)
   }
 
   if @change.sign() is not :unknown { return [] }
-  gaps = @metric.change_gaps(@gaps)
-  suggest([(@query[..], gaps[..])], count, @baseline)
+  impacts = @metric.impacts_on_change(@gaps)
+  suggest([(@query[..], impacts[..])], count, @change.points_in_one)
 }
 
-// Takes a query's merged gaps, and returns those that could narrow its change, with the most points
-// that each could take off it.
-fn Metric.change_gaps(self, gaps: [Gap]) -> List<Gap> {
-  proved require every gap in gaps { gap.has_small_stakes() }
-
+// Returns an impact for each of a query's gaps that could narrow its change.
+fn Metric.impacts_on_change(self, gaps: [Gap]) -> List<Impact> {
   claim result.is_empty() == all_cancel(gaps)
-  claim every gap in result { has_gap(gaps, gap.item, gap.rank) }
+  claim every impact in result { lists_at_rank(gaps, impact.item, impact.rank) }
 
-  impacts = match self {
+  points = match self {
     // Any grade settles an item's part of a sum, and leaves the other parts as they were.
     :precision(_) | :discounted_gain(_) =>
       gaps.map(gap => gap.lead(:baseline) + gap.lead(:candidate))
     :reciprocal_rank(_) => reciprocal_impacts(gaps)
   }
 
-  var kept = List<Gap>()
+  var impacts = List<Impact>()
   for at, gap in gaps {
-    invariant kept.is_empty() == every earlier in 0..at { impacts[earlier] <= 0 }
+    invariant impacts.is_empty() == every earlier in 0..at { points[earlier] <= 0 }
 
-    if impacts[at] > 0 {
-      kept.push(Gap { item: gap.item, rank: gap.rank, points: impacts[at] })
+    if points[at] > 0 {
+      impacts.push(Impact { item: gap.item, rank: gap.rank, points: points[at] })
     }
   }
 
-  kept
+  impacts
 }
 
 // For reciprocal rank, a relevant item hides those below it, so one that didn't move can matter.
 fn reciprocal_impacts(gaps: [Gap]) -> List<Int> {
-  proved require every gap in gaps { gap.has_small_stakes() }
-
   claim result.size == gaps.size
   claim all_cancel(gaps) == every impact in result { impact <= 0 }
 
@@ -83,8 +78,6 @@ data Narrowing { if_irrelevant: Int, if_relevant: Int }
 
 // Returns that for each gap, at the end where this version does best.
 fn narrowings(gaps: [Gap], version: Version) -> List<Narrowing> {
-  proved require every gap in gaps { gap.has_small_stakes() }
-
   claim result.size == gaps.size and every at, gap in gaps {
     0 <= result[at].if_irrelevant <= max_item_points
       and -max_item_points
@@ -118,8 +111,6 @@ fn narrowings(gaps: [Gap], version: Version) -> List<Narrowing> {
 // which may be less than nothing. That takes at most one more relevant item, and two sweeps of the
 // rival's ranking find the best without trying every pair.
 fn leads_if_relevant(gaps: [Gap], version: Version) -> List<Int> {
-  proved require every gap in gaps { gap.has_small_stakes() }
-
   spec largest = largest_share(gaps, version)
 
   claim result.size == gaps.size and every at, gap in gaps {
