@@ -223,8 +223,24 @@ spec fn QueryComparison.is_for(
 ) -> Bool {
   @baseline.are_for(metric, @query, before, judgments)
     and @candidate.are_for(metric, @query, after, judgments)
+    and @asks_what_matters(metric, before, after, judgments)
     and @has_all_gaps(metric, before, after, judgments)
     and @allows_for_rounding(metric, before, after, judgments)
+}
+
+// Whether these are what `compare` gives for the baseline's first queries, in its order.
+spec fn are_rows_for(
+  rows: [QueryComparison],
+  metric: Metric,
+  baseline: Results,
+  candidate: Results,
+  judgments: Judgments,
+) -> Bool {
+  rows.size <= baseline.rankings.size and every at, row in rows {
+    row.query == baseline.rankings.key_at(at)
+      and candidate.rankings.get(row.query) is some(ranking)
+      and row.is_for(metric, baseline.rankings.value_at(at), ranking, judgments)
+  }
 }
 
 // Whether rounding could explain both ends.

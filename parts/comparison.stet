@@ -37,7 +37,7 @@ pub type QueryComparison {
   claim @verdict.fits(@baseline, @candidate)
   claim @verdict.hides_no_change(@baseline, @candidate)
   claim (@baseline.is_exact() and @candidate.is_exact()) or not @gaps.is_empty()
-  claim @change.fits_one_query()
+  claim @baseline.fit_one_query() and @candidate.fit_one_query() and @change.fits_one_query()
   claim @change.has_ends_for(@metric, @baseline, @candidate, @gaps)
   claim @change.is_exact() == all_cancel(@gaps)
 
@@ -54,35 +54,14 @@ pub fn compare(
       and baseline.has_queries_of(candidate)
       and candidate.has_queries_of(baseline))
   claim if succeeds {
-    result.queries.size == baseline.rankings.size and every at, row in result.queries {
-      row.query == baseline.rankings.key_at(at)
-        and row.baseline.are_for(metric, row.query, baseline.rankings.value_at(at), judgments)
-        and row.candidate.are_for(metric, row.query, candidate.rankings[row.query], judgments)
-    }
+    result.queries.size == baseline.rankings.size
+      and are_rows_for(result.queries, metric, baseline, candidate, judgments)
   }
 
   claim if succeeds {
     result.baseline.are_mean_of(result.queries.map(row => row.baseline))
       and result.candidate.are_mean_of(result.queries.map(row => row.candidate))
-  }
-
-  claim if succeeds {
-    every row in result.queries {
-      baseline.rankings.get(row.query) is some(before)
-        and candidate.rankings.get(row.query) is some(after)
-        and row.asks_what_matters(metric, before, after, judgments)
-    }
-  }
-
-  claim if succeeds {
-    result.change.is_mean_of(result.queries.map(row => row.change))
-  }
-
-  claim if succeeds {
-    result.queries.size == baseline.rankings.size and every at, row in result.queries {
-      candidate.rankings.get(row.query) is some(after)
-        and row.is_for(metric, baseline.rankings.value_at(at), after, judgments)
-    }
+      and result.change.is_mean_of(result.queries.map(row => row.change))
   }
 
   if baseline.query_not_in(candidate) is some(query) { fail :not_in_candidate(query) }
@@ -92,38 +71,24 @@ pub fn compare(
   // With `map`, an importer can't prove what `compare_query` requires. See slow/importer.sh.
   var queries = List<QueryComparison>()
   for at in 0..baseline.rankings.size {
-    invariant queries.size == at
-    invariant every earlier, row in queries { row.query == baseline.rankings.key_at(earlier) }
-    invariant every row in queries {
-      row.baseline.fit_one_query() and row.candidate.fit_one_query()
-    }
-
-    invariant every earlier, row in queries {
-      ranking = baseline.rankings.value_at(earlier)
-      candidate.rankings.get(row.query) is some(other)
-        and row.baseline.are_for(metric, row.query, ranking, judgments)
-        and row.candidate.are_for(metric, row.query, other, judgments)
-        and row.asks_what_matters(metric, ranking, other, judgments)
-        and row.has_all_gaps(metric, ranking, other, judgments)
-        and row.allows_for_rounding(metric, ranking, other, judgments)
-    }
+    invariant queries.size == at and are_rows_for(queries, metric, baseline, candidate, judgments)
 
     query = baseline.rankings.key_at(at)
     ranking = baseline.rankings.value_at(at)
     queries.push(compare_query(query, ranking, candidate.rankings[query], judgments, metric))
   }
 
-  before = mean_of(queries.map(row => row.baseline))
-  after = mean_of(queries.map(row => row.candidate))
+  baseline_mean = mean_of(queries.map(row => row.baseline))
+  candidate_mean = mean_of(queries.map(row => row.candidate))
 
   // A mean that isn't exact has a query that isn't, which has something to suggest.
   proof exact_sums(queries.map(row => row.baseline))
   proof exact_sums(queries.map(row => row.candidate))
   proof exact_change_sums(queries.map(row => row.change))
   Comparison {
-    verdict: Verdict.of(before, after),
-    baseline: before,
-    candidate: after,
+    verdict: Verdict.of(baseline_mean, candidate_mean),
+    baseline: baseline_mean,
+    candidate: candidate_mean,
     change: mean_change(queries.map(row => row.change)),
     queries,
   }
@@ -131,36 +96,31 @@ pub fn compare(
 
 fn compare_query(
   query: Str,
-  before: Ranking,
-  after: Ranking,
+  baseline: Ranking,
+  candidate: Ranking,
   judgments: Judgments,
   metric: Metric,
 ) -> QueryComparison {
-  proved require item_count(before) <= max_entries and item_count(after) <= max_entries
+  proved require item_count(baseline) <= max_entries and item_count(candidate) <= max_entries
+  proved require has_no_repeats(baseline) and has_no_repeats(candidate)
 
-  claim result.query == query
-  claim result.baseline.are_for(metric, query, before, judgments)
-  claim result.candidate.are_for(metric, query, after, judgments)
-  claim result.baseline.fit_one_query() and result.candidate.fit_one_query()
-  claim result.asks_what_matters(metric, before, after, judgments)
-  claim if has_no_repeats(before) and has_no_repeats(after) {
-    result.has_all_gaps(metric, before, after, judgments)
-      and result.allows_for_rounding(metric, before, after, judgments)
-  }
+  claim result.query == query and result.is_for(metric, baseline, candidate, judgments)
 
-  baseline = score_query(query, before, judgments, metric)
-  candidate = score_query(query, after, judgments, metric)
-  gaps = merge_stakes(baseline.stakes, candidate.stakes)
+  baseline_row = score_query(query, baseline, judgments, metric)
+  candidate_row = score_query(query, candidate, judgments, metric)
+  gaps = merge_stakes(baseline_row.stakes, candidate_row.stakes)
   proof merging_keeps_stakes(
-    gaps, baseline.stakes, candidate.stakes, metric, query, before, after, judgments,
+    gaps, baseline_row.stakes, candidate_row.stakes, metric, query, baseline, candidate, judgments,
   )
-  shared = metric.shared_rounding(query, before, after, judgments)
+  shared = metric.shared_rounding(query, baseline, candidate, judgments)
   QueryComparison {
-    query: baseline.query,
-    verdict: Verdict.of(baseline.score, candidate.score),
-    baseline: baseline.score,
-    candidate: candidate.score,
-    change: metric.change(baseline.score, candidate.score, gaps, shared, judgments.top_grade),
+    query: baseline_row.query,
+    verdict: Verdict.of(baseline_row.score, candidate_row.score),
+    baseline: baseline_row.score,
+    candidate: candidate_row.score,
+    change: metric.change(
+      baseline_row.score, candidate_row.score, gaps, shared, judgments.top_grade,
+    ),
     metric,
     gaps,
   }
