@@ -9,7 +9,7 @@ pub module
 // Every index, sum and `where` has to be proved. The one call of `panic` is in `discount`.
 must only panic explicitly
 
-part parts/judgments, parts/results, parts/bounds, parts/metrics, parts/gaps
+part parts/judgments, parts/results, parts/points, parts/bounds, parts/metrics, parts/gaps
 part parts/evaluation, parts/comparison, parts/change
 part parts/highlights, parts/suggestions, parts/sign_suggestions
 part parts/definitions, parts/laws, parts/lemmas

@@ -80,19 +80,19 @@ test "the discounts around each power of two are within half a point of the true
 type SmallPoints = Int where 0 <= it <= 1 << 53
 
 test "an end is exact if a float can hold it" (bounds: Bounds, part: SmallPoints) {
-  whole = Bounds { ..bounds, low_points: 0, high_points: bounds.points_in_one }
+  whole = Bounds { points: PointRange { ..bounds.points, low: 0, high: bounds.points.in_one } }
   expect whole.low() == 0.0 and whole.high() == 1.0
 
   // A float holds these exactly, even past the largest Int.
-  points = i128(part) * (1 << 40)
-  exact = Bounds { ..bounds, low_points: points, high_points: points, points_in_one: 1 << 42 }
+  end = i128(part) * (1 << 40)
+  exact = Bounds { points: PointRange { ..bounds.points, low: end, high: end, in_one: 1 << 42 } }
   expect exact.low() == F64(part) / 4.0 and exact.high() == F64(part) / 4.0
 }
 
 test "bounds that narrow in points never widen as floats" (outer: Bounds, rise: u64, fall: u64) {
-  low_points = outer.low_points + min(i128(rise), outer.width())
-  high_points = max(outer.high_points - fall, low_points)
-  inner = Bounds { ..outer, low_points, high_points }
+  low = outer.points.low + min(i128(rise), outer.width())
+  high = max(outer.points.high - fall, low)
+  inner = Bounds { points: PointRange { ..outer.points, low, high } }
   expect 0.0 <= outer.low() <= inner.low() <= inner.high() <= outer.high() < F64.infinity()
 }
 
@@ -107,13 +107,8 @@ test "a change prints as 0.000, and has the sign zero, just when both ends are i
 
   // An exact change has just one allowance.
   high_rounding = if low == high { allowances[0] } else { allowances[1] }
-  change = Change {
-    low_points: low,
-    high_points: high,
-    points_in_one: full_weight,
-    low_rounding: allowances[0],
-    high_rounding,
-  }
+  points = PointRange { low, high, in_one: full_weight, low_rounding: allowances[0], high_rounding }
+  change = Change { points }
 
   is_explained = low.abs() <= allowances[0] and high.abs() <= high_rounding
   expect (change.sign() == :zero) == is_explained

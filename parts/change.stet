@@ -3,21 +3,10 @@
 part of relevance
 
 // The candidate's score minus the baseline's. Its ends are the least and the most that any grading
-// of the unjudged items would give. They're in points, as those of a `Bounds` are.
-pub type Change {
-  low_points: i128,
-  high_points: i128,
-  points_in_one: i128,
-  // The most points that rounding the ranks' weights can have moved each end.
-  low_rounding: i128,
-  high_rounding: i128,
-}
-  where low_points <= high_points
-    and points_in_one >= 1
-    and low_rounding >= 0
-    and high_rounding >= 0
-  claim -3 * max_total_points <= @low_points and @high_points <= 3 * max_total_points
-  claim @low_points < @high_points or @low_rounding == @high_rounding
+// of the unjudged items would give.
+pub type Change { points: PointRange }
+  claim -3 * max_total_points <= @points.low and @points.high <= 3 * max_total_points
+  claim @points.has_one_allowance_if_exact()
 
 // Which way the score moved.
 // - `positive` and `negative` hold however the unjudged items get graded.
@@ -27,42 +16,46 @@ pub type Change {
 pub type Sign = positive | negative | zero | unknown
 
 pub fn Change.low(self) -> F64 {
-  claim identical(result, score_for(@low_points, @points_in_one))
+  claim identical(result, score_for(@points.low, @points.in_one))
 
-  F64(@low_points) / F64(@points_in_one)
+  @points.low_score()
 }
 
 pub fn Change.high(self) -> F64 {
-  claim identical(result, score_for(@high_points, @points_in_one))
+  claim identical(result, score_for(@points.high, @points.in_one))
 
-  F64(@high_points) / F64(@points_in_one)
+  @points.high_score()
 }
 
 // Whether the change is known, so that no further judgment can move it.
 pub fn Change.is_exact(self) -> Bool {
-  claim result == (@low_points == @high_points)
+  claim result == (@points.low == @points.high)
   claim if result { identical(@low(), @high()) }
 
-  @low_points == @high_points
+  @points.is_exact()
 }
 
 pub fn Change.sign(self) -> Sign {
   claim result.fits(self)
 
   // The harm to rule out is a certain sign on a range that includes zero, or even touches it.
-  claim if result is :positive { @low_points > 0 }
-  claim if result is :negative { @high_points < 0 }
+  claim if result is :positive { @points.low > 0 }
+  claim if result is :negative { @points.high < 0 }
 
-  if @low_points > @low_rounding { return :positive }
-  if @high_points < -@high_rounding { return :negative }
-  if @low_points >= -@low_rounding and @high_points <= @high_rounding { :zero } else { :unknown }
+  if @points.low > @points.low_rounding { return :positive }
+  if @points.high < -@points.high_rounding { return :negative }
+  if @points.low >= -@points.low_rounding and @points.high <= @points.high_rounding {
+    :zero
+  } else {
+    :unknown
+  }
 }
 
 pub Change is Shown {
   fn text(self) -> Text {
-    low = end_text(@low(), @low_points.abs() <= @low_rounding)
+    low = end_text(@low(), @points.low.abs() <= @points.low_rounding)
     if @is_exact() or @sign() is :zero { return low }
-    "{low} to {end_text(@high(), @high_points.abs() <= @high_rounding)}"
+    "{low} to {end_text(@high(), @points.high.abs() <= @points.high_rounding)}"
   }
 }
 
@@ -89,21 +82,25 @@ fn Metric.change(
 ) -> Change {
   proved require baseline.fit_one_query() and candidate.fit_one_query()
   proved require gaps.size <= 2 * max_entries
-  proved require 0 <= shared_rounding <= min(baseline.low_rounding, candidate.low_rounding)
+  proved require 0
+    <= shared_rounding
+    <= min(baseline.points.low_rounding, candidate.points.low_rounding)
 
-  claim result.fits_one_query()
+  claim result.points.fits_one_query()
   claim result.has_ends_for(self, baseline, candidate, gaps)
 
   // This is the change if every unjudged item is irrelevant.
-  judged = candidate.low_points - baseline.low_points
-  rounding = baseline.low_rounding + candidate.low_rounding - 2 * shared_rounding
-  Change {
-    low_points: judged - @most_lead(gaps, :baseline),
-    high_points: judged + @most_lead(gaps, :candidate),
-    points_in_one: baseline.points_in_one,
+  judged = candidate.points.low - baseline.points.low
+  rounding = baseline.points.low_rounding + candidate.points.low_rounding - 2 * shared_rounding
+  points = PointRange {
+    low: judged - @most_lead(gaps, :baseline),
+    high: judged + @most_lead(gaps, :candidate),
+    in_one: baseline.points.in_one,
     low_rounding: rounding + @lead_rounding(gaps, :baseline, top_grade),
     high_rounding: rounding + @lead_rounding(gaps, :candidate, top_grade),
   }
+
+  Change { points }
 }
 
 // The most that the unjudged items could add to this version's score beyond the other's.
@@ -178,30 +175,15 @@ fn Metric.shared_rounding(
   total
 }
 
-// Averages the changes of queries that were scored by the same metric.
-fn mean_change(all: [Change]) -> Change {
-  proved require not all.is_empty()
-  proved require all.size <= max_entries, every change in all { change.fits_one_query() }
-
-  claim result.is_mean_of(all)
-
-  proof change_sums_fit(all)
-
-  // An end may be negative, so each partial sum has to fit too.
-  prove every n in 0..=all.size {
-    -3 * max_total_points
-      <= all[..n].sum(change => change.low_points)
-      <= all[..n].sum(change => change.high_points)
-      <= 3 * max_total_points
-  } by {
-    change_sums_fit(all[..n])
+fn Change.mean_of(all: [PointRange]) -> Change {
+  proved require not all.is_empty(), all.size <= max_entries
+  proved require every range in all {
+    range.fits_one_query() and range.has_one_allowance_if_exact()
   }
 
-  Change {
-    low_points: all.sum(change => change.low_points),
-    high_points: all.sum(change => change.high_points),
-    points_in_one: all.sum(change => change.points_in_one),
-    low_rounding: all.sum(change => change.low_rounding),
-    high_rounding: all.sum(change => change.high_rounding),
-  }
+  claim result.points.is_mean_of(all)
+
+  proof sums_fit(all)
+  proof sums_have_one_allowance(all)
+  Change { points: PointRange.mean_of(all) }
 }

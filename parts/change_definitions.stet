@@ -1,24 +1,6 @@
 // What the claims mean by a change. None of this is compiled.
 part of relevance
 
-// Whether this is small enough to add up over all of the queries.
-spec fn Change.fits_one_query(self) -> Bool {
-  most = 3 * max_query_points
-  -most <= @low_points
-    and @high_points <= most
-    and @points_in_one <= most
-    and @low_rounding <= most
-    and @high_rounding <= most
-}
-
-spec fn Change.is_mean_of(self, all: [Change]) -> Bool {
-  @low_points == all.sum(change => change.low_points)
-    and @high_points == all.sum(change => change.high_points)
-    and @points_in_one == all.sum(change => change.points_in_one)
-    and @low_rounding == all.sum(change => change.low_rounding)
-    and @high_rounding == all.sum(change => change.high_rounding)
-}
-
 spec fn scored_part(metric: Metric, ranking: Ranking) -> [Text?] {
   ranking[..min(ranking.size, metric.depth())]
 }
@@ -161,10 +143,10 @@ spec fn Change.has_ends_for(
   candidate: Bounds,
   gaps: [Gap],
 ) -> Bool {
-  judged = candidate.low_points - baseline.low_points
-  @low_points == judged - lead_for(metric, gaps, :baseline)
-    and @high_points == judged + lead_for(metric, gaps, :candidate)
-    and @points_in_one == baseline.points_in_one
+  judged = candidate.points.low - baseline.points.low
+  @points.low == judged - lead_for(metric, gaps, :baseline)
+    and @points.high == judged + lead_for(metric, gaps, :candidate)
+    and @points.in_one == baseline.points.in_one
 }
 
 // Whether the gaps have the baseline's stakes and then the candidate's others, with their points.
@@ -183,22 +165,16 @@ spec fn are_merged(gaps: [Gap], baseline: [Stake], candidate: [Stake]) -> Bool {
     }
 }
 
-spec fn Change.is_within(self, outer: Change) -> Bool {
-  @points_in_one == outer.points_in_one
-    and outer.low_points <= @low_points
-    and @high_points <= outer.high_points
-}
-
 // Whether the difference of these low bounds is within the change.
 spec fn Change.covers(self, baseline: Bounds, candidate: Bounds) -> Bool {
-  @points_in_one == baseline.points_in_one
-    and @low_points <= candidate.low_points - baseline.low_points <= @high_points
+  @points.in_one == baseline.points.in_one
+    and @points.low <= candidate.points.low - baseline.points.low <= @points.high
 }
 
 // Whether it's at the end where this version does best.
 spec fn Change.ends_at(self, version: Version, baseline: Bounds, candidate: Bounds) -> Bool {
-  candidate.low_points - baseline.low_points
-    == if version is :baseline { @low_points } else { @high_points }
+  candidate.points.low - baseline.points.low
+    == if version is :baseline { @points.low } else { @points.high }
 }
 
 // Whether these give the top grade to the query's gaps that are worth more to this version than to
@@ -245,18 +221,18 @@ spec fn are_rows_for(
 
 // Whether rounding could explain both ends.
 spec fn Change.could_be_rounding(self) -> Bool {
-  -@low_rounding <= @low_points <= @low_rounding
-    and -@high_rounding <= @high_points <= @high_rounding
+  -@points.low_rounding <= @points.low <= @points.low_rounding
+    and -@points.high_rounding <= @points.high <= @points.high_rounding
 }
 
 spec fn Sign.fits(self, change: Change) -> Bool {
-  is_above = change.low_points - change.low_rounding > 0
-  is_below = change.high_points + change.high_rounding < 0
+  is_above = change.points.low - change.points.low_rounding > 0
+  is_below = change.points.high + change.points.high_rounding < 0
   match self {
     :positive => is_above
     :negative => is_below
     :zero => change.could_be_rounding()
-    :unknown => change.low_points < change.high_points
+    :unknown => change.points.low < change.points.high
       and not (is_above or is_below or change.could_be_rounding())
   }
 }
@@ -315,11 +291,12 @@ spec fn QueryComparison.allows_for_rounding(
 ) -> Bool {
   opaque
 
-  judged = @baseline.low_rounding
-    + @candidate.low_rounding
+  judged = @baseline.points.low_rounding
+    + @candidate.points.low_rounding
     - 2 * shared_rounding_for(metric, @query, before, after, judgments)
-  @change.low_rounding == judged + lead_rounding_for(metric, @gaps, :baseline, judgments.top_grade)
-    and @change.high_rounding
+  @change.points.low_rounding
+      == judged + lead_rounding_for(metric, @gaps, :baseline, judgments.top_grade)
+    and @change.points.high_rounding
       == judged + lead_rounding_for(metric, @gaps, :candidate, judgments.top_grade)
 }
 

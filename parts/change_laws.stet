@@ -14,9 +14,11 @@ fn judging_narrows_the_change(
 
   claim if succeeds {
     (before, after) = result
-    after.change.is_within(before.change)
+    after.change.points.is_within(before.change.points)
       and after.queries.size == before.queries.size
-      and every at, row in after.queries { row.change.is_within(before.queries[at].change) }
+      and every at, row in after.queries {
+        row.change.points.is_within(before.queries[at].change.points)
+      }
   }
 
   // If `later` grades every item, then the low bounds are the true scores. So this says that their
@@ -33,7 +35,7 @@ fn judging_narrows_the_change(
   before = compare(baseline, candidate, earlier, metric)
   after = compare(baseline, candidate, later, metric)
   prove every at in 0..after.queries.size {
-    after.queries[at].change.is_within(before.queries[at].change)
+    after.queries[at].change.points.is_within(before.queries[at].change.points)
   } by {
     was = before.queries[at]
     one_change_narrows(
@@ -47,9 +49,9 @@ fn judging_narrows_the_change(
     )
   }
 
-  proof change_sums_narrow(
-    before.queries.map(row => row.change),
-    after.queries.map(row => row.change),
+  proof sums_narrow(
+    before.queries.map(row => row.change.points),
+    after.queries.map(row => row.change.points),
   )
   proof changes_cover(after.queries)
   (before, after)
@@ -131,8 +133,8 @@ fn signs_stand(
   before = compare(baseline, candidate, earlier, metric)
   after = compare(baseline, candidate, later, metric)
   prove every at in 0..after.queries.size {
-    after.queries[at].change.is_surely_within(before.queries[at].change)
-      and after.queries[at].change.has_close_allowances()
+    after.queries[at].change.points.is_surely_within(before.queries[at].change.points)
+      and after.queries[at].change.points.has_close_allowances()
   } by {
     was = before.queries[at]
     one_sign_stands(
@@ -153,10 +155,10 @@ fn signs_stand(
     )
   }
 
-  proof sums_stay_close(after.queries.map(row => row.change))
-  proof sums_surely_narrow(
-    before.queries.map(row => row.change),
-    after.queries.map(row => row.change),
+  proof sums_stay_close(after.queries.map(row => row.change.points))
+  proof sums_narrow(
+    before.queries.map(row => row.change.points),
+    after.queries.map(row => row.change.points),
   )
   (before, after)
 }
@@ -174,7 +176,7 @@ fn signs_agree_with_verdicts(
 
   comparison = compare(baseline, candidate, judgments, metric)
   prove every at, row in comparison.queries {
-    row.change.refines(row.baseline, row.candidate, metric)
+    row.change.points.refines(row.baseline.points, row.candidate.points, metric)
   } by {
     one_change_refines(
       row,
@@ -186,9 +188,9 @@ fn signs_agree_with_verdicts(
   }
 
   proof sums_refine(
-    comparison.queries.map(row => row.change),
-    comparison.queries.map(row => row.baseline),
-    comparison.queries.map(row => row.candidate),
+    comparison.queries.map(row => row.change.points),
+    comparison.queries.map(row => row.baseline.points),
+    comparison.queries.map(row => row.candidate.points),
     metric,
   )
   comparison

@@ -1,24 +1,5 @@
 part of relevance
 
-// The sums that make a mean change fit, and are a change themselves.
-proof fn change_sums_fit(all: [Change]) {
-  require every change in all { change.fits_one_query() }
-
-  spec most = all.size * 3 * max_query_points
-
-  claim -most
-    <= all.sum(change => change.low_points)
-    <= all.sum(change => change.high_points)
-    <= most
-  claim all.size <= all.sum(change => change.points_in_one) <= most
-  claim 0 <= all.sum(change => change.low_rounding) <= most
-  claim 0 <= all.sum(change => change.high_rounding) <= most
-  claim all.sum(change => change.low_points) < all.sum(change => change.high_points)
-    or all.sum(change => change.low_rounding) == all.sum(change => change.high_rounding)
-
-  if all.size > 0 { change_sums_fit(all[..all.size - 1]) }
-}
-
 proof fn merging_keeps_stakes(
   gaps: [Gap],
   baseline_stakes: [Stake],
@@ -464,39 +445,25 @@ proof fn one_change_narrows(
   require later.includes(earlier), now.query == was.query
   require was.is_for(metric, before, after, earlier), now.is_for(metric, before, after, later)
 
-  claim now.change.is_within(was.change)
+  claim now.change.points.is_within(was.change.points)
 
   one_end_narrows(was.gaps, now.gaps, :baseline, metric, was.query, before, after, earlier, later)
   one_end_narrows(was.gaps, now.gaps, :candidate, metric, was.query, after, before, earlier, later)
 }
 
-proof fn change_sums_narrow(before: [Change], after: [Change]) {
-  require before.size == after.size, every at in 0..after.size { after[at].is_within(before[at]) }
-
-  claim before.sum(change => change.points_in_one) == after.sum(change => change.points_in_one)
-  claim before.sum(change => change.low_points) <= after.sum(change => change.low_points)
-  claim before.sum(change => change.high_points) >= after.sum(change => change.high_points)
-
-  if after.size > 0 {
-    change_sums_narrow(before[..before.size - 1], after[..after.size - 1])
-  }
-}
-
 spec fn judged_total(rows: [QueryComparison]) -> Int {
-  rows.map(row => row.candidate).sum(bounds => bounds.low_points)
-    - rows.map(row => row.baseline).sum(bounds => bounds.low_points)
+  rows.map(row => row.candidate.points).sum(range => range.low)
+    - rows.map(row => row.baseline.points).sum(range => range.low)
 }
 
 // Every unjudged item could be irrelevant, so a change includes what that would give.
 proof fn changes_cover(rows: [QueryComparison]) {
-  spec changes = rows.map(row => row.change)
+  spec changes = rows.map(row => row.change.points)
 
   claim every row in rows { row.change.covers(row.baseline, row.candidate) }
-  claim changes.sum(change => change.low_points)
-    <= judged_total(rows)
-    <= changes.sum(change => change.high_points)
-  claim changes.sum(change => change.points_in_one)
-    == rows.map(row => row.baseline).sum(bounds => bounds.points_in_one)
+  claim changes.sum(range => range.low) <= judged_total(rows) <= changes.sum(range => range.high)
+  claim changes.sum(range => range.in_one)
+    == rows.map(row => row.baseline.points).sum(range => range.in_one)
 
   if rows.size > 0 { changes_cover(rows[..rows.size - 1]) }
 }
@@ -558,28 +525,20 @@ proof fn favoring_wins_the_lead(
 proof fn sums_reach(before: [QueryComparison], after: [QueryComparison], version: Version) {
   require before.size == after.size
 
-  spec changes = before.map(row => row.change)
+  spec changes = before.map(row => row.change.points)
 
   claim if every at, row in before {
     row.change.ends_at(version, after[at].baseline, after[at].candidate)
   } {
     judged_total(after) == match version {
-      :baseline => changes.sum(change => change.low_points)
-      :candidate => changes.sum(change => change.high_points)
+      :baseline => changes.sum(range => range.low)
+      :candidate => changes.sum(range => range.high)
     }
   }
 
   if after.size > 0 {
     sums_reach(before[..before.size - 1], after[..after.size - 1], version)
   }
-}
-
-// If every query's change is exact, then so is their mean.
-proof fn exact_change_sums(all: [Change]) {
-  claim all.sum(change => change.low_points) == all.sum(change => change.high_points)
-    or any change in all { not change.is_exact() }
-
-  if all.size > 0 { exact_change_sums(all[..all.size - 1]) }
 }
 
 // For reciprocal rank, this gap moves an end in by at least this much if it's relevant.
@@ -602,5 +561,5 @@ proof fn same_results_cancel(
 ) {
   require row.is_for(metric, before, after, judgments)
 
-  claim if before == after { row.change.low_points == 0 and row.change.high_points == 0 }
+  claim if before == after { row.change.points.low == 0 and row.change.points.high == 0 }
 }

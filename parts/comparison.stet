@@ -37,7 +37,7 @@ pub type QueryComparison {
   claim @verdict.fits(@baseline, @candidate)
   claim @verdict.hides_no_change(@baseline, @candidate)
   claim (@baseline.is_exact() and @candidate.is_exact()) or not @gaps.is_empty()
-  claim @baseline.fit_one_query() and @candidate.fit_one_query() and @change.fits_one_query()
+  claim @baseline.fit_one_query() and @candidate.fit_one_query() and @change.points.fits_one_query()
   claim @change.has_ends_for(@metric, @baseline, @candidate, @gaps)
   claim @change.is_exact() == all_cancel(@gaps)
 
@@ -59,9 +59,9 @@ pub fn compare(
   }
 
   claim if succeeds {
-    result.baseline.are_mean_of(result.queries.map(row => row.baseline))
-      and result.candidate.are_mean_of(result.queries.map(row => row.candidate))
-      and result.change.is_mean_of(result.queries.map(row => row.change))
+    result.baseline.points.is_mean_of(result.queries.map(row => row.baseline.points))
+      and result.candidate.points.is_mean_of(result.queries.map(row => row.candidate.points))
+      and result.change.points.is_mean_of(result.queries.map(row => row.change.points))
   }
 
   if baseline.query_not_in(candidate) is some(query) { fail :not_in_candidate(query) }
@@ -78,18 +78,13 @@ pub fn compare(
     queries.push(compare_query(query, ranking, candidate.rankings[query], judgments, metric))
   }
 
-  baseline_mean = mean_of(queries.map(row => row.baseline))
-  candidate_mean = mean_of(queries.map(row => row.candidate))
-
-  // A mean that isn't exact has a query that isn't, which has something to suggest.
-  proof exact_sums(queries.map(row => row.baseline))
-  proof exact_sums(queries.map(row => row.candidate))
-  proof exact_change_sums(queries.map(row => row.change))
+  baseline_mean = Bounds.mean_of(queries.map(row => row.baseline.points))
+  candidate_mean = Bounds.mean_of(queries.map(row => row.candidate.points))
   Comparison {
     verdict: Verdict.of(baseline_mean, candidate_mean),
     baseline: baseline_mean,
     candidate: candidate_mean,
-    change: mean_change(queries.map(row => row.change)),
+    change: Change.mean_of(queries.map(row => row.change.points)),
     queries,
   }
 }
@@ -130,8 +125,8 @@ fn Verdict.of(baseline: Bounds, candidate: Bounds) -> Verdict {
   claim result.fits(baseline, candidate)
 
   // The harm to rule out is a certain verdict on bounds that overlap, or even touch.
-  claim if result is :better { candidate.low_points > baseline.high_points }
-  claim if result is :worse { baseline.low_points > candidate.high_points }
+  claim if result is :better { candidate.points.low > baseline.points.high }
+  claim if result is :worse { baseline.points.low > candidate.points.high }
 
   if candidate.are_above(baseline) { return :better }
   if baseline.are_above(candidate) { return :worse }

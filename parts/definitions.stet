@@ -149,35 +149,62 @@ spec fn Bounds.are_for(
   judgments: Judgments,
 ) -> Bool {
   grades = grades_for(metric, query, ranking, judgments)
-  @low_points == points_for(metric, grades, 0, judgments.relevant_from)
-    and @high_points == points_for(metric, grades, judgments.top_grade, judgments.relevant_from)
-    and @points_in_one == if metric is :precision(depth) { depth } else { full_weight }
-    and @low_rounding == rounding_for(metric, grades, 0)
-    and @high_rounding == rounding_for(metric, grades, judgments.top_grade)
+  @points.low == points_for(metric, grades, 0, judgments.relevant_from)
+    and @points.high == points_for(metric, grades, judgments.top_grade, judgments.relevant_from)
+    and @points.in_one == if metric is :precision(depth) { depth } else { full_weight }
+    and @points.low_rounding == rounding_for(metric, grades, 0)
+    and @points.high_rounding == rounding_for(metric, grades, judgments.top_grade)
 }
 
 // Whether these are small enough to add up over all of the queries.
 spec fn Bounds.fit_one_query(self) -> Bool {
-  @high_points <= max_query_points and @points_in_one <= max_query_points
+  @points.high <= max_query_points and @points.in_one <= max_query_points
 }
 
-spec fn Bounds.are_mean_of(self, all: [Bounds]) -> Bool {
-  @low_points == all.sum(bounds => bounds.low_points)
-    and @high_points == all.sum(bounds => bounds.high_points)
-    and @points_in_one == all.sum(bounds => bounds.points_in_one)
-    and @low_rounding == all.sum(bounds => bounds.low_rounding)
-    and @high_rounding == all.sum(bounds => bounds.high_rounding)
+// Whether this is small enough to add up over all of the queries.
+spec fn PointRange.fits_one_query(self) -> Bool {
+  most = 3 * max_query_points
+  -most <= @low
+    and @high <= most
+    and @in_one <= most
+    and @low_rounding <= most
+    and @high_rounding <= most
+}
+
+// Whether a score could have this range, if no score has more than `most` points.
+spec fn PointRange.could_be_bounds(self, most: Int) -> Bool {
+  0 <= @low
+    and @high <= most
+    and @in_one <= most
+    and is_slight(@low_rounding, @low, @in_one)
+    and is_slight(@high_rounding, @high, @in_one)
+}
+
+spec fn PointRange.has_one_allowance_if_exact(self) -> Bool {
+  @low < @high or @low_rounding == @high_rounding
+}
+
+spec fn PointRange.is_mean_of(self, all: [PointRange]) -> Bool {
+  @low == all.sum(range => range.low)
+    and @high == all.sum(range => range.high)
+    and @in_one == all.sum(range => range.in_one)
+    and @low_rounding == all.sum(range => range.low_rounding)
+    and @high_rounding == all.sum(range => range.high_rounding)
+}
+
+spec fn PointRange.is_within(self, outer: PointRange) -> Bool {
+  @in_one == outer.in_one and outer.low <= @low and @high <= outer.high
 }
 
 // Whether neither end has moved out, even with its allowance for rounding.
 spec fn Bounds.are_within(self, outer: Bounds) -> Bool {
-  @points_in_one == outer.points_in_one
-    and 0 <= @low_rounding - outer.low_rounding <= @low_points - outer.low_points
-    and 0 <= outer.high_rounding - @high_rounding <= outer.high_points - @high_points
+  @points.in_one == outer.points.in_one
+    and 0 <= @points.low_rounding - outer.points.low_rounding <= @points.low - outer.points.low
+    and 0 <= outer.points.high_rounding - @points.high_rounding <= outer.points.high - @points.high
 }
 
 spec fn Bounds.rose_from(self, earlier: Bounds) -> Bool {
-  @points_in_one == earlier.points_in_one and @low_points > earlier.low_points
+  @points.in_one == earlier.points.in_one and @points.low > earlier.points.low
 }
 
 spec fn QueryComparison.rose_from(self, earlier: QueryComparison) -> Bool {
@@ -205,10 +232,10 @@ spec fn unjudged_in(query: Str, ranking: [Text?], judgments: Judgments) -> Int {
 }
 
 spec fn Verdict.fits(self, baseline: Bounds, candidate: Bounds) -> Bool {
-  gain_rounding = candidate.low_rounding + baseline.high_rounding
-  loss_rounding = baseline.low_rounding + candidate.high_rounding
-  least_gain = candidate.low_points - baseline.high_points
-  most_gain = candidate.high_points - baseline.low_points
+  gain_rounding = candidate.points.low_rounding + baseline.points.high_rounding
+  loss_rounding = baseline.points.low_rounding + candidate.points.high_rounding
+  least_gain = candidate.points.low - baseline.points.high
+  most_gain = candidate.points.high - baseline.points.low
   match self {
     :better => least_gain > gain_rounding
     :worse => most_gain < -loss_rounding
@@ -226,8 +253,8 @@ spec fn Verdict.hides_no_change(self, baseline: Bounds, candidate: Bounds) -> Bo
 
 // Whether the gap is over a ten-billionth of this low bound, and over a ten-billionth of 1.
 spec fn Bounds.are_clearly_above(self, other: Bounds) -> Bool {
-  one = max(@points_in_one, other.points_in_one)
-  (@low_points - other.high_points) * 10_000_000_000 > max(@low_points, one)
+  one = max(@points.in_one, other.points.in_one)
+  (@points.low - other.points.high) * 10_000_000_000 > max(@points.low, one)
 }
 
 // Whether these judgments have all of the earlier ones, and maybe more, on the same scale.
@@ -255,8 +282,8 @@ spec fn are_first_of<T: Owned + Copy>(
 }
 
 spec fn Bounds.are_weaker_than(self, other: Bounds) -> Bool {
-  @high_points < other.high_points
-    or (@high_points == other.high_points and @low_points < other.low_points)
+  @points.high < other.points.high
+    or (@points.high == other.points.high and @points.low < other.points.low)
 }
 
 spec fn Comparison.rows_that_are(self, verdict: Verdict) -> [QueryComparison] {
@@ -267,12 +294,12 @@ spec fn Comparison.rows_with_sign(self, sign: Sign) -> [QueryComparison] {
   @queries.filter(row => row.change.sign() == sign)
 }
 
-spec fn QueryComparison.sure_gain(self) -> Int { @candidate.low_points - @baseline.high_points }
+spec fn QueryComparison.sure_gain(self) -> Int { @candidate.points.low - @baseline.points.high }
 
-spec fn QueryComparison.sure_loss(self) -> Int { @baseline.low_points - @candidate.high_points }
+spec fn QueryComparison.sure_loss(self) -> Int { @baseline.points.low - @candidate.points.high }
 
 spec fn QueryComparison.doubt(self) -> Int {
-  (@baseline.high_points - @baseline.low_points) + (@candidate.high_points - @candidate.low_points)
+  (@baseline.points.high - @baseline.points.low) + (@candidate.points.high - @candidate.points.low)
 }
 
 // Whether no old name is given two different new ones.

@@ -25,7 +25,7 @@ pub fn evaluate(results: Results, judgments: Judgments, metric: Metric) -> Evalu
   }
 
   claim if succeeds {
-    result.mean.are_mean_of(result.queries.map(row => row.score))
+    result.mean.points.is_mean_of(result.queries.map(row => row.score.points))
   }
 
   claim if succeeds {
@@ -51,7 +51,7 @@ pub fn evaluate(results: Results, judgments: Judgments, metric: Metric) -> Evalu
     queries.push(score_query(query, results.rankings.value_at(at), judgments, metric))
   }
 
-  Evaluation { mean: mean_of(queries.map(row => row.score)), queries }
+  Evaluation { mean: Bounds.mean_of(queries.map(row => row.score.points)), queries }
 }
 
 fn score_query(query: Str, ranking: Ranking, judgments: Judgments, metric: Metric) -> QueryScore {

@@ -45,13 +45,13 @@ fn find_stakes(
     1 <= stake.rank <= grades.size
       and ranking[stake.rank - 1] == stake.item
       and grades[stake.rank - 1] is none
-      and stake.points == stake_for(metric, stake.rank - 1, score.low_points, top_grade)
+      and stake.points == stake_for(metric, stake.rank - 1, score.points.low, top_grade)
   }
 
   claim if has_no_repeats(ranking) { has_each_item_once(result) }
   claim every at, grade in grades {
     if grade is none and ranking[at] is some(item) {
-      stake_for(metric, at, score.low_points, top_grade) == 0 or lists_item(result, item)
+      stake_for(metric, at, score.points.low, top_grade) == 0 or lists_item(result, item)
     }
   }
 
@@ -72,12 +72,12 @@ fn find_stakes(
 
 // The most that grading the unjudged item at this position could narrow a query's bounds.
 fn Metric.points_at_stake(self, at: Size, score: Bounds, top_grade: Grade) -> Int {
-  claim result == stake_for(self, at, score.low_points, top_grade)
+  claim result == stake_for(self, at, score.points.low, top_grade)
 
   match self {
     :precision(_) => 1
     // If it's relevant, the low bound rises to its rank. Below a relevant item, it can't matter.
-    :reciprocal_rank(_) => Int(max(reciprocal(at) - score.low_points, 0))
+    :reciprocal_rank(_) => Int(max(reciprocal(at) - score.points.low, 0))
     :discounted_gain(_) => top_grade * discount(at)
   }
 }

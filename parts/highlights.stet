@@ -6,7 +6,7 @@ pub fn Evaluation.weakest_queries(self, count: Size) -> List<QueryScore> {
   claim are_first_of(result, @queries, count, (a, b) => a.score.are_weaker_than(b.score))
 
   var rows = copy @queries
-  rows.sort_by(row => (row.score.high_points, row.score.low_points))
+  rows.sort_by(row => (row.score.points.high, row.score.points.low))
   rows.truncate(count)
   rows
 }
@@ -24,7 +24,7 @@ pub fn Comparison.gains(self, count: Size) -> List<QueryComparison> {
   @top_queries(
     row => row.verdict == :better,
     count,
-    row => row.candidate.low_points - row.baseline.high_points,
+    row => row.candidate.points.low - row.baseline.points.high,
   )
 }
 
@@ -36,7 +36,7 @@ pub fn Comparison.losses(self, count: Size) -> List<QueryComparison> {
   @top_queries(
     row => row.verdict == :worse,
     count,
-    row => row.baseline.low_points - row.candidate.high_points,
+    row => row.baseline.points.low - row.candidate.points.high,
   )
 }
 
@@ -59,10 +59,10 @@ pub fn Comparison.rises(self, count: Size) -> List<QueryComparison> {
     result,
     @rows_with_sign(:positive),
     count,
-    (a, b) => a.change.low_points > b.change.low_points,
+    (a, b) => a.change.points.low > b.change.points.low,
   )
 
-  @top_queries(row => row.change.sign() == :positive, count, row => row.change.low_points)
+  @top_queries(row => row.change.sign() == :positive, count, row => row.change.points.low)
 }
 
 // The queries whose sign is negative, with the lowest high end first.
@@ -72,10 +72,10 @@ pub fn Comparison.falls(self, count: Size) -> List<QueryComparison> {
     result,
     @rows_with_sign(:negative),
     count,
-    (a, b) => a.change.high_points < b.change.high_points,
+    (a, b) => a.change.points.high < b.change.points.high,
   )
 
-  @top_queries(row => row.change.sign() == :negative, count, row => -row.change.high_points)
+  @top_queries(row => row.change.sign() == :negative, count, row => -row.change.points.high)
 }
 
 fn Comparison.top_queries(

@@ -70,7 +70,10 @@ fn judging_only_narrows(
     )
   }
 
-  proof sums_narrow(before.queries.map(row => row.score), after.queries.map(row => row.score))
+  proof sums_narrow(
+    before.queries.map(row => row.score.points),
+    after.queries.map(row => row.score.points),
+  )
   (before, after)
 }
 
@@ -135,10 +138,13 @@ fn verdicts_stand(
     )
   }
 
-  proof sums_narrow(before.queries.map(row => row.baseline), after.queries.map(row => row.baseline))
   proof sums_narrow(
-    before.queries.map(row => row.candidate),
-    after.queries.map(row => row.candidate),
+    before.queries.map(row => row.baseline.points),
+    after.queries.map(row => row.baseline.points),
+  )
+  proof sums_narrow(
+    before.queries.map(row => row.candidate.points),
+    after.queries.map(row => row.candidate.points),
   )
   (before, after)
 }
@@ -181,7 +187,10 @@ fn suggestions_move_the_mean(
     )
   }
 
-  proof sums_rise(before.queries.map(row => row.score), after.queries.map(row => row.score))
+  proof sums_rise(
+    before.queries.map(row => row.score.points),
+    after.queries.map(row => row.score.points),
+  )
   (before.grade_next(count), before, after)
 }
 
@@ -250,8 +259,14 @@ fn suggestions_move_a_comparison(
     )
   }
 
-  proof sums_rise(before.queries.map(row => row.baseline), after.queries.map(row => row.baseline))
-  proof sums_rise(before.queries.map(row => row.candidate), after.queries.map(row => row.candidate))
+  proof sums_rise(
+    before.queries.map(row => row.baseline.points),
+    after.queries.map(row => row.baseline.points),
+  )
+  proof sums_rise(
+    before.queries.map(row => row.candidate.points),
+    after.queries.map(row => row.candidate.points),
+  )
   (before.grade_next(count), before, after)
 }
 

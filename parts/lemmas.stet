@@ -73,17 +73,30 @@ proof fn one_query_narrows(
   )
 }
 
-// If each query's bounds narrow, then so do the sums that make their mean.
-proof fn sums_narrow(before: [Bounds], after: [Bounds]) {
-  require before.size == after.size, every at in 0..after.size { after[at].are_within(before[at]) }
+// If each query's range narrows, then so do the sums that make their mean.
+proof fn sums_narrow(before: [PointRange], after: [PointRange]) {
+  require before.size == after.size, every at in 0..after.size { after[at].is_within(before[at]) }
 
-  claim before.sum(bounds => bounds.points_in_one) == after.sum(bounds => bounds.points_in_one)
-  claim 0
-    <= after.sum(bounds => bounds.low_rounding) - before.sum(bounds => bounds.low_rounding)
-    <= after.sum(bounds => bounds.low_points) - before.sum(bounds => bounds.low_points)
-  claim 0
-    <= before.sum(bounds => bounds.high_rounding) - after.sum(bounds => bounds.high_rounding)
-    <= before.sum(bounds => bounds.high_points) - after.sum(bounds => bounds.high_points)
+  spec rise = after.sum(range => range.low) - before.sum(range => range.low)
+  spec fall = before.sum(range => range.high) - after.sum(range => range.high)
+  spec low_growth = after.sum(range => range.low_rounding) - before.sum(range => range.low_rounding)
+  spec high_growth =
+    after.sum(range => range.high_rounding) - before.sum(range => range.high_rounding)
+
+  claim before.sum(range => range.in_one) == after.sum(range => range.in_one)
+  claim rise >= 0 and fall >= 0
+
+  // The allowances keep in step with the ends, if each query's do.
+  claim if every at in 0..after.size { after[at].is_surely_within(before[at]) } {
+    -rise <= low_growth <= rise and -fall <= high_growth <= fall
+  }
+
+  claim if every at in 0..after.size {
+    after[at].low_rounding >= before[at].low_rounding
+      and after[at].high_rounding <= before[at].high_rounding
+  } {
+    low_growth >= 0 and high_growth <= 0
+  }
 
   if after.size > 0 {
     sums_narrow(before[..before.size - 1], after[..after.size - 1])
@@ -103,23 +116,46 @@ proof fn only_items_earn(grades: [Grade?], ranking: [Text?]) {
   }
 }
 
-// The sums that make a mean fit, and are bounds themselves.
-proof fn sums_fit(all: [Bounds]) {
-  require every bounds in all { bounds.fit_one_query() }
+// The sums that make a mean fit, and are a range themselves.
+proof fn sums_fit(all: [PointRange]) {
+  require every range in all { range.fits_one_query() }
 
-  spec most = all.size * max_query_points
-  spec low = all.sum(bounds => bounds.low_points)
-  spec high = all.sum(bounds => bounds.high_points)
-  spec one = all.sum(bounds => bounds.points_in_one)
-  spec low_rounding = all.sum(bounds => bounds.low_rounding)
-  spec high_rounding = all.sum(bounds => bounds.high_rounding)
+  spec most = all.size * 3 * max_query_points
 
-  claim 0 <= low <= high <= most
-  claim all.size <= one <= most
-  claim low_rounding >= 0 and is_slight(low_rounding, low, one)
-  claim high_rounding >= 0 and is_slight(high_rounding, high, one)
+  claim -most <= all.sum(range => range.low) <= all.sum(range => range.high) <= most
+  claim all.size <= all.sum(range => range.in_one) <= most
+  claim 0 <= all.sum(range => range.low_rounding) <= most
+  claim 0 <= all.sum(range => range.high_rounding) <= most
 
   if all.size > 0 { sums_fit(all[..all.size - 1]) }
+}
+
+// A mean of bounds has what `Bounds` claims.
+proof fn sums_are_bounds(all: [PointRange]) {
+  require every range in all { range.could_be_bounds(max_query_points) }
+
+  spec most = all.size * max_query_points
+  spec low = all.sum(range => range.low)
+  spec high = all.sum(range => range.high)
+  spec one = all.sum(range => range.in_one)
+
+  claim 0 <= low and high <= most and one <= most
+  claim is_slight(all.sum(range => range.low_rounding), low, one)
+  claim is_slight(all.sum(range => range.high_rounding), high, one)
+
+  if all.size > 0 { sums_are_bounds(all[..all.size - 1]) }
+}
+
+// An exact mean of changes has just one allowance, as `Change` claims.
+proof fn sums_have_one_allowance(all: [PointRange]) {
+  require every range in all { range.has_one_allowance_if_exact() }
+
+  spec width = all.sum(range => range.high) - all.sum(range => range.low)
+
+  claim width >= 0
+  claim width > 0 or all.sum(range => range.low_rounding) == all.sum(range => range.high_rounding)
+
+  if all.size > 0 { sums_have_one_allowance(all[..all.size - 1]) }
 }
 
 // If no unjudged item could raise the low bound, then it's the high one too.
@@ -134,10 +170,10 @@ proof fn exact_with_nothing_at_stake(metric: Metric, grades: [Grade?], top: Int,
   higher_grades_score_higher(metric, grades, 0, grades, top, from)
 }
 
-// If every query's score is exact, then so is their mean.
-proof fn exact_sums(all: [Bounds]) {
-  claim all.sum(bounds => bounds.low_points) == all.sum(bounds => bounds.high_points)
-    or any bounds in all { not bounds.is_exact() }
+// If every query's range is exact, then so is their mean.
+proof fn exact_sums(all: [PointRange]) {
+  claim all.sum(range => range.low) == all.sum(range => range.high)
+    or any range in all { not range.is_exact() }
 
   if all.size > 0 { exact_sums(all[..all.size - 1]) }
 }
@@ -226,13 +262,12 @@ proof fn one_query_rises(
   }
 }
 
-// If every query's bounds narrow and one's low bound rises, then so does the mean's.
-proof fn sums_rise(before: [Bounds], after: [Bounds]) {
-  require before.size == after.size, every at in 0..after.size { after[at].are_within(before[at]) }
+// If every query's range narrows and one's low end rises, then so does the mean's.
+proof fn sums_rise(before: [PointRange], after: [PointRange]) {
+  require before.size == after.size, every at in 0..after.size { after[at].is_within(before[at]) }
 
   claim every at in 0..after.size {
-    after[at].low_points - before[at].low_points
-      <= after.sum(bounds => bounds.low_points) - before.sum(bounds => bounds.low_points)
+    after[at].low - before[at].low <= after.sum(range => range.low) - before.sum(range => range.low)
   }
 
   if after.size > 0 {

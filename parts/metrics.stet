@@ -99,11 +99,13 @@ fn Metric.grades(self, query: Str, ranking: Ranking, judgments: Judgments) -> Li
 fn Metric.bounds(self, grades: [Grade?], judgments: Judgments) -> Bounds {
   proved require grades.count(grade => grade != 0) <= max_entries
 
-  Bounds {
-    low_points: @points(grades, 0, judgments.relevant_from),
-    high_points: @points(grades, judgments.top_grade, judgments.relevant_from),
-    points_in_one: @points_in_one(),
+  points = PointRange {
+    low: @points(grades, 0, judgments.relevant_from),
+    high: @points(grades, judgments.top_grade, judgments.relevant_from),
+    in_one: @points_in_one(),
     low_rounding: @rounding(grades, 0),
     high_rounding: @rounding(grades, judgments.top_grade),
   }
+
+  Bounds { points }
 }

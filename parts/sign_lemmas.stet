@@ -2,9 +2,10 @@
 part of relevance
 
 // Whether each end has moved in by at least as much as its allowance for rounding has changed.
-spec fn Change.is_surely_within(self, outer: Change) -> Bool {
-  (@low_rounding - outer.low_rounding).abs() <= @low_points - outer.low_points
-    and (@high_rounding - outer.high_rounding).abs() <= outer.high_points - @high_points
+spec fn PointRange.is_surely_within(self, outer: PointRange) -> Bool {
+  @in_one == outer.in_one
+    and (@low_rounding - outer.low_rounding).abs() <= @low - outer.low
+    and (@high_rounding - outer.high_rounding).abs() <= outer.high - @high
 }
 
 // An item's grade if it's judged and scored, and otherwise 0.
@@ -337,7 +338,7 @@ proof fn one_sign_stands(
   require has_distinct_discounts(metric, before), has_distinct_discounts(metric, after)
   require was.is_for(metric, before, after, earlier), now.is_for(metric, before, after, later)
 
-  claim now.change.is_surely_within(was.change)
+  claim now.change.points.is_surely_within(was.change.points)
 
   if metric is :discounted_gain(_) {
     (gaps, query) = (was.gaps, was.query)
@@ -355,29 +356,10 @@ proof fn one_sign_stands(
   }
 }
 
-proof fn sums_surely_narrow(before: [Change], after: [Change]) {
-  require before.size == after.size,
-    every at in 0..after.size { after[at].is_surely_within(before[at]) }
-
-  spec rise = after.sum(change => change.low_points) - before.sum(change => change.low_points)
-  spec fall = before.sum(change => change.high_points) - after.sum(change => change.high_points)
-
-  claim -rise
-    <= after.sum(change => change.low_rounding) - before.sum(change => change.low_rounding)
-    <= rise
-  claim -fall
-    <= after.sum(change => change.high_rounding) - before.sum(change => change.high_rounding)
-    <= fall
-
-  if after.size > 0 {
-    sums_surely_narrow(before[..before.size - 1], after[..after.size - 1])
-  }
-}
-
 // Whether the two ends' allowances differ by no more than the ends do. Without this, a zero could
 // narrow to where one end is past its own allowance.
-spec fn Change.has_close_allowances(self) -> Bool {
-  (@high_rounding - @low_rounding).abs() <= @high_points - @low_points
+spec fn PointRange.has_close_allowances(self) -> Bool {
+  (@high_rounding - @low_rounding).abs() <= @high - @low
 }
 
 proof fn excess_outweighs_its_rounding(
@@ -432,30 +414,35 @@ proof fn allowances_are_close(
   require has_distinct_discounts(metric, before), has_distinct_discounts(metric, after)
   require row.is_for(metric, before, after, judgments)
 
-  claim row.change.has_close_allowances()
+  claim row.change.points.has_close_allowances()
 
   lead_outweighs_its_rounding(row.gaps, :baseline, metric, row.query, before, after, judgments)
   lead_outweighs_its_rounding(row.gaps, :candidate, metric, row.query, after, before, judgments)
 }
 
-proof fn sums_stay_close(all: [Change]) {
-  require every change in all { change.has_close_allowances() }
+proof fn sums_stay_close(all: [PointRange]) {
+  require every range in all { range.has_close_allowances() }
 
-  spec width = all.sum(change => change.high_points) - all.sum(change => change.low_points)
+  spec width = all.sum(range => range.high) - all.sum(range => range.low)
 
   claim -width
-    <= all.sum(change => change.high_rounding) - all.sum(change => change.low_rounding)
+    <= all.sum(range => range.high_rounding) - all.sum(range => range.low_rounding)
     <= width
 
   if all.size > 0 { sums_stay_close(all[..all.size - 1]) }
 }
 
 // Whether a change says at least as much as the two versions' bounds do, allowing for rounding.
-spec fn Change.refines(self, baseline: Bounds, candidate: Bounds, metric: Metric) -> Bool {
+spec fn PointRange.refines(
+  self,
+  baseline: PointRange,
+  candidate: PointRange,
+  metric: Metric,
+) -> Bool {
   gain_rounding = candidate.low_rounding + baseline.high_rounding
   loss_rounding = baseline.low_rounding + candidate.high_rounding
-  @low_points - @low_rounding >= candidate.low_points - baseline.high_points - gain_rounding
-    and @high_points + @high_rounding <= candidate.high_points - baseline.low_points + loss_rounding
+  @low - @low_rounding >= candidate.low - baseline.high - gain_rounding
+    and @high + @high_rounding <= candidate.high - baseline.low + loss_rounding
     and (metric is :discounted_gain(_)
       or (@low_rounding == gain_rounding and @high_rounding == loss_rounding))
 }
@@ -585,31 +572,32 @@ proof fn one_change_refines(
 ) {
   require row.is_for(metric, before, after, judgments)
 
-  claim row.change.refines(row.baseline, row.candidate, metric)
+  claim row.change.points.refines(row.baseline.points, row.candidate.points, metric)
 
   lead_fits_the_room(row.gaps, :baseline, metric, row.query, before, after, judgments)
   lead_fits_the_room(row.gaps, :candidate, metric, row.query, after, before, judgments)
 }
 
-proof fn sums_refine(changes: [Change], before: [Bounds], after: [Bounds], metric: Metric) {
+proof fn sums_refine(
+  changes: [PointRange],
+  before: [PointRange],
+  after: [PointRange],
+  metric: Metric,
+) {
   require changes.size == before.size, changes.size == after.size
   require every at, change in changes { change.refines(before[at], after[at], metric) }
 
-  spec low_rounding = changes.sum(change => change.low_rounding)
-  spec high_rounding = changes.sum(change => change.high_rounding)
+  spec low_rounding = changes.sum(range => range.low_rounding)
+  spec high_rounding = changes.sum(range => range.high_rounding)
   spec gain_rounding =
-    after.sum(bounds => bounds.low_rounding) + before.sum(bounds => bounds.high_rounding)
+    after.sum(range => range.low_rounding) + before.sum(range => range.high_rounding)
   spec loss_rounding =
-    before.sum(bounds => bounds.low_rounding) + after.sum(bounds => bounds.high_rounding)
+    before.sum(range => range.low_rounding) + after.sum(range => range.high_rounding)
 
-  claim changes.sum(change => change.low_points) - low_rounding
-    >= after.sum(bounds => bounds.low_points)
-      - before.sum(bounds => bounds.high_points)
-      - gain_rounding
-  claim changes.sum(change => change.high_points) + high_rounding
-    <= after.sum(bounds => bounds.high_points)
-      - before.sum(bounds => bounds.low_points)
-      + loss_rounding
+  claim changes.sum(range => range.low) - low_rounding
+    >= after.sum(range => range.low) - before.sum(range => range.high) - gain_rounding
+  claim changes.sum(range => range.high) + high_rounding
+    <= after.sum(range => range.high) - before.sum(range => range.low) + loss_rounding
   claim metric is :discounted_gain(_)
     or (low_rounding == gain_rounding and high_rounding == loss_rounding)
 

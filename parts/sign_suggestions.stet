@@ -17,7 +17,7 @@ pub fn Comparison.grade_for_sign(self, count: Size) -> List<Suggestion> {
 
   if @change.sign() is not :unknown { return [] }
   by_query = @queries.map(row => (row.query[..], row.metric.impacts_on_change(row.gaps)))
-  suggest(by_query.map(((query, impacts)) => (query, impacts[..])), count, @change.points_in_one)
+  suggest(by_query.map(((query, impacts)) => (query, impacts[..])), count, @change.points.in_one)
 }
 
 // The same, to settle just this query's sign.
@@ -31,7 +31,7 @@ pub fn QueryComparison.grade_for_sign(self, count: Size) -> List<Suggestion> {
 
   if @change.sign() is not :unknown { return [] }
   impacts = @metric.impacts_on_change(@gaps)
-  suggest([(@query[..], impacts[..])], count, @change.points_in_one)
+  suggest([(@query[..], impacts[..])], count, @change.points.in_one)
 }
 
 // Returns an impact for each of a query's gaps that could narrow its change.

@@ -48,7 +48,7 @@ pub fn Evaluation.grade_next(self, count: Size) -> List<Suggestion> {
     }
   }
 
-  suggest(@queries.map(row => (row.query[..], row.stakes[..])), count, @mean.points_in_one)
+  suggest(@queries.map(row => (row.query[..], row.stakes[..])), count, @mean.points.in_one)
 }
 
 // Suggests at most `count` items that would help to settle the comparison, or none if it's settled.
@@ -63,7 +63,7 @@ pub fn Comparison.grade_next(self, count: Size) -> List<Suggestion> {
   }
 
   if @verdict is not :undecided { return [] }
-  suggest(@queries.map(row => (row.query[..], row.gaps[..])), count, @baseline.points_in_one)
+  suggest(@queries.map(row => (row.query[..], row.gaps[..])), count, @baseline.points.in_one)
 }
 
 // The same, to settle just this query.
@@ -75,7 +75,7 @@ pub fn QueryComparison.grade_next(self, count: Size) -> List<Suggestion> {
   }
 
   if @verdict is not :undecided { return [] }
-  suggest([(@query[..], @gaps[..])], count, @baseline.points_in_one)
+  suggest([(@query[..], @gaps[..])], count, @baseline.points.in_one)
 }
 
 // Picks the items with the most impact, from several queries. A tie goes to the higher rank, which
