@@ -1,7 +1,12 @@
 // Tests of what callers can't see. The others are in tests/.
 
-expect without_repeats([]) == []
-expect without_repeats(["a", "b", "a", "a", "c", "b"]) == ["a", "b", none, none, "c", none]
+test "a repeat keeps its rank, and is stored as none" {
+  var results = Results.new()
+  results.add("nothing", [])
+  results.add("tea", ["a", "b", "a", "a", "c", "b"])
+  expect results.rankings["nothing"] == []
+  expect results.rankings["tea"] == ["a", "b", none, none, "c", none]
+}
 
 test "a query's results can't be given twice" {
   var results = Results.new()

@@ -29,7 +29,7 @@ pub fn Results.add(edit self, query: Str, items: [Text]) fails Problem {
   }
 
   if @rankings.has(query) { fail :query_repeated(query) }
-  @rankings[query] = without_repeats(items)
+  @rankings[query] = without_repeats(items, item => some(item[..]))
 }
 
 // Renames the items of every query so far, given pairs of an old name and a new one. The pairs all
@@ -46,7 +46,13 @@ pub fn Results.rename(edit self, pairs: [(Text, Text)]) fails Problem {
   }
 
   new_names = new_names_from(pairs)
-  for _, edit ranking in @rankings { ranking = renamed(ranking, new_names) }
+  for _, edit ranking in @rankings {
+    spec original = ranking
+
+    // A repeat stays one, since it would get the same new name as the item that it repeats.
+    ranking = without_repeats(ranking, slot => slot.map(item => new_names.get(item) else item))
+    prove is_renaming_of(ranking, original, pairs)  // This spares each importer a long search.
+  }
 }
 
 fn Results.query_not_in(self, other: Results) -> Str? {
@@ -78,18 +84,32 @@ spec fn has_no_repeats(ranking: [Text?]) -> Bool {
 
 spec fn item_count(ranking: [Text?]) -> Int { ranking.count(slot => slot is not none) }
 
-fn without_repeats(items: [Text]) -> Ranking {
-  claim lists_once(result, items)
+// Ranks the entries under their names. One that has no name, or has that of an entry above it, is a
+// repeat. Every ranking is made here, so this is what keeps a result from earning credit twice.
+fn without_repeats<T>(entries: [T], name_of: fn(T) -> Str?) -> Ranking {
   claim has_no_repeats(result)
   claim item_count(result) <= max_entries
+  claim result.size == entries.size and every at, entry in entries {
+    if name_of(entry) is some(name) and not any above in entries[..at] { name_of(above) == name } {
+      result[at] == name
+    } else {
+      result[at] is none
+    }
+  }
 
   var ranking: Ranking = [], seen = Set<Str>()
-  for at, item in items {
-    invariant every earlier in items[..at] { seen.has(earlier) }
-    invariant every earlier in seen { items[..at].has(earlier) }
+  for at, entry in entries {
+    invariant every name: Text {
+      seen.has(name) == any above in entries[..at] { name_of(above) == name }
+    }
+
+    invariant every slot in ranking {
+      if slot is some(name) { seen.has(name) }
+    }
+
     invariant item_count(ranking) == seen.size
 
-    ranking.push(if seen.add(item) { item } else { none })
+    ranking.push(if name_of(entry) is some(name) and seen.add(name) { name } else { none })
   }
 
   ranking
@@ -114,38 +134,4 @@ fn new_names_from(pairs: [(Text, Text)]) -> Map<Str, Str> {
   }
 
   new_names
-}
-
-// A repeat stays one, since it would get the same new name as the item that it repeats.
-fn renamed(ranking: Ranking, new_names: Map<Str, Str>) -> Ranking {
-  claim has_no_repeats(result)
-  claim item_count(result) <= max_entries
-  claim result.size == ranking.size and every at, slot in ranking {
-    if slot is some(item) and not maps_to(ranking[..at], new_names.get(item) else item, new_names) {
-      result[at] == (new_names.get(item) else item)
-    } else {
-      result[at] is none
-    }
-  }
-
-  var slots: Ranking = [], seen = Set<Str>()
-  for at, slot in ranking {
-    invariant every name: Text { seen.has(name) == maps_to(ranking[..at], name, new_names) }
-    invariant every kept in slots {
-      if kept is some(name) { seen.has(name) }
-    }
-
-    invariant item_count(slots) == seen.size
-
-    name = slot.map(item => new_names.get(item) else item)
-    slots.push(if name is some(item) and seen.add(item) { item } else { none })
-  }
-
-  slots
-}
-
-spec fn maps_to(ranking: [Text?], name: Str, new_names: Map<Str, Str>) -> Bool {
-  any slot in ranking {
-    slot is some(item) and (new_names.get(item) else item) == name
-  }
 }
