@@ -144,32 +144,36 @@ fn Metric.lead_rounding(self, gaps: [Gap], version: Version, top_grade: Grade) -
 fn Metric.shared_rounding(
   self,
   query: Str,
-  before: Ranking,
-  after: Ranking,
+  baseline: Ranking,
+  candidate: Ranking,
   judgments: Judgments,
 ) -> i128 {
-  spec were = grades_for(self, query, before, judgments)
-  spec are = grades_for(self, query, after, judgments)
+  spec baseline_grades = grades_for(self, query, baseline, judgments)
+  spec candidate_grades = grades_for(self, query, candidate, judgments)
 
-  claim 0 <= result <= min(rounding_for(self, were, 0), rounding_for(self, are, 0))
-  claim if has_no_repeats(before) and has_no_repeats(after) {
-    result == shared_rounding_for(self, query, before, after, judgments)
+  claim 0
+    <= result
+    <= min(rounding_for(self, baseline_grades, 0), rounding_for(self, candidate_grades, 0))
+  claim if has_no_repeats(baseline) and has_no_repeats(candidate) {
+    result == shared_rounding_for(self, query, baseline, candidate, judgments)
   }
 
   if self is not :discounted_gain(_) { return 0 }
 
   var total: i128 = 0
-  for at, grade in @grades(query, before, judgments) {
-    invariant 0 <= total <= grade_total(were[..at], 0)
-    invariant total <= grade_total(are[..min(at, are.size)], 0)
-    invariant if has_no_repeats(before) and has_no_repeats(after) {
+  for at, grade in @grades(query, baseline, judgments) {
+    invariant 0 <= total <= grade_total(baseline_grades[..at], 0)
+    invariant total <= grade_total(candidate_grades[..min(at, candidate_grades.size)], 0)
+    invariant if has_no_repeats(baseline) and has_no_repeats(candidate) {
       total == item_sum(
-        before[..at],
-        item => unmoved_grade(item, self, query, before, after, judgments),
+        baseline[..at],
+        item => unmoved_grade(item, self, query, baseline, candidate, judgments),
       )
     }
 
-    if grade is some(known) and at < after.size and after[at] == before[at] { total += known }
+    if grade is some(known) and at < candidate.size and candidate[at] == baseline[at] {
+      total += known
+    }
   }
 
   total

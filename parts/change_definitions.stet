@@ -25,7 +25,7 @@ spec fn judged_points(metric: Metric, query: Str, ranking: Ranking, judgments: J
 }
 
 // What an item would add to those if it got the top grade. That's nothing if it's judged.
-spec fn stake_of(
+spec fn stake_of_item(
   item: Str,
   metric: Metric,
   query: Str,
@@ -36,7 +36,12 @@ spec fn stake_of(
 
   at = position_of(item, metric, ranking) else return 0
   if grade_for(judgments, query, item) is not none { return 0 }
-  stake_for(metric, at, judged_points(metric, query, ranking, judgments), judgments.top_grade)
+  stake_at_position(
+    metric,
+    at,
+    judged_points(metric, query, ranking, judgments),
+    judgments.top_grade,
+  )
 }
 
 spec fn Version.rival(self) -> Version {
@@ -74,10 +79,10 @@ spec fn are_stakes_of(
   has_no_repeats(ranking)
     and has_each_item_once(stakes)
     and (every stake in stakes {
-      stake.points == stake_of(stake.item, metric, query, ranking, judgments)
+      stake.points == stake_of_item(stake.item, metric, query, ranking, judgments)
     })
     and every item: Text {
-      stake_of(item, metric, query, ranking, judgments) == 0 or lists_item(stakes, item)
+      stake_of_item(item, metric, query, ranking, judgments) == 0 or lists_item(stakes, item)
     }
 }
 
@@ -95,10 +100,10 @@ spec fn hold_stakes(
   has_no_repeats(ranking)
     and has_each_item_once(gaps)
     and (every gap in gaps {
-      gap.share(version) == stake_of(gap.item, metric, query, ranking, judgments)
+      gap.share(version) == stake_of_item(gap.item, metric, query, ranking, judgments)
     })
     and every item: Text {
-      stake_of(item, metric, query, ranking, judgments) == 0 or lists_item(gaps, item)
+      stake_of_item(item, metric, query, ranking, judgments) == 0 or lists_item(gaps, item)
     }
 }
 
@@ -125,15 +130,15 @@ spec fn largest_excess(gaps: [Gap], version: Version) -> Int {
 spec fn QueryComparison.has_all_gaps(
   self,
   metric: Metric,
-  before: Ranking,
-  after: Ranking,
+  baseline: Ranking,
+  candidate: Ranking,
   judgments: Judgments,
 ) -> Bool {
   opaque
 
   @metric == metric
-    and hold_stakes(@gaps, :baseline, metric, @query, before, judgments)
-    and hold_stakes(@gaps, :candidate, metric, @query, after, judgments)
+    and hold_stakes(@gaps, :baseline, metric, @query, baseline, judgments)
+    and hold_stakes(@gaps, :candidate, metric, @query, candidate, judgments)
 }
 
 spec fn Change.has_ends_for(
@@ -193,15 +198,15 @@ spec fn Judgments.favor(self, version: Version, row: QueryComparison) -> Bool {
 spec fn QueryComparison.is_for(
   self,
   metric: Metric,
-  before: Ranking,
-  after: Ranking,
+  baseline: Ranking,
+  candidate: Ranking,
   judgments: Judgments,
 ) -> Bool {
-  @baseline.are_for(metric, @query, before, judgments)
-    and @candidate.are_for(metric, @query, after, judgments)
-    and @asks_what_matters(metric, before, after, judgments)
-    and @has_all_gaps(metric, before, after, judgments)
-    and @allows_for_rounding(metric, before, after, judgments)
+  @baseline.are_for(metric, @query, baseline, judgments)
+    and @candidate.are_for(metric, @query, candidate, judgments)
+    and @asks_what_matters(metric, baseline, candidate, judgments)
+    and @has_all_gaps(metric, baseline, candidate, judgments)
+    and @allows_for_rounding(metric, baseline, candidate, judgments)
 }
 
 // Whether these are what `compare` gives for the baseline's first queries, in its order.
@@ -246,19 +251,23 @@ spec fn unmoved_grade(
   item: Str,
   metric: Metric,
   query: Str,
-  before: Ranking,
-  after: Ranking,
+  baseline: Ranking,
+  candidate: Ranking,
   judgments: Judgments,
 ) -> Int {
-  at = position_of(item, metric, before) else return 0
-  if position_of(item, metric, after) == at { grade_for(judgments, query, item) else 0 } else { 0 }
+  at = position_of(item, metric, baseline) else return 0
+  if position_of(item, metric, candidate) == at {
+    grade_for(judgments, query, item) else 0
+  } else {
+    0
+  }
 }
 
 spec fn shared_rounding_for(
   metric: Metric,
   query: Str,
-  before: Ranking,
-  after: Ranking,
+  baseline: Ranking,
+  candidate: Ranking,
   judgments: Judgments,
 ) -> Int {
   opaque
@@ -267,8 +276,8 @@ spec fn shared_rounding_for(
 
   if metric is not :discounted_gain(_) { return 0 }
   item_sum(
-    scored_part(metric, before),
-    item => unmoved_grade(item, metric, query, before, after, judgments),
+    scored_part(metric, baseline),
+    item => unmoved_grade(item, metric, query, baseline, candidate, judgments),
   )
 }
 
@@ -285,15 +294,15 @@ spec fn lead_rounding_for(metric: Metric, gaps: [Gap], version: Version, top_gra
 spec fn QueryComparison.allows_for_rounding(
   self,
   metric: Metric,
-  before: Ranking,
-  after: Ranking,
+  baseline: Ranking,
+  candidate: Ranking,
   judgments: Judgments,
 ) -> Bool {
   opaque
 
   judged = @baseline.points.low_rounding
     + @candidate.points.low_rounding
-    - 2 * shared_rounding_for(metric, @query, before, after, judgments)
+    - 2 * shared_rounding_for(metric, @query, baseline, candidate, judgments)
   @change.points.low_rounding
       == judged + lead_rounding_for(metric, @gaps, :baseline, judgments.top_grade)
     and @change.points.high_rounding

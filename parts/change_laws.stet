@@ -13,48 +13,48 @@ fn judging_narrows_the_change(
   proved require later.includes(earlier)
 
   claim if succeeds {
-    (before, after) = result
-    after.change.points.is_within(before.change.points)
-      and after.queries.size == before.queries.size
-      and every at, row in after.queries {
-        row.change.points.is_within(before.queries[at].change.points)
+    (was, now) = result
+    now.change.points.is_within(was.change.points)
+      and now.queries.size == was.queries.size
+      and every at, row in now.queries {
+        row.change.points.is_within(was.queries[at].change.points)
       }
   }
 
   // If `later` grades every item, then the low bounds are the true scores. So this says that their
   // difference is within the earlier ends.
   claim if succeeds {
-    (before, after) = result
-    before.change.covers(after.baseline, after.candidate)
-      and after.queries.size == before.queries.size
-      and every at, row in after.queries {
-        before.queries[at].change.covers(row.baseline, row.candidate)
+    (was, now) = result
+    was.change.covers(now.baseline, now.candidate)
+      and now.queries.size == was.queries.size
+      and every at, row in now.queries {
+        was.queries[at].change.covers(row.baseline, row.candidate)
       }
   }
 
-  before = compare(baseline, candidate, earlier, metric)
-  after = compare(baseline, candidate, later, metric)
-  prove every at in 0..after.queries.size {
-    after.queries[at].change.points.is_within(before.queries[at].change.points)
+  was = compare(baseline, candidate, earlier, metric)
+  now = compare(baseline, candidate, later, metric)
+  prove every at in 0..now.queries.size {
+    now.queries[at].change.points.is_within(was.queries[at].change.points)
   } by {
-    was = before.queries[at]
+    row = was.queries[at]
     one_change_narrows(
-      was,
-      after.queries[at],
+      row,
+      now.queries[at],
       metric,
       baseline.rankings.value_at(at),
-      candidate.rankings[was.query],
+      candidate.rankings[row.query],
       earlier,
       later,
     )
   }
 
   proof sums_narrow(
-    before.queries.map(row => row.change.points),
-    after.queries.map(row => row.change.points),
+    was.queries.map(row => row.change.points),
+    now.queries.map(row => row.change.points),
   )
-  proof changes_cover(after.queries)
-  (before, after)
+  proof changes_cover(now.queries)
+  (was, now)
 }
 
 // A change is no wider than it has to be. Grading in a version's favor reaches that version's end.
@@ -69,31 +69,31 @@ fn favoring_reaches_an_end(
   proved require later.includes(earlier)
 
   claim if succeeds {
-    (before, after) = result
-    after.queries.size == before.queries.size and every at, row in before.queries {
+    (was, now) = result
+    now.queries.size == was.queries.size and every at, row in was.queries {
       if later.favor(version, row) {
-        row.change.ends_at(version, after.queries[at].baseline, after.queries[at].candidate)
+        row.change.ends_at(version, now.queries[at].baseline, now.queries[at].candidate)
       }
     }
   }
 
   claim if succeeds {
-    (before, after) = result
-    if every row in before.queries { later.favor(version, row) } {
-      before.change.ends_at(version, after.baseline, after.candidate)
+    (was, now) = result
+    if every row in was.queries { later.favor(version, row) } {
+      was.change.ends_at(version, now.baseline, now.candidate)
     }
   }
 
-  before = compare(baseline, candidate, earlier, metric)
-  after = compare(baseline, candidate, later, metric)
-  prove every at, row in before.queries {
+  was = compare(baseline, candidate, earlier, metric)
+  now = compare(baseline, candidate, later, metric)
+  prove every at, row in was.queries {
     if later.favor(version, row) {
-      row.change.ends_at(version, after.queries[at].baseline, after.queries[at].candidate)
+      row.change.ends_at(version, now.queries[at].baseline, now.queries[at].candidate)
     }
   } by {
     one_end_is_reached(
       row,
-      after.queries[at],
+      now.queries[at],
       version,
       metric,
       baseline.rankings.value_at(at),
@@ -103,8 +103,8 @@ fn favoring_reaches_an_end(
     )
   }
 
-  proof sums_reach(before.queries, after.queries, version)
-  (before, after)
+  proof sums_reach(was.queries, now.queries, version)
+  (was, now)
 }
 
 // Once a sign is known, no further judgments alter it, for a query or for the mean.
@@ -119,48 +119,48 @@ fn signs_stand(
   proved require baseline.have_distinct_discounts(metric), candidate.have_distinct_discounts(metric)
 
   claim if succeeds {
-    (before, after) = result
-    before.change.sign() is :unknown or after.change.sign() == before.change.sign()
+    (was, now) = result
+    was.change.sign() is :unknown or now.change.sign() == was.change.sign()
   }
 
   claim if succeeds {
-    (before, after) = result
-    after.queries.size == before.queries.size and every at, row in before.queries {
-      row.change.sign() is :unknown or after.queries[at].change.sign() == row.change.sign()
+    (was, now) = result
+    now.queries.size == was.queries.size and every at, row in was.queries {
+      row.change.sign() is :unknown or now.queries[at].change.sign() == row.change.sign()
     }
   }
 
-  before = compare(baseline, candidate, earlier, metric)
-  after = compare(baseline, candidate, later, metric)
-  prove every at in 0..after.queries.size {
-    after.queries[at].change.points.is_surely_within(before.queries[at].change.points)
-      and after.queries[at].change.points.has_close_allowances()
+  was = compare(baseline, candidate, earlier, metric)
+  now = compare(baseline, candidate, later, metric)
+  prove every at in 0..now.queries.size {
+    now.queries[at].change.points.is_surely_within(was.queries[at].change.points)
+      and now.queries[at].change.points.has_close_allowances()
   } by {
-    was = before.queries[at]
+    row = was.queries[at]
     one_sign_stands(
-      was,
-      after.queries[at],
+      row,
+      now.queries[at],
       metric,
       baseline.rankings.value_at(at),
-      candidate.rankings[was.query],
+      candidate.rankings[row.query],
       earlier,
       later,
     )
     allowances_are_close(
-      after.queries[at],
+      now.queries[at],
       metric,
       baseline.rankings.value_at(at),
-      candidate.rankings[was.query],
+      candidate.rankings[row.query],
       later,
     )
   }
 
-  proof sums_stay_close(after.queries.map(row => row.change.points))
+  proof sums_stay_close(now.queries.map(row => row.change.points))
   proof sums_narrow(
-    before.queries.map(row => row.change.points),
-    after.queries.map(row => row.change.points),
+    was.queries.map(row => row.change.points),
+    now.queries.map(row => row.change.points),
   )
-  (before, after)
+  (was, now)
 }
 
 fn signs_agree_with_verdicts(

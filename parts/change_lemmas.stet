@@ -6,15 +6,15 @@ proof fn merging_keeps_stakes(
   candidate_stakes: [Stake],
   metric: Metric,
   query: Str,
-  before: Ranking,
-  after: Ranking,
+  baseline: Ranking,
+  candidate: Ranking,
   judgments: Judgments,
 ) {
   claim if are_merged(gaps, baseline_stakes, candidate_stakes)
-      and are_stakes_of(baseline_stakes, metric, query, before, judgments)
-      and are_stakes_of(candidate_stakes, metric, query, after, judgments) {
-    hold_stakes(gaps, :baseline, metric, query, before, judgments)
-      and hold_stakes(gaps, :candidate, metric, query, after, judgments)
+      and are_stakes_of(baseline_stakes, metric, query, baseline, judgments)
+      and are_stakes_of(candidate_stakes, metric, query, candidate, judgments) {
+    hold_stakes(gaps, :baseline, metric, query, baseline, judgments)
+      and hold_stakes(gaps, :candidate, metric, query, candidate, judgments)
   }
 }
 
@@ -156,7 +156,7 @@ proof fn reciprocal_moves(
   if rise > 0 and more.find_where(grade => (grade else 0) >= later.relevant_from) is some(at) {
     if ranking[at] is some(item) {
       rise_is_from_a_new_grade(metric, fewer, more, at, later.relevant_from)
-      prove stake_of(item, metric, query, ranking, earlier) == rise
+      prove stake_of_item(item, metric, query, ranking, earlier) == rise
     }
   }
 }
@@ -173,7 +173,7 @@ proof fn relevant_item_wins_its_stake(
 
   spec now = judged_points(metric, query, ranking, later)
 
-  claim stake_of(item, metric, query, ranking, earlier)
+  claim stake_of_item(item, metric, query, ranking, earlier)
     <= max(now - judged_points(metric, query, ranking, earlier), 0)
 
   if position_of(item, metric, ranking) is some(at) { prove now >= full_weight / (at + 1) }
@@ -269,7 +269,8 @@ spec fn excess_of(
   judgments: Judgments,
 ) -> Int {
   max(
-    stake_of(item, metric, query, own, judgments) - stake_of(item, metric, query, rival, judgments),
+    stake_of_item(item, metric, query, own, judgments)
+      - stake_of_item(item, metric, query, rival, judgments),
     0,
   )
 }
@@ -387,8 +388,8 @@ proof fn stake_shrinks(
     judged_points(metric, query, ranking, later) - judged_points(metric, query, ranking, earlier)
 
   claim if rise >= 0 and grade_for(later, query, item) is none {
-    stake_of(item, metric, query, ranking, later)
-      == max(stake_of(item, metric, query, ranking, earlier) - rise, 0)
+    stake_of_item(item, metric, query, ranking, later)
+      == max(stake_of_item(item, metric, query, ranking, earlier) - rise, 0)
   }
 
   grades_stay(metric, query, ranking, earlier, later)
@@ -437,18 +438,23 @@ proof fn one_change_narrows(
   was: QueryComparison,
   now: QueryComparison,
   metric: Metric,
-  before: Ranking,
-  after: Ranking,
+  baseline: Ranking,
+  candidate: Ranking,
   earlier: Judgments,
   later: Judgments,
 ) {
   require later.includes(earlier), now.query == was.query
-  require was.is_for(metric, before, after, earlier), now.is_for(metric, before, after, later)
+  require was.is_for(metric, baseline, candidate, earlier),
+    now.is_for(metric, baseline, candidate, later)
 
   claim now.change.points.is_within(was.change.points)
 
-  one_end_narrows(was.gaps, now.gaps, :baseline, metric, was.query, before, after, earlier, later)
-  one_end_narrows(was.gaps, now.gaps, :candidate, metric, was.query, after, before, earlier, later)
+  one_end_narrows(
+    was.gaps, now.gaps, :baseline, metric, was.query, baseline, candidate, earlier, later,
+  )
+  one_end_narrows(
+    was.gaps, now.gaps, :candidate, metric, was.query, candidate, baseline, earlier, later,
+  )
 }
 
 spec fn judged_total(rows: [QueryComparison]) -> Int {
@@ -473,19 +479,20 @@ proof fn one_end_is_reached(
   now: QueryComparison,
   version: Version,
   metric: Metric,
-  before: Ranking,
-  after: Ranking,
+  baseline: Ranking,
+  candidate: Ranking,
   earlier: Judgments,
   later: Judgments,
 ) {
   require later.includes(earlier), later.favor(version, was), now.query == was.query
-  require was.is_for(metric, before, after, earlier), now.is_for(metric, before, after, later)
+  require was.is_for(metric, baseline, candidate, earlier),
+    now.is_for(metric, baseline, candidate, later)
 
   claim was.change.ends_at(version, now.baseline, now.candidate)
 
   match version {
-    :baseline => favoring_wins_the_lead(was, version, before, after, earlier, later)
-    :candidate => favoring_wins_the_lead(was, version, after, before, earlier, later)
+    :baseline => favoring_wins_the_lead(was, version, baseline, candidate, earlier, later)
+    :candidate => favoring_wins_the_lead(was, version, candidate, baseline, earlier, later)
   }
 }
 
@@ -522,22 +529,22 @@ proof fn favoring_wins_the_lead(
 }
 
 // If every query is at an end of its change, then so is the mean.
-proof fn sums_reach(before: [QueryComparison], after: [QueryComparison], version: Version) {
-  require before.size == after.size
+proof fn sums_reach(was: [QueryComparison], now: [QueryComparison], version: Version) {
+  require was.size == now.size
 
-  spec changes = before.map(row => row.change.points)
+  spec changes = was.map(row => row.change.points)
 
-  claim if every at, row in before {
-    row.change.ends_at(version, after[at].baseline, after[at].candidate)
+  claim if every at, row in was {
+    row.change.ends_at(version, now[at].baseline, now[at].candidate)
   } {
-    judged_total(after) == match version {
+    judged_total(now) == match version {
       :baseline => changes.sum(range => range.low)
       :candidate => changes.sum(range => range.high)
     }
   }
 
-  if after.size > 0 {
-    sums_reach(before[..before.size - 1], after[..after.size - 1], version)
+  if now.size > 0 {
+    sums_reach(was[..was.size - 1], now[..now.size - 1], version)
   }
 }
 
@@ -555,11 +562,11 @@ proof fn a_highest_item_narrows(gaps: [Gap]) {
 proof fn same_results_cancel(
   row: QueryComparison,
   metric: Metric,
-  before: Ranking,
-  after: Ranking,
+  baseline: Ranking,
+  candidate: Ranking,
   judgments: Judgments,
 ) {
-  require row.is_for(metric, before, after, judgments)
+  require row.is_for(metric, baseline, candidate, judgments)
 
-  claim if before == after { row.change.points.low == 0 and row.change.points.high == 0 }
+  claim if baseline == candidate { row.change.points.low == 0 and row.change.points.high == 0 }
 }

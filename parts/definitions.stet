@@ -66,7 +66,7 @@ spec fn grade_for(judgments: Judgments, query: Str, item: Str) -> Grade? {
 }
 
 // The points that an unjudged item would add to a query's low bound, if it got the top grade.
-spec fn stake_for(metric: Metric, at: Int, low_points: Int, top_grade: Int) -> Int {
+spec fn stake_at_position(metric: Metric, at: Int, low_points: Int, top_grade: Int) -> Int {
   match metric {
     :precision(_) => 1
     :reciprocal_rank(_) => if at < 0 { 0 } else { max(full_weight / (at + 1) - low_points, 0) }
@@ -89,7 +89,7 @@ spec fn is_worth_grading(
   1 <= rank <= grades.size
     and ranking[rank - 1] == item
     and judgments.grade(query, item) is none
-    and stake_for(metric, rank - 1, low, judgments.top_grade) > 0
+    and stake_at_position(metric, rank - 1, low, judgments.top_grade) > 0
 }
 
 // Whether this position is scored, and holds an unjudged item. For reciprocal rank, no item above
@@ -272,11 +272,11 @@ spec fn are_first_of<T: Owned + Copy>(
   first: [T],
   all: [T],
   count: Int,
-  before: fn(T, T) -> Bool,
+  comes_first: fn(T, T) -> Bool,
 ) -> Bool {
   any ordered: List<T> {
-    ordered.sorted(before)
-      and keeps_ties(ordered, all, before)
+    ordered.sorted(comes_first)
+      and keeps_ties(ordered, all, comes_first)
       and identical(first, ordered[..min(max(count, 0), ordered.size)])
   }
 }
@@ -315,12 +315,12 @@ spec fn name_for(item: Str, pairs: [(Text, Text)]) -> Str {
 }
 
 // Whether each result has its new name at its old rank, unless it was a repeat or now is one.
-spec fn is_renaming_of(after: [Text?], before: [Text?], pairs: [(Text, Text)]) -> Bool {
-  after.size == before.size and every at, slot in before {
-    if slot is some(item) and not gets_name(before[..at], name_for(item, pairs), pairs) {
-      after[at] == name_for(item, pairs)
+spec fn is_renaming_of(renamed: [Text?], original: [Text?], pairs: [(Text, Text)]) -> Bool {
+  renamed.size == original.size and every at, slot in original {
+    if slot is some(item) and not gets_name(original[..at], name_for(item, pairs), pairs) {
+      renamed[at] == name_for(item, pairs)
     } else {
-      after[at] is none
+      renamed[at] is none
     }
   }
 }

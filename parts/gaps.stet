@@ -45,13 +45,13 @@ fn find_stakes(
     1 <= stake.rank <= grades.size
       and ranking[stake.rank - 1] == stake.item
       and grades[stake.rank - 1] is none
-      and stake.points == stake_for(metric, stake.rank - 1, score.points.low, top_grade)
+      and stake.points == stake_at_position(metric, stake.rank - 1, score.points.low, top_grade)
   }
 
   claim if has_no_repeats(ranking) { has_each_item_once(result) }
   claim every at, grade in grades {
     if grade is none and ranking[at] is some(item) {
-      stake_for(metric, at, score.points.low, top_grade) == 0 or lists_item(result, item)
+      stake_at_position(metric, at, score.points.low, top_grade) == 0 or lists_item(result, item)
     }
   }
 
@@ -72,7 +72,7 @@ fn find_stakes(
 
 // The most that grading the unjudged item at this position could narrow a query's bounds.
 fn Metric.points_at_stake(self, at: Size, score: Bounds, top_grade: Grade) -> Int {
-  claim result == stake_for(self, at, score.points.low, top_grade)
+  claim result == stake_at_position(self, at, score.points.low, top_grade)
 
   match self {
     :precision(_) => 1

@@ -40,28 +40,28 @@ fn judging_only_narrows(
   proved require later.includes(earlier)
 
   claim if succeeds {
-    (before, after) = result
-    after.mean.are_within(before.mean)
-      and after.queries.size == before.queries.size
-      and every at, row in after.queries { row.score.are_within(before.queries[at].score) }
+    (was, now) = result
+    now.mean.are_within(was.mean)
+      and now.queries.size == was.queries.size
+      and every at, row in now.queries { row.score.are_within(was.queries[at].score) }
   }
 
   // A score that was called exact never moves.
   claim if succeeds {
-    (before, after) = result
-    (not before.mean.is_exact() or after.mean == before.mean) and every at, row in before.queries {
-      not row.score.is_exact() or after.queries.get(at)?.score == row.score
+    (was, now) = result
+    (not was.mean.is_exact() or now.mean == was.mean) and every at, row in was.queries {
+      not row.score.is_exact() or now.queries.get(at)?.score == row.score
     }
   }
 
-  before = evaluate(results, earlier, metric)
-  after = evaluate(results, later, metric)
-  prove every at in 0..after.queries.size {
-    after.queries[at].score.are_within(before.queries[at].score)
+  was = evaluate(results, earlier, metric)
+  now = evaluate(results, later, metric)
+  prove every at in 0..now.queries.size {
+    now.queries[at].score.are_within(was.queries[at].score)
   } by {
     one_query_narrows(
-      before.queries[at].score,
-      after.queries[at].score,
+      was.queries[at].score,
+      now.queries[at].score,
       metric,
       results.rankings.key_at(at),
       results.rankings.value_at(at),
@@ -71,10 +71,10 @@ fn judging_only_narrows(
   }
 
   proof sums_narrow(
-    before.queries.map(row => row.score.points),
-    after.queries.map(row => row.score.points),
+    was.queries.map(row => row.score.points),
+    now.queries.map(row => row.score.points),
   )
-  (before, after)
+  (was, now)
 }
 
 // Once a comparison is decided, no further judgments change its verdict, or a decided query's.
@@ -92,61 +92,60 @@ fn verdicts_stand(
   }
 
   claim if succeeds {
-    (before, after) = result
-    after.queries.size == before.queries.size and every at, row in before.queries {
-      row.verdict is :undecided or after.queries[at].verdict == row.verdict
+    (was, now) = result
+    now.queries.size == was.queries.size and every at, row in was.queries {
+      row.verdict is :undecided or now.queries[at].verdict == row.verdict
     }
   }
 
   // A comparison's bounds only narrow, as an evaluation's do.
   claim if succeeds {
-    (before, after) = result
-    after.baseline.are_within(before.baseline)
-      and after.candidate.are_within(before.candidate)
-      and after.queries.size == before.queries.size
-      and every at, row in after.queries {
-        row.baseline.are_within(before.queries[at].baseline)
-          and row.candidate.are_within(before.queries[at].candidate)
+    (was, now) = result
+    now.baseline.are_within(was.baseline)
+      and now.candidate.are_within(was.candidate)
+      and now.queries.size == was.queries.size
+      and every at, row in now.queries {
+        row.baseline.are_within(was.queries[at].baseline)
+          and row.candidate.are_within(was.queries[at].candidate)
       }
   }
 
-  before = compare(baseline, candidate, earlier, metric)
-  after = compare(baseline, candidate, later, metric)
-  prove every at in 0..after.queries.size {
-    after.queries[at].baseline.are_within(before.queries[at].baseline)
-      and after.queries[at].candidate.are_within(before.queries[at].candidate)
+  was = compare(baseline, candidate, earlier, metric)
+  now = compare(baseline, candidate, later, metric)
+  prove every at in 0..now.queries.size {
+    now.queries[at].baseline.are_within(was.queries[at].baseline)
+      and now.queries[at].candidate.are_within(was.queries[at].candidate)
   } by {
-    was = before.queries[at]
-    now = after.queries[at]
+    row = was.queries[at]
     one_query_narrows(
-      was.baseline,
-      now.baseline,
+      row.baseline,
+      now.queries[at].baseline,
       metric,
-      was.query,
+      row.query,
       baseline.rankings.value_at(at),
       earlier,
       later,
     )
     one_query_narrows(
-      was.candidate,
-      now.candidate,
+      row.candidate,
+      now.queries[at].candidate,
       metric,
-      was.query,
-      candidate.rankings[was.query],
+      row.query,
+      candidate.rankings[row.query],
       earlier,
       later,
     )
   }
 
   proof sums_narrow(
-    before.queries.map(row => row.baseline.points),
-    after.queries.map(row => row.baseline.points),
+    was.queries.map(row => row.baseline.points),
+    now.queries.map(row => row.baseline.points),
   )
   proof sums_narrow(
-    before.queries.map(row => row.candidate.points),
-    after.queries.map(row => row.candidate.points),
+    was.queries.map(row => row.candidate.points),
+    now.queries.map(row => row.candidate.points),
   )
-  (before, after)
+  (was, now)
 }
 
 // Nobody is asked to grade in vain. Each suggestion is unjudged, and if it then gets the top grade,
@@ -161,22 +160,22 @@ fn suggestions_move_the_mean(
   proved require later.includes(earlier)
 
   claim if succeeds {
-    (suggestions, before, after) = result
+    (suggestions, was, now) = result
     every next in suggestions {
       earlier.grade(next.query, next.item) is none
-        and if later.has_top_grade(next.query, next.item) { after.mean.rose_from(before.mean) }
+        and if later.has_top_grade(next.query, next.item) { now.mean.rose_from(was.mean) }
     }
   }
 
-  (before, after) = judging_only_narrows(results, earlier, later, metric)
-  prove every at, row in before.queries {
+  (was, now) = judging_only_narrows(results, earlier, later, metric)
+  prove every at, row in was.queries {
     every stake in row.stakes {
-      if later.has_top_grade(row.query, stake.item) { after.queries[at].score.rose_from(row.score) }
+      if later.has_top_grade(row.query, stake.item) { now.queries[at].score.rose_from(row.score) }
     }
   } by {
     one_query_rises(
       row.score,
-      after.queries[at].score,
+      now.queries[at].score,
       stake.item,
       stake.rank,
       metric,
@@ -188,10 +187,10 @@ fn suggestions_move_the_mean(
   }
 
   proof sums_rise(
-    before.queries.map(row => row.score.points),
-    after.queries.map(row => row.score.points),
+    was.queries.map(row => row.score.points),
+    now.queries.map(row => row.score.points),
   )
-  (before.grade_next(count), before, after)
+  (was.grade_next(count), was, now)
 }
 
 // The same for a comparison, where it's the low bound of at least one version that rises.
@@ -206,38 +205,37 @@ fn suggestions_move_a_comparison(
   proved require later.includes(earlier)
 
   claim if succeeds {
-    (suggestions, before, after) = result
+    (suggestions, was, now) = result
     every next in suggestions {
       earlier.grade(next.query, next.item) is none
         and if later.has_top_grade(next.query, next.item) {
-          after.baseline.rose_from(before.baseline) or after.candidate.rose_from(before.candidate)
+          now.baseline.rose_from(was.baseline) or now.candidate.rose_from(was.candidate)
         }
     }
   }
 
   // One query's suggestions move that query's bounds.
   claim if succeeds {
-    (_, before, after) = result
-    after.queries.size == before.queries.size and every at, row in before.queries {
+    (_, was, now) = result
+    now.queries.size == was.queries.size and every at, row in was.queries {
       if row.grade_next(count) returns suggestions {
         every next in suggestions {
           earlier.grade(next.query, next.item) is none
-            and if later.has_top_grade(next.query, next.item) { after.queries[at].rose_from(row) }
+            and if later.has_top_grade(next.query, next.item) { now.queries[at].rose_from(row) }
         }
       }
     }
   }
 
-  (before, after) = verdicts_stand(baseline, candidate, earlier, later, metric)
-  prove every at, row in before.queries {
+  (was, now) = verdicts_stand(baseline, candidate, earlier, later, metric)
+  prove every at, row in was.queries {
     every gap in row.gaps {
-      if later.has_top_grade(row.query, gap.item) { after.queries[at].rose_from(row) }
+      if later.has_top_grade(row.query, gap.item) { now.queries[at].rose_from(row) }
     }
   } by {
-    now = after.queries[at]
     one_query_rises(
       row.baseline,
-      now.baseline,
+      now.queries[at].baseline,
       gap.item,
       gap.rank,
       metric,
@@ -248,7 +246,7 @@ fn suggestions_move_a_comparison(
     )
     one_query_rises(
       row.candidate,
-      now.candidate,
+      now.queries[at].candidate,
       gap.item,
       gap.rank,
       metric,
@@ -260,14 +258,14 @@ fn suggestions_move_a_comparison(
   }
 
   proof sums_rise(
-    before.queries.map(row => row.baseline.points),
-    after.queries.map(row => row.baseline.points),
+    was.queries.map(row => row.baseline.points),
+    now.queries.map(row => row.baseline.points),
   )
   proof sums_rise(
-    before.queries.map(row => row.candidate.points),
-    after.queries.map(row => row.candidate.points),
+    was.queries.map(row => row.candidate.points),
+    now.queries.map(row => row.candidate.points),
   )
-  (before.grade_next(count), before, after)
+  (was.grade_next(count), was, now)
 }
 
 // Grading what's suggested ends in a verdict, whatever grades the items get, and takes no more
@@ -326,8 +324,8 @@ fn renaming_is_as_if_added(
     result.rankings.get(query) is some(ranking) and lists_once(ranking, new_items)
   }
 
-  spec before = results.rankings[query]
+  spec original = results.rankings[query]
   results.rename(pairs)
-  proof repeats_need_no_names(results.rankings[query], before, items, new_items, pairs)
+  proof repeats_need_no_names(results.rankings[query], original, items, new_items, pairs)
   results
 }

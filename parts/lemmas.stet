@@ -51,8 +51,8 @@ proof fn higher_grades_gain_more(a: [Grade?], a_fill: Int, b: [Grade?], b_fill: 
 }
 
 proof fn one_query_narrows(
-  before: Bounds,
-  after: Bounds,
+  was: Bounds,
+  now: Bounds,
   metric: Metric,
   query: Str,
   ranking: Ranking,
@@ -60,10 +60,9 @@ proof fn one_query_narrows(
   later: Judgments,
 ) {
   require later.includes(earlier)
-  require before.are_for(metric, query, ranking, earlier),
-    after.are_for(metric, query, ranking, later)
+  require was.are_for(metric, query, ranking, earlier), now.are_for(metric, query, ranking, later)
 
-  claim after.are_within(before)
+  claim now.are_within(was)
 
   fewer = grades_for(metric, query, ranking, earlier)
   more = grades_for(metric, query, ranking, later)
@@ -74,33 +73,29 @@ proof fn one_query_narrows(
 }
 
 // If each query's range narrows, then so do the sums that make their mean.
-proof fn sums_narrow(before: [PointRange], after: [PointRange]) {
-  require before.size == after.size, every at in 0..after.size { after[at].is_within(before[at]) }
+proof fn sums_narrow(was: [PointRange], now: [PointRange]) {
+  require was.size == now.size, every at in 0..now.size { now[at].is_within(was[at]) }
 
-  spec rise = after.sum(range => range.low) - before.sum(range => range.low)
-  spec fall = before.sum(range => range.high) - after.sum(range => range.high)
-  spec low_growth = after.sum(range => range.low_rounding) - before.sum(range => range.low_rounding)
-  spec high_growth =
-    after.sum(range => range.high_rounding) - before.sum(range => range.high_rounding)
+  spec rise = now.sum(range => range.low) - was.sum(range => range.low)
+  spec fall = was.sum(range => range.high) - now.sum(range => range.high)
+  spec low_growth = now.sum(range => range.low_rounding) - was.sum(range => range.low_rounding)
+  spec high_growth = now.sum(range => range.high_rounding) - was.sum(range => range.high_rounding)
 
-  claim before.sum(range => range.in_one) == after.sum(range => range.in_one)
+  claim was.sum(range => range.in_one) == now.sum(range => range.in_one)
   claim rise >= 0 and fall >= 0
 
   // The allowances keep in step with the ends, if each query's do.
-  claim if every at in 0..after.size { after[at].is_surely_within(before[at]) } {
+  claim if every at in 0..now.size { now[at].is_surely_within(was[at]) } {
     -rise <= low_growth <= rise and -fall <= high_growth <= fall
   }
 
-  claim if every at in 0..after.size {
-    after[at].low_rounding >= before[at].low_rounding
-      and after[at].high_rounding <= before[at].high_rounding
+  claim if every at in 0..now.size {
+    now[at].low_rounding >= was[at].low_rounding and now[at].high_rounding <= was[at].high_rounding
   } {
     low_growth >= 0 and high_growth <= 0
   }
 
-  if after.size > 0 {
-    sums_narrow(before[..before.size - 1], after[..after.size - 1])
-  }
+  if now.size > 0 { sums_narrow(was[..was.size - 1], now[..now.size - 1]) }
 }
 
 // A repeat has the grade 0, so no more ranks earn something than there are different items.
@@ -164,8 +159,9 @@ proof fn exact_with_nothing_at_stake(metric: Metric, grades: [Grade?], top: Int,
 
   spec low = points_for(metric, grades, 0, from)
 
-  claim points_for(metric, grades, top, from) == low
-    or any at, grade in grades { grade is none and stake_for(metric, at, low, top) > 0 }
+  claim points_for(metric, grades, top, from) == low or any at, grade in grades {
+    grade is none and stake_at_position(metric, at, low, top) > 0
+  }
 
   higher_grades_score_higher(metric, grades, 0, grades, top, from)
 }
@@ -191,7 +187,7 @@ proof fn top_grade_wins_the_stake(
   spec low = points_for(metric, grades, 0, from)
 
   claim points_for(metric, grades.with_item_at(at, top), 0, from)
-    == low + stake_for(metric, at, low, top)
+    == low + stake_at_position(metric, at, low, top)
 
   one_grade_gains(grades, at, top)
 }
@@ -232,13 +228,13 @@ proof fn something_is_at_stake(metric: Metric, grades: [Grade?], at: Int, top: G
     at < 1_000_000 and every above in 0..at { (grades[above] else 0) < from }
   }
 
-  claim stake_for(metric, at, points_for(metric, grades, 0, from), top) > 0
+  claim stake_at_position(metric, at, points_for(metric, grades, 0, from), top) > 0
 }
 
 // An item that was worth grading raises its query's low bound, if it gets the top grade.
 proof fn one_query_rises(
-  before: Bounds,
-  after: Bounds,
+  was: Bounds,
+  now: Bounds,
   item: Str,
   rank: Int,
   metric: Metric,
@@ -248,12 +244,9 @@ proof fn one_query_rises(
   later: Judgments,
 ) {
   require later.includes(earlier), later.has_top_grade(query, item)
-  require before.are_for(metric, query, ranking, earlier),
-    after.are_for(metric, query, ranking, later)
+  require was.are_for(metric, query, ranking, earlier), now.are_for(metric, query, ranking, later)
 
-  claim if is_worth_grading(item, rank, metric, query, ranking, earlier) {
-    after.rose_from(before)
-  } by {
+  claim if is_worth_grading(item, rank, metric, query, ranking, earlier) { now.rose_from(was) } by {
     fewer = grades_for(metric, query, ranking, earlier)
     more = grades_for(metric, query, ranking, later)
     top_grade_wins_the_stake(metric, fewer, rank - 1, later.top_grade, later.relevant_from)
@@ -263,16 +256,14 @@ proof fn one_query_rises(
 }
 
 // If every query's range narrows and one's low end rises, then so does the mean's.
-proof fn sums_rise(before: [PointRange], after: [PointRange]) {
-  require before.size == after.size, every at in 0..after.size { after[at].is_within(before[at]) }
+proof fn sums_rise(was: [PointRange], now: [PointRange]) {
+  require was.size == now.size, every at in 0..now.size { now[at].is_within(was[at]) }
 
-  claim every at in 0..after.size {
-    after[at].low - before[at].low <= after.sum(range => range.low) - before.sum(range => range.low)
+  claim every at in 0..now.size {
+    now[at].low - was[at].low <= now.sum(range => range.low) - was.sum(range => range.low)
   }
 
-  if after.size > 0 {
-    sums_rise(before[..before.size - 1], after[..after.size - 1])
-  }
+  if now.size > 0 { sums_rise(was[..was.size - 1], now[..now.size - 1]) }
 }
 
 // More judgments leave no more results unjudged, and fewer if they grade one that was.
@@ -286,14 +277,14 @@ proof fn fewer_unjudged(
   require later.includes(earlier)
   require earlier.grade(query, item) is none, later.grade(query, item) is not none
 
-  spec before = entries.sum(entry => unjudged_in(entry.key, entry.value, earlier))
-  spec after = entries.sum(entry => unjudged_in(entry.key, entry.value, later))
+  spec was = entries.sum(entry => unjudged_in(entry.key, entry.value, earlier))
+  spec now = entries.sum(entry => unjudged_in(entry.key, entry.value, later))
 
-  claim after <= before
+  claim now <= was
   claim if any entry in entries {
     entry.key == query and any slot in entry.value { slot == item }
   } {
-    after < before
+    now < was
   }
 
   if entries.last() is some(last) {
@@ -303,20 +294,20 @@ proof fn fewer_unjudged(
 
 // Renaming the ranking that was kept gives the one that the renamed items would have made.
 proof fn repeats_need_no_names(
-  after: [Text?],
-  before: [Text?],
+  renamed: [Text?],
+  original: [Text?],
   items: [Text],
   new_items: [Text],
   pairs: [(Text, Text)],
 ) {
-  require lists_once(before, items), is_renaming_of(after, before, pairs)
+  require lists_once(original, items), is_renaming_of(renamed, original, pairs)
   require new_items.size == items.size
   require every at, item in items { new_items[at] == name_for(item, pairs) }
 
-  claim lists_once(after, new_items)
+  claim lists_once(renamed, new_items)
 
   // Every item is in the ranking where it first appears, so its new name is taken from there on.
   prove every at, item in items {
-    items.find(item) is some(first) and first <= at and before[first] == item
+    items.find(item) is some(first) and first <= at and original[first] == item
   }
 }

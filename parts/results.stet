@@ -40,8 +40,8 @@ pub fn Results.rename(edit self, pairs: [(Text, Text)]) fails Problem {
   claim if fails { identical(self, old self) }
   claim @rankings.keys() == (old @rankings).keys()
   claim if succeeds {
-    every query, before in old @rankings {
-      @rankings.get(query) is some(after) and is_renaming_of(after, before, pairs)
+    every query, original in old @rankings {
+      @rankings.get(query) is some(renamed) and is_renaming_of(renamed, original, pairs)
     }
   }
 

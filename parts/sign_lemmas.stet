@@ -47,8 +47,8 @@ spec fn open_rounding(
   judgments: Judgments,
 ) -> Int {
   stake_rounding(
-    stake_of(item, metric, query, own, judgments),
-    stake_of(item, metric, query, rival, judgments),
+    stake_of_item(item, metric, query, own, judgments),
+    stake_of_item(item, metric, query, rival, judgments),
     judgments.top_grade,
   )
 }
@@ -96,7 +96,7 @@ proof fn gaps_are_the_unjudged(
 
   prove every slot in scored_part(metric, own) {
     if slot is some(item) and grade_for(judgments, query, item) is none {
-      stake_of(item, metric, query, own, judgments) > 0
+      stake_of_item(item, metric, query, own, judgments) > 0
     }
   }
 }
@@ -146,23 +146,23 @@ proof fn shared_rounding_moves(
   gaps: [Gap],
   metric: Metric,
   query: Str,
-  before: Ranking,
-  after: Ranking,
+  baseline: Ranking,
+  candidate: Ranking,
   earlier: Judgments,
   later: Judgments,
 ) {
   require metric is :discounted_gain(_)
-  require later.includes(earlier), list_the_unjudged(gaps, metric, query, before, earlier)
+  require later.includes(earlier), list_the_unjudged(gaps, metric, query, baseline, earlier)
 
-  claim shared_rounding_for(metric, query, before, after, later)
-      - shared_rounding_for(metric, query, before, after, earlier)
-    == gaps.sum(gap => unmoved_grade(gap.item, metric, query, before, after, later))
+  claim shared_rounding_for(metric, query, baseline, candidate, later)
+      - shared_rounding_for(metric, query, baseline, candidate, earlier)
+    == gaps.sum(gap => unmoved_grade(gap.item, metric, query, baseline, candidate, later))
 
   item_sum_moves(
-    scored_part(metric, before),
+    scored_part(metric, baseline),
     gaps,
-    item => unmoved_grade(item, metric, query, before, after, earlier),
-    item => unmoved_grade(item, metric, query, before, after, later),
+    item => unmoved_grade(item, metric, query, baseline, candidate, earlier),
+    item => unmoved_grade(item, metric, query, baseline, candidate, later),
   )
 }
 
@@ -277,8 +277,8 @@ proof fn grades_outweigh_their_rounding(
   require metric is :discounted_gain(_), later.top_grade == earlier.top_grade
   require has_distinct_discounts(metric, own), has_distinct_discounts(metric, rival)
   require every gap in gaps {
-    gap.share(version) == stake_of(gap.item, metric, query, own, earlier)
-      and gap.share(version.rival()) == stake_of(gap.item, metric, query, rival, earlier)
+    gap.share(version) == stake_of_item(gap.item, metric, query, own, earlier)
+      and gap.share(version.rival()) == stake_of_item(gap.item, metric, query, rival, earlier)
   }
 
   spec narrowing = lead_for(metric, gaps, version)
@@ -309,19 +309,21 @@ proof fn judged_rounding_adds_up(
   gaps: [Gap],
   metric: Metric,
   query: Str,
-  before: Ranking,
-  after: Ranking,
+  baseline: Ranking,
+  candidate: Ranking,
   judgments: Judgments,
 ) {
-  spec total = gaps.sum(gap => scored_grade(gap.item, metric, query, before, judgments))
-    + gaps.sum(gap => scored_grade(gap.item, metric, query, after, judgments))
-    - 2 * gaps.sum(gap => unmoved_grade(gap.item, metric, query, before, after, judgments))
+  spec total = gaps.sum(gap => scored_grade(gap.item, metric, query, baseline, judgments))
+    + gaps.sum(gap => scored_grade(gap.item, metric, query, candidate, judgments))
+    - 2 * gaps.sum(gap => unmoved_grade(gap.item, metric, query, baseline, candidate, judgments))
 
-  claim total == gaps.sum(gap => judged_rounding(gap.item, metric, query, before, after, judgments))
-  claim total == gaps.sum(gap => judged_rounding(gap.item, metric, query, after, before, judgments))
+  claim total
+    == gaps.sum(gap => judged_rounding(gap.item, metric, query, baseline, candidate, judgments))
+  claim total
+    == gaps.sum(gap => judged_rounding(gap.item, metric, query, candidate, baseline, judgments))
 
   if gaps.size > 0 {
-    judged_rounding_adds_up(gaps[..gaps.size - 1], metric, query, before, after, judgments)
+    judged_rounding_adds_up(gaps[..gaps.size - 1], metric, query, baseline, candidate, judgments)
   }
 }
 
@@ -329,30 +331,35 @@ proof fn one_sign_stands(
   was: QueryComparison,
   now: QueryComparison,
   metric: Metric,
-  before: Ranking,
-  after: Ranking,
+  baseline: Ranking,
+  candidate: Ranking,
   earlier: Judgments,
   later: Judgments,
 ) {
   require later.includes(earlier), now.query == was.query
-  require has_distinct_discounts(metric, before), has_distinct_discounts(metric, after)
-  require was.is_for(metric, before, after, earlier), now.is_for(metric, before, after, later)
+  require has_distinct_discounts(metric, baseline), has_distinct_discounts(metric, candidate)
+  require was.is_for(metric, baseline, candidate, earlier),
+    now.is_for(metric, baseline, candidate, later)
 
   claim now.change.points.is_surely_within(was.change.points)
 
   if metric is :discounted_gain(_) {
     (gaps, query) = (was.gaps, was.query)
-    gaps_are_the_unjudged(gaps, :baseline, metric, query, before, after, earlier)
-    gaps_are_the_unjudged(gaps, :candidate, metric, query, after, before, earlier)
-    grade_total_moves(gaps, metric, query, before, earlier, later)
-    grade_total_moves(gaps, metric, query, after, earlier, later)
-    shared_rounding_moves(gaps, metric, query, before, after, earlier, later)
-    judged_rounding_adds_up(gaps, metric, query, before, after, later)
-    one_end_surely_narrows(gaps, now.gaps, :baseline, metric, query, before, after, earlier, later)
-    one_end_surely_narrows(gaps, now.gaps, :candidate, metric, query, after, before, earlier, later)
+    gaps_are_the_unjudged(gaps, :baseline, metric, query, baseline, candidate, earlier)
+    gaps_are_the_unjudged(gaps, :candidate, metric, query, candidate, baseline, earlier)
+    grade_total_moves(gaps, metric, query, baseline, earlier, later)
+    grade_total_moves(gaps, metric, query, candidate, earlier, later)
+    shared_rounding_moves(gaps, metric, query, baseline, candidate, earlier, later)
+    judged_rounding_adds_up(gaps, metric, query, baseline, candidate, later)
+    one_end_surely_narrows(
+      gaps, now.gaps, :baseline, metric, query, baseline, candidate, earlier, later,
+    )
+    one_end_surely_narrows(
+      gaps, now.gaps, :candidate, metric, query, candidate, baseline, earlier, later,
+    )
   } else {
     // The other metrics' allowances never change.
-    one_change_narrows(was, now, metric, before, after, earlier, later)
+    one_change_narrows(was, now, metric, baseline, candidate, earlier, later)
   }
 }
 
@@ -389,8 +396,8 @@ proof fn lead_outweighs_its_rounding(
 ) {
   require has_distinct_discounts(metric, own), has_distinct_discounts(metric, rival)
   require every gap in gaps {
-    gap.share(version) == stake_of(gap.item, metric, query, own, judgments)
-      and gap.share(version.rival()) == stake_of(gap.item, metric, query, rival, judgments)
+    gap.share(version) == stake_of_item(gap.item, metric, query, own, judgments)
+      and gap.share(version.rival()) == stake_of_item(gap.item, metric, query, rival, judgments)
   }
 
   claim 0
@@ -407,17 +414,21 @@ proof fn lead_outweighs_its_rounding(
 proof fn allowances_are_close(
   row: QueryComparison,
   metric: Metric,
-  before: Ranking,
-  after: Ranking,
+  baseline: Ranking,
+  candidate: Ranking,
   judgments: Judgments,
 ) {
-  require has_distinct_discounts(metric, before), has_distinct_discounts(metric, after)
-  require row.is_for(metric, before, after, judgments)
+  require has_distinct_discounts(metric, baseline), has_distinct_discounts(metric, candidate)
+  require row.is_for(metric, baseline, candidate, judgments)
 
   claim row.change.points.has_close_allowances()
 
-  lead_outweighs_its_rounding(row.gaps, :baseline, metric, row.query, before, after, judgments)
-  lead_outweighs_its_rounding(row.gaps, :candidate, metric, row.query, after, before, judgments)
+  lead_outweighs_its_rounding(
+    row.gaps, :baseline, metric, row.query, baseline, candidate, judgments,
+  )
+  lead_outweighs_its_rounding(
+    row.gaps, :candidate, metric, row.query, candidate, baseline, judgments,
+  )
 }
 
 proof fn sums_stay_close(all: [PointRange]) {
@@ -467,7 +478,7 @@ spec fn room_of(
   ranking: Ranking,
   judgments: Judgments,
 ) -> Int {
-  with_rounding(stake_of(item, metric, query, ranking, judgments), metric, judgments.top_grade)
+  with_rounding(stake_of_item(item, metric, query, ranking, judgments), metric, judgments.top_grade)
 }
 
 proof fn room_by_item(
@@ -500,8 +511,8 @@ proof fn leads_fit_the_stakes(
 ) {
   require metric is not :reciprocal_rank(_)
   require every gap in gaps {
-    gap.share(version) == stake_of(gap.item, metric, query, own, judgments)
-      and gap.share(version.rival()) == stake_of(gap.item, metric, query, rival, judgments)
+    gap.share(version) == stake_of_item(gap.item, metric, query, own, judgments)
+      and gap.share(version.rival()) == stake_of_item(gap.item, metric, query, rival, judgments)
   }
 
   claim lead_for(metric, gaps, version)
@@ -554,7 +565,7 @@ proof fn stake_fits_the_room(
 
   spec grades = grades_for(metric, query, ranking, judgments)
 
-  claim stake_of(item, metric, query, ranking, judgments)
+  claim stake_of_item(item, metric, query, ranking, judgments)
     <= max(room_in(metric, grades, judgments), 0)
 
   if position_of(item, metric, ranking) is some(at) and grade_for(judgments, query, item) is none {
@@ -566,43 +577,43 @@ proof fn stake_fits_the_room(
 proof fn one_change_refines(
   row: QueryComparison,
   metric: Metric,
-  before: Ranking,
-  after: Ranking,
+  baseline: Ranking,
+  candidate: Ranking,
   judgments: Judgments,
 ) {
-  require row.is_for(metric, before, after, judgments)
+  require row.is_for(metric, baseline, candidate, judgments)
 
   claim row.change.points.refines(row.baseline.points, row.candidate.points, metric)
 
-  lead_fits_the_room(row.gaps, :baseline, metric, row.query, before, after, judgments)
-  lead_fits_the_room(row.gaps, :candidate, metric, row.query, after, before, judgments)
+  lead_fits_the_room(row.gaps, :baseline, metric, row.query, baseline, candidate, judgments)
+  lead_fits_the_room(row.gaps, :candidate, metric, row.query, candidate, baseline, judgments)
 }
 
 proof fn sums_refine(
   changes: [PointRange],
-  before: [PointRange],
-  after: [PointRange],
+  baselines: [PointRange],
+  candidates: [PointRange],
   metric: Metric,
 ) {
-  require changes.size == before.size, changes.size == after.size
-  require every at, change in changes { change.refines(before[at], after[at], metric) }
+  require changes.size == baselines.size, changes.size == candidates.size
+  require every at, change in changes { change.refines(baselines[at], candidates[at], metric) }
 
   spec low_rounding = changes.sum(range => range.low_rounding)
   spec high_rounding = changes.sum(range => range.high_rounding)
   spec gain_rounding =
-    after.sum(range => range.low_rounding) + before.sum(range => range.high_rounding)
+    candidates.sum(range => range.low_rounding) + baselines.sum(range => range.high_rounding)
   spec loss_rounding =
-    before.sum(range => range.low_rounding) + after.sum(range => range.high_rounding)
+    baselines.sum(range => range.low_rounding) + candidates.sum(range => range.high_rounding)
 
   claim changes.sum(range => range.low) - low_rounding
-    >= after.sum(range => range.low) - before.sum(range => range.high) - gain_rounding
+    >= candidates.sum(range => range.low) - baselines.sum(range => range.high) - gain_rounding
   claim changes.sum(range => range.high) + high_rounding
-    <= after.sum(range => range.high) - before.sum(range => range.low) + loss_rounding
+    <= candidates.sum(range => range.high) - baselines.sum(range => range.low) + loss_rounding
   claim metric is :discounted_gain(_)
     or (low_rounding == gain_rounding and high_rounding == loss_rounding)
 
   last = changes.size - 1
   if last >= 0 {
-    sums_refine(changes[..last], before[..last], after[..last], metric)
+    sums_refine(changes[..last], baselines[..last], candidates[..last], metric)
   }
 }
