@@ -9,11 +9,19 @@ pub module
 // Every index, sum and `where` has to be proved. The one call of `panic` is in `discount`.
 must only panic explicitly
 
+// The code that runs.
 part parts/judgments, parts/results, parts/points, parts/bounds, parts/metrics, parts/gaps
 part parts/evaluation, parts/comparison, parts/change
 part parts/highlights, parts/suggestions, parts/sign_suggestions
-part parts/definitions, parts/laws, parts/lemmas
-part parts/change_definitions, parts/change_laws, parts/change_lemmas, parts/sign_lemmas
+
+// What the claims' words mean. Many mirror the code in order to check it, so keep them apart from
+// it. None of this is compiled.
+part parts/definitions/inputs, parts/definitions/scores, parts/definitions/gaps
+part parts/definitions/comparisons, parts/definitions/changes, parts/definitions/highlights
+part parts/definitions/for_lemmas
+
+part parts/laws, parts/change_laws
+part parts/lemmas, parts/change_lemmas, parts/sign_lemmas
 
 // Input that's refused, because any score that came from it would be a guess.
 pub type Problem =

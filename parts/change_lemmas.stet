@@ -61,20 +61,6 @@ proof fn item_sum_moves(slots: [Text?], gaps: [Gap], was: fn(Text) -> Int, now: 
   sum_by_gaps(slots, gaps, item => now(item) - was(item))
 }
 
-// What an item adds to `judged_points`, for the two metrics that are sums.
-spec fn earned_by(
-  item: Str,
-  metric: Metric,
-  query: Str,
-  ranking: Ranking,
-  judgments: Judgments,
-) -> Int {
-  at = position_of(item, metric, ranking) else return 0
-  grade = grade_for(judgments, query, item) else return 0
-  if metric is :discounted_gain(_) { return grade * discount_for(at) }
-  if grade >= judgments.relevant_from { 1 } else { 0 }
-}
-
 proof fn points_by_item(
   metric: Metric,
   query: Str,
@@ -212,81 +198,6 @@ proof fn rise_is_from_a_new_grade(
   require points_for(metric, more, 0, from) != points_for(metric, fewer, 0, from)
 
   claim fewer[at] is none
-}
-
-spec fn Judgments.call_relevant(self, query: Str, item: Str) -> Bool {
-  (grade_for(self, query, item) else 0) >= @relevant_from
-}
-
-spec fn is_largest_stake(
-  points: Int,
-  gaps: [Gap],
-  version: Version,
-  query: Str,
-  judgments: Judgments,
-) -> Bool {
-  points >= 0
-    and (every gap in gaps {
-      if judgments.call_relevant(query, gap.item) { gap.share(version) <= points }
-    })
-    and (points == 0 or any gap in gaps {
-      judgments.call_relevant(query, gap.item) and gap.share(version) == points
-    })
-}
-
-// Whether these are a query's merged gaps, given this version's own ranking and its rival's.
-spec fn are_gaps_of(
-  gaps: [Gap],
-  version: Version,
-  metric: Metric,
-  query: Str,
-  own: Ranking,
-  rival: Ranking,
-  judgments: Judgments,
-) -> Bool {
-  opaque
-
-  hold_stakes(gaps, version, metric, query, own, judgments)
-    and hold_stakes(gaps, version.rival(), metric, query, rival, judgments)
-}
-
-spec fn judged_lead(
-  metric: Metric,
-  query: Str,
-  own: Ranking,
-  rival: Ranking,
-  judgments: Judgments,
-) -> Int {
-  judged_points(metric, query, own, judgments) - judged_points(metric, query, rival, judgments)
-}
-
-spec fn excess_of(
-  item: Str,
-  metric: Metric,
-  query: Str,
-  own: Ranking,
-  rival: Ranking,
-  judgments: Judgments,
-) -> Int {
-  max(
-    stake_of_item(item, metric, query, own, judgments)
-      - stake_of_item(item, metric, query, rival, judgments),
-    0,
-  )
-}
-
-// The most that an item could still add to a version's sum beyond its rival's.
-spec fn best_for(
-  item: Str,
-  metric: Metric,
-  query: Str,
-  own: Ranking,
-  rival: Ranking,
-  judgments: Judgments,
-) -> Int {
-  earned_by(item, metric, query, own, judgments)
-    - earned_by(item, metric, query, rival, judgments)
-    + excess_of(item, metric, query, own, rival, judgments)
 }
 
 proof fn sum_by_earlier_gaps(now: [Gap], was: [Gap], amount: fn(Text) -> Int) {
@@ -457,11 +368,6 @@ proof fn one_change_narrows(
   )
 }
 
-spec fn judged_total(rows: [QueryComparison]) -> Int {
-  rows.map(row => row.candidate.points).sum(range => range.low)
-    - rows.map(row => row.baseline.points).sum(range => range.low)
-}
-
 // Every unjudged item could be irrelevant, so a change includes what that would give.
 proof fn changes_cover(rows: [QueryComparison]) {
   spec changes = rows.map(row => row.change.points)
@@ -546,11 +452,6 @@ proof fn sums_reach(was: [QueryComparison], now: [QueryComparison], version: Ver
   if now.size > 0 {
     sums_reach(was[..was.size - 1], now[..now.size - 1], version)
   }
-}
-
-// For reciprocal rank, this gap moves an end in by at least this much if it's relevant.
-spec fn least_narrowing(gaps: [Gap], gap: Gap, version: Version) -> Int {
-  largest_excess(gaps, version) - largest_share(gaps, version) + gap.share(version.rival())
 }
 
 proof fn a_highest_item_narrows(gaps: [Gap]) {

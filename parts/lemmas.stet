@@ -1,10 +1,5 @@
 part of relevance
 
-// Whether no rank has a higher grade in `a` than in `b`, once the unjudged ones are filled in.
-spec fn is_no_higher(a: [Grade?], a_fill: Int, b: [Grade?], b_fill: Int) -> Bool {
-  a.size == b.size and every at in 0..a.size { (a[at] else a_fill) <= (b[at] else b_fill) }
-}
-
 // Raising grades never lowers a score, and adds no more to its allowance for rounding than to the
 // score. Every claim about bounds rests on this.
 proof fn higher_grades_score_higher(

@@ -65,25 +65,6 @@ fn Results.query_not_in(self, other: Results) -> Str? {
   none
 }
 
-spec fn Results.has_queries_of(self, other: Results) -> Bool {
-  every query, _ in other.rankings { @rankings.has(query) }
-}
-
-// Whether the ranking has each item where it first appears, and nothing at the other ranks.
-spec fn lists_once(ranking: [Text?], items: [Text]) -> Bool {
-  ranking.size == items.size and every at, item in items {
-    if items[..at].has(item) { ranking[at] is none } else { ranking[at] == item }
-  }
-}
-
-spec fn has_no_repeats(ranking: [Text?]) -> Bool {
-  every j in 0..ranking.size {
-    every i in 0..j { ranking[i] is none or ranking[i] != ranking[j] }
-  }
-}
-
-spec fn item_count(ranking: [Text?]) -> Int { ranking.count(slot => slot is not none) }
-
 // Ranks the entries under their names. One that has no name, or has that of an entry above it, is a
 // repeat. Every ranking is made here, so this is what keeps a result from earning credit twice.
 fn without_repeats<T>(entries: [T], name_of: fn(T) -> Str?) -> Ranking {

@@ -1,58 +1,6 @@
 // Why the allowance for rounding never takes back a sign, or hides one that a verdict gives.
 part of relevance
 
-// Whether each end has moved in by at least as much as its allowance for rounding has changed.
-spec fn PointRange.is_surely_within(self, outer: PointRange) -> Bool {
-  @in_one == outer.in_one
-    and (@low_rounding - outer.low_rounding).abs() <= @low - outer.low
-    and (@high_rounding - outer.high_rounding).abs() <= outer.high - @high
-}
-
-// An item's grade if it's judged and scored, and otherwise 0.
-spec fn scored_grade(
-  item: Str,
-  metric: Metric,
-  query: Str,
-  ranking: Ranking,
-  judgments: Judgments,
-) -> Int {
-  if position_of(item, metric, ranking) is none {
-    0
-  } else {
-    grade_for(judgments, query, item) else 0
-  }
-}
-
-// A judged item's part of a change's allowance.
-spec fn judged_rounding(
-  item: Str,
-  metric: Metric,
-  query: Str,
-  own: Ranking,
-  rival: Ranking,
-  judgments: Judgments,
-) -> Int {
-  scored_grade(item, metric, query, own, judgments)
-    + scored_grade(item, metric, query, rival, judgments)
-    - 2 * unmoved_grade(item, metric, query, own, rival, judgments)
-}
-
-// An unjudged item's part, at the end that favors `own`.
-spec fn open_rounding(
-  item: Str,
-  metric: Metric,
-  query: Str,
-  own: Ranking,
-  rival: Ranking,
-  judgments: Judgments,
-) -> Int {
-  stake_rounding(
-    stake_of_item(item, metric, query, own, judgments),
-    stake_of_item(item, metric, query, rival, judgments),
-    judgments.top_grade,
-  )
-}
-
 proof fn grades_by_item(
   metric: Metric,
   query: Str,
@@ -99,21 +47,6 @@ proof fn gaps_are_the_unjudged(
       stake_of_item(item, metric, query, own, judgments) > 0
     }
   }
-}
-
-spec fn list_the_unjudged(
-  gaps: [Gap],
-  metric: Metric,
-  query: Str,
-  ranking: Ranking,
-  judgments: Judgments,
-) -> Bool {
-  has_no_repeats(ranking)
-    and has_each_item_once(gaps)
-    and (every gap in gaps { grade_for(judgments, query, gap.item) is none })
-    and every slot in scored_part(metric, ranking) {
-      if slot is some(item) and grade_for(judgments, query, item) is none { lists_item(gaps, item) }
-    }
 }
 
 proof fn grade_total_moves(
@@ -363,12 +296,6 @@ proof fn one_sign_stands(
   }
 }
 
-// Whether the two ends' allowances differ by no more than the ends do. Without this, a zero could
-// narrow to where one end is past its own allowance.
-spec fn PointRange.has_close_allowances(self) -> Bool {
-  (@high_rounding - @low_rounding).abs() <= @high - @low
-}
-
 proof fn excess_outweighs_its_rounding(
   item: Str,
   metric: Metric,
@@ -441,44 +368,6 @@ proof fn sums_stay_close(all: [PointRange]) {
     <= width
 
   if all.size > 0 { sums_stay_close(all[..all.size - 1]) }
-}
-
-// Whether a change says at least as much as the two versions' bounds do, allowing for rounding.
-spec fn PointRange.refines(
-  self,
-  baseline: PointRange,
-  candidate: PointRange,
-  metric: Metric,
-) -> Bool {
-  gain_rounding = candidate.low_rounding + baseline.high_rounding
-  loss_rounding = baseline.low_rounding + candidate.high_rounding
-  @low - @low_rounding >= candidate.low - baseline.high - gain_rounding
-    and @high + @high_rounding <= candidate.high - baseline.low + loss_rounding
-    and (metric is :discounted_gain(_)
-      or (@low_rounding == gain_rounding and @high_rounding == loss_rounding))
-}
-
-// A stake, with what it would add to its version's allowance for rounding.
-spec fn with_rounding(stake: Int, metric: Metric, top_grade: Int) -> Int {
-  if stake > 0 and metric is :discounted_gain(_) { stake + top_grade } else { stake }
-}
-
-// How far a high bound and its allowance are above the low bound and its allowance.
-spec fn room_in(metric: Metric, grades: [Grade?], judgments: Judgments) -> Int {
-  points_for(metric, grades, judgments.top_grade, judgments.relevant_from)
-    + rounding_for(metric, grades, judgments.top_grade)
-    - points_for(metric, grades, 0, judgments.relevant_from)
-    - rounding_for(metric, grades, 0)
-}
-
-spec fn room_of(
-  item: Str,
-  metric: Metric,
-  query: Str,
-  ranking: Ranking,
-  judgments: Judgments,
-) -> Int {
-  with_rounding(stake_of_item(item, metric, query, ranking, judgments), metric, judgments.top_grade)
 }
 
 proof fn room_by_item(
