@@ -20,7 +20,11 @@ part parts/definitions/inputs, parts/definitions/scores, parts/definitions/gaps
 part parts/definitions/comparisons, parts/definitions/changes, parts/definitions/highlights
 part parts/definitions/for_lemmas
 
-part parts/laws, parts/change_laws
+// Rules about several calls. Each law makes the real calls, and is only there to be proved. Its
+// comment gives the number that its rule has in NOTES.md.
+part parts/laws/scores, parts/laws/verdicts, parts/laws/changes, parts/laws/signs
+part parts/laws/suggestions, parts/laws/renaming
+
 part parts/lemmas, parts/change_lemmas, parts/sign_lemmas
 
 // Input that's refused, because any score that came from it would be a guess.
