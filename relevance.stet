@@ -25,7 +25,10 @@ part parts/definitions/for_lemmas
 part parts/laws/scores, parts/laws/verdicts, parts/laws/changes, parts/laws/signs
 part parts/laws/suggestions, parts/laws/renaming
 
-part parts/lemmas, parts/change_lemmas, parts/sign_lemmas
+// The steps of the proofs. A file of laws rests on the lemmas of the same name, and on those about
+// means and gaps. A lemma mostly comes above those that it uses.
+part parts/lemmas/scores, parts/lemmas/verdicts, parts/lemmas/changes, parts/lemmas/signs
+part parts/lemmas/suggestions, parts/lemmas/renaming, parts/lemmas/means, parts/lemmas/gaps
 
 // Input that's refused, because any score that came from it would be a guess.
 pub type Problem =
