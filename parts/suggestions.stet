@@ -18,24 +18,35 @@ pub data Suggestion {
 type Impact { item: Str, rank: Int, points: Int }
   claim @points > 0
 
-// An unjudged item that could be suggested.
+// An unjudged item that could be suggested. Claims read its item and rank through `impact`, so each
+// type claims that those are its own.
 trait Unjudged { impact(self) -> Impact }
 
 // A stake's impact is on its own version's bounds.
 Stake is Unjudged {
-  fn impact(self) -> Impact { Impact { item: @item, rank: @rank, points: @points } }
+  fn impact(self) -> Impact {
+    claim result.item == @item and result.rank == @rank
+
+    Impact { item: @item, rank: @rank, points: @points }
+  }
 }
 
 // A gap's is on both versions' bounds, taken together.
 Gap is Unjudged {
   fn impact(self) -> Impact {
+    claim result.item == @item and result.rank == @rank
+
     Impact { item: @item, rank: @rank, points: @baseline_points + @candidate_points }
   }
 }
 
 // An impact on a change depends on the query's other gaps, so it's worked out beforehand.
 Impact is Unjudged {
-  fn impact(self) -> Impact { self }
+  fn impact(self) -> Impact {
+    claim result.item == @item and result.rank == @rank
+
+    self
+  }
 }
 
 // Suggests at most `count` items, starting with the one that could narrow the mean's bounds most.

@@ -113,7 +113,7 @@ proof fn sum_end_moves(
   lead_moves(was, now, version, metric, query, own, rival, earlier, later)
 }
 
-// The part of that which is for the gaps that are still unjudged.
+// So can the lead that the unjudged items still give.
 proof fn lead_moves(
   was: [Gap],
   now: [Gap],

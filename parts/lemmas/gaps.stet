@@ -174,7 +174,7 @@ proof fn sum_by_gaps(slots: [Text?], gaps: [Gap], amount: fn(Text) -> Int) {
 
 // ## What they add to reciprocal rank
 
-// They add to reciprocal rank the largest stake of the gaps that are now relevant.
+// The score rises by the largest stake of the gaps that are now relevant.
 proof fn reciprocal_moves(
   gaps: [Gap],
   version: Version,
@@ -210,7 +210,7 @@ proof fn reciprocal_moves(
   }
 }
 
-// The score rises by at least the stake of any item that's now relevant.
+// It rises by at least the stake of any item that's now relevant.
 proof fn relevant_item_wins_its_stake(
   item: Str,
   metric: Metric,
