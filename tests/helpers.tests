@@ -1,4 +1,4 @@
-import relevance { Comparison, Judgments, Metric, Results, compare }
+import relevance { Comparison, Judgments, Metric, Results, Suggestion, compare }
 
 // Takes each query with its items as words, as in ("tea", "mug pot").
 pub fn results_of(rows: [(Str, Str)]) -> Results {
@@ -27,3 +27,11 @@ pub fn compare_one(
 
 // Returns a ranking that has only this item, at this rank, after repeats of an irrelevant one.
 pub fn at_rank(rank: Int, item: Str) -> Text { "bad ".repeat(rank - 1) + item }
+
+// What a list of suggestions is meant to settle.
+pub type Goal = score | verdict | sign
+
+// Prints each suggestion as its query, item, rank and impact, as in "tea/mug@1 0.250".
+pub fn listed(suggestions: [Suggestion]) -> Text {
+  suggestions.map(it => "{it.query}/{it.item}@{it.rank} {it.impact.to_fixed(3)}").join(", ")
+}

@@ -1,6 +1,6 @@
 import relevance { Comparison, Judgments, QueryComparison, Verdict, compare, evaluate }
 import ./helpers { results_of }
-import ./studies { Points, Study }
+import ./studies { Count, Points, Study }
 
 // In each of these queries, the item "0" has the grade 0, and so on up to "3". "?" is unjudged.
 fn judgments_for(queries: [Str]) -> Judgments {
@@ -57,8 +57,6 @@ test "open queries go by the width of both versions' bounds" {
   expect names(comparison.open_queries(9)) == "both top again low"
 }
 
-type Count = Int where 0 <= it <= 10
-
 test "the weakest queries are all there, by their high bound and then their low one" (
   study: Study,
   count: Count,
@@ -84,7 +82,7 @@ table importance(verdict: Verdict, baseline: Points, candidate: Points) -> i128 
   _       | _ | _ => baseline.width() + candidate.width()
 }
 
-fn listed(comparison: Comparison, verdict: Verdict, count: Size) -> Text {
+fn names_with_verdict(comparison: Comparison, verdict: Verdict, count: Size) -> Text {
   names(match verdict {
     :better => comparison.gains(count)
     :worse => comparison.losses(count)
@@ -108,8 +106,8 @@ test "gains, losses and open queries are all there, and in order" (study: Study,
       }
 
       expected = rows.sorted().map(row => queries[row.1].name)
-      expect listed(comparison, verdict, 99) == expected.join(" ")
-      expect listed(comparison, verdict, count) == expected.first_items(count).join(" ")
+      expect names_with_verdict(comparison, verdict, 99) == expected.join(" ")
+      expect names_with_verdict(comparison, verdict, count) == expected.first_items(count).join(" ")
     }
   }
 }

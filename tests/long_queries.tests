@@ -4,6 +4,7 @@
 import relevance { Comparison, Evaluation, Judgments, Metric, Results, Suggestion }
 import relevance { compare, evaluate }
 import tasks
+import ./helpers { Goal }
 
 const megabyte = 1_000_000
 
@@ -17,21 +18,19 @@ fn documents(count: Size, length: Size) -> List<Text> {
 }
 
 // Gives every query the same items, which are named as in "old 0".
-fn results_for(queries: [Text], prefix: Str, depth: Size) -> Results {
+fn numbered_results(queries: [Text], prefix: Str, depth: Size) -> Results {
   items = List.filled_by(depth, n => "{prefix} {n}")
   var results = Results.new()
   for query in queries { results.add(query, items) }
   results
 }
 
-type Goal = score | verdict | sign
-
 test "a whole list for 1,000 queries of 20 KB takes under 400 MB" {
   goal = each(Goal.all)
   within_room(400 * megabyte, () => {
     queries = documents(1000, 20_000)
-    baseline = results_for(queries, "old", 100)
-    candidate = results_for(queries, "new", 100)
+    baseline = numbered_results(queries, "old", 100)
+    candidate = numbered_results(queries, "new", 100)
     judgments = Judgments.new(3)
     metric: Metric = :discounted_gain(100)
     all = match goal {
@@ -49,8 +48,8 @@ test "the own list of a query of 1 MB takes under 100 MB, and gives the whole qu
   goal = each(Goal.verdict, :sign)
   within_room(100 * megabyte, () => {
     queries = documents(1, megabyte)
-    baseline = results_for(queries, "old", 1000)
-    candidate = results_for(queries, "new", 1000)
+    baseline = numbered_results(queries, "old", 1000)
+    candidate = numbered_results(queries, "new", 1000)
     var judgments = Judgments.new(3)
     for size in [2000, 1999] {
       row = compare(baseline, candidate, judgments, :discounted_gain(1000)).queries[0]
@@ -83,20 +82,20 @@ fn ask(
   }
 }
 
-type QueryCount = Int where 1 <= it <= 8
+type DocumentCount = Int where 1 <= it <= 8
 type Kilobytes = Int where 0 <= it <= 200
 type Depth = Int where 1 <= it <= 200
-type Count = Int where 0 <= it <= 4000
+type ListSize = Int where 0 <= it <= 4000
 
 test "any list takes room for each of its queries once, and a little for each item" (
-  query_count: QueryCount,
+  query_count: DocumentCount,
   kilobytes: Kilobytes,
   depth: Depth,
-  count: Count,
+  count: ListSize,
 ) {
   queries = documents(query_count, kilobytes * 1000)
-  baseline = results_for(queries, "old", depth)
-  candidate = results_for(queries, "new", depth)
+  baseline = numbered_results(queries, "old", depth)
+  candidate = numbered_results(queries, "new", depth)
   metrics: List<Metric> = [:precision(depth), :reciprocal_rank(depth), :discounted_gain(depth)]
   for metric in metrics {
     evaluation = evaluate(baseline, Judgments.new(3), metric)
@@ -116,8 +115,8 @@ test "any list takes room for each of its queries once, and a little for each it
 test "no whole list reads a long query again for each of its items" {
   depth = 20_000
   queries = documents(2, 4 * megabyte)
-  baseline = results_for(queries, "old", depth)
-  candidate = results_for(queries, "new", depth)
+  baseline = numbered_results(queries, "old", depth)
+  candidate = numbered_results(queries, "new", depth)
   evaluation = evaluate(baseline, Judgments.new(3), :precision(depth))
   comparison = compare(baseline, candidate, Judgments.new(3), :precision(depth))
   for call in Call.all {
@@ -128,7 +127,7 @@ test "no whole list reads a long query again for each of its items" {
 }
 
 fn first_suggestions() -> List<Suggestion> {
-  results = results_for(["teapot", "mug"], "item", 2)
+  results = numbered_results(["teapot", "mug"], "item", 2)
   evaluate(results, Judgments.new(3), :precision(2)).grade_next(3)
 }
 

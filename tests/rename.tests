@@ -2,12 +2,12 @@ import relevance { Judgments, Metric, Results, Suggestion, compare, evaluate }
 import ./helpers { judgments_of, results_of }
 import ./model { Item, World }
 
-fn score(results: Results, judgments: Judgments, metric: Metric) -> Text {
+fn printed_mean(results: Results, judgments: Judgments, metric: Metric) -> Text {
   "{evaluate(results, judgments, metric).mean}"
 }
 
 // With nothing judged, each result but a repeat is suggested. This lists them by rank and query.
-fn listed(results: Results) -> Text {
+fn ranked_items(results: Results) -> Text {
   suggestions = evaluate(results, judgments_of([]), :precision(1000)).grade_next(2000)
   suggestions.map(it => "{it.query}/{it.item}@{it.rank}").join(" ")
 }
@@ -15,7 +15,7 @@ fn listed(results: Results) -> Text {
 test "a renamed result earns its new name's grade, at its old rank" {
   var results = results_of([("q", "b a c")])
   judgments = judgments_of([("q", "x", 2), ("q", "b", 0), ("q", "c", 0)])
-  expect score(results, judgments, :precision(3)) == "0.000 to 0.333"
+  expect printed_mean(results, judgments, :precision(3)) == "0.000 to 0.333"
 
   results.rename([("a", "x")])
   (metric, expected) = each(
@@ -23,7 +23,7 @@ test "a renamed result earns its new name's grade, at its old rank" {
     (Metric.reciprocal_rank(3), "0.500"),
     (Metric.discounted_gain(3), "1.262"),
   )
-  expect score(results, judgments, metric) == expected
+  expect printed_mean(results, judgments, metric) == expected
   expect evaluate(results, judgments, metric).grade_next(9).is_empty()
 }
 
@@ -47,9 +47,9 @@ test "a renamed result cancels out against the other version's" {
 test "two names can swap" {
   var results = results_of([("q", "a b")])
   judgments = judgments_of([("q", "a", 3), ("q", "b", 0)])
-  expect score(results, judgments, :reciprocal_rank(2)) == "1.000"
+  expect printed_mean(results, judgments, :reciprocal_rank(2)) == "1.000"
   results.rename([("a", "b"), ("b", "a")])
-  expect score(results, judgments, :reciprocal_rank(2)) == "0.500"
+  expect printed_mean(results, judgments, :reciprocal_rank(2)) == "0.500"
 }
 
 test "one renaming renames a result at most once" {
@@ -57,7 +57,7 @@ test "one renaming renames a result at most once" {
   judgments = judgments_of([("q", "b", 1), ("q", "c", 3)])
   for expected in ["1.000", "3.000"] {
     results.rename([("a", "b"), ("b", "c")])
-    expect score(results, judgments, :discounted_gain(1)) == expected
+    expect printed_mean(results, judgments, :discounted_gain(1)) == expected
   }
 }
 
@@ -65,7 +65,7 @@ test "a grade stays with the old name" {
   var results = results_of([("q", "a")])
   judgments = judgments_of([("q", "a", 3)])
   results.rename([("a", "x")])
-  expect score(results, judgments, :precision(1)) == "0.000 to 1.000"
+  expect printed_mean(results, judgments, :precision(1)) == "0.000 to 1.000"
   expect evaluate(results, judgments, :precision(1)).grade_next(9)
     == [Suggestion { query: Frozen.of("q"), item: "x", rank: 1, impact: 1.0 }]
   expect judgments.grade("q", "a") == 3 and judgments.grade("q", "x") is none
@@ -84,7 +84,7 @@ test "a renaming goes by exact text, and covers the items of the queries so far"
   ]
 
   results.add("q4", ["b"])
-  expect listed(results) == "q1/x@1 q2/s@1 a/A@1 q4/b@1 q2/x@2"
+  expect ranked_items(results) == "q1/x@1 q2/s@1 a/A@1 q4/b@1 q2/x@2"
 }
 
 test "two new names for one item are refused, and nothing changes" {
@@ -92,11 +92,11 @@ test "two new names for one item are refused, and nothing changes" {
   judgments =
     judgments_of([("q", "a", 0), ("q", "b", 0), ("q", "x", 1), ("q", "y", 1), ("q", "z", 1)])
   expect results.rename([("b", "y"), ("a", "x"), ("a", "z")]) fails :two_new_names("a", "x", "z")
-  expect score(results, judgments, :precision(2)) == "0.000"
+  expect printed_mean(results, judgments, :precision(2)) == "0.000"
   results.rename([])
-  expect score(results, judgments, :precision(2)) == "0.000"
+  expect printed_mean(results, judgments, :precision(2)) == "0.000"
   results.rename([("a", "x"), ("a", "x")])
-  expect score(results, judgments, :precision(2)) == "0.500"
+  expect printed_mean(results, judgments, :precision(2)) == "0.500"
 }
 
 test "they're refused even if the item was never returned, or one is its old name" {
@@ -118,18 +118,18 @@ test "the problem is about the first pair that contradicts an earlier one" {
 test "results that end up with one name earn credit once, at the highest of their ranks" {
   var results = results_of([("q", each("a b c", "x b c", "a x c", "a a c"))])
   results.rename([("a", "x"), ("b", "x")])
-  expect listed(results) == "q/x@1 q/c@3"
+  expect ranked_items(results) == "q/x@1 q/c@3"
 
   judgments = judgments_of([("q", "x", 3), ("q", "c", 2)])
-  expect score(results, judgments, :precision(3)) == "0.667"
-  expect score(results, judgments, :discounted_gain(3)) == "4.000"
+  expect printed_mean(results, judgments, :precision(3)) == "0.667"
+  expect printed_mean(results, judgments, :discounted_gain(3)) == "4.000"
 }
 
 test "a repeat stays one through later renamings" {
   var results = results_of([("q", "a b a c")])
   results.rename([("b", "a")])
   results.rename([("a", "y"), ("b", "z")])
-  expect listed(results) == "q/y@1 q/c@4"
+  expect ranked_items(results) == "q/y@1 q/c@4"
 }
 
 test "merging two names can break a tie, and renaming back doesn't restore it" {
@@ -152,14 +152,14 @@ test "a name may be empty, or differ from another only by a space" {
   results.add("q", ["", "a ", "a"])
   results.add("nothing", [])
   results.rename([("", "x"), ("a", "")])
-  expect listed(results) == "q/x@1 q/a @2 q/@3"
+  expect ranked_items(results) == "q/x@1 q/a @2 q/@3"
 }
 
 test "a copy of the results keeps the old names" {
   var results = results_of([("q", "a")])
   kept = results
   results.rename([("a", "x")])
-  expect listed(kept) == "q/a@1" and listed(results) == "q/x@1"
+  expect ranked_items(kept) == "q/a@1" and ranked_items(results) == "q/x@1"
 }
 
 // Longer lists of pairs would nearly always be refused.
@@ -187,7 +187,7 @@ test "renamed results are the ones that adding the new names would give" (
     }
 
     added = model.results(case => case.baseline)
-    expect listed(results) == listed(added)
+    expect ranked_items(results) == ranked_items(added)
     for metric in world.metrics() {
       comparison = compare(results, added, world.judgments(), metric)
       expect comparison.queries.all(row => "{row.baseline}" == "{row.candidate}")

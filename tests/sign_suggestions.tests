@@ -1,12 +1,8 @@
 import random
-import relevance { Change, Comparison, Judgments, Metric, Results, Suggestion, compare }
-import ./helpers { compare_one, judgments_of, results_of }
+import relevance { Change, Metric, Suggestion, compare }
+import ./helpers { compare_one, judgments_of, listed, results_of }
 import ./model { Item, is_close }
-import ./studies { Query, Rating, Study, points_in_one }
-
-fn listed(suggestions: [Suggestion]) -> Text {
-  suggestions.map(it => "{it.item}@{it.rank} {it.impact.to_fixed(3)}").join(", ")
-}
+import ./studies { Count, Rating, Study }
 
 fn suggested(baseline: Str, candidate: Str, grades: [(Str, Int)], metric: Metric) -> Text {
   listed(compare_one(baseline, candidate, grades, metric).grade_for_sign(9))
@@ -24,28 +20,28 @@ test "nothing is suggested for a change that rounding could explain" {
 }
 
 test "for discounted gain, an item matters by how far it moved" {
-  expect suggested("a b c", "c b a", [("a", 1)], :discounted_gain(3)) == "c@1 1.500"
-  expect suggested("a b c", "c b a", [("a", 1)], :discounted_gain(2)) == "c@1 3.000"
+  expect suggested("a b c", "c b a", [("a", 1)], :discounted_gain(3)) == "q/c@1 1.500"
+  expect suggested("a b c", "c b a", [("a", 1)], :discounted_gain(2)) == "q/c@1 3.000"
 }
 
 test "for reciprocal rank, an item above those that moved matters too" {
   metric: Metric = :reciprocal_rank(3)
-  expect suggested("s x y", "s y x", [], metric) == "s@1 0.333, x@2 0.167, y@2 0.167"
-  expect suggested("s x y", "s y x", [("x", 0), ("y", 1)], metric) == "s@1 0.167"
+  expect suggested("s x y", "s y x", [], metric) == "q/s@1 0.333, q/x@2 0.167, q/y@2 0.167"
+  expect suggested("s x y", "s y x", [("x", 0), ("y", 1)], metric) == "q/s@1 0.167"
 }
 
 test "two items that tie for an end still leave something to grade" {
   // One moves from rank 3 to 2 and the other from 6 to 3, so either would gain 1/6.
   expect suggested("z z x z z y", "z x y", [("z", 0)], :reciprocal_rank(6))
-    == "x@2 0.167, y@3 0.167"
+    == "q/x@2 0.167, q/y@3 0.167"
 }
 
 test "an item is listed at the highest rank where it matters to a version" {
   // In the baseline, u is at rank 3 but below a relevant item.
   comparison = compare_one("z r u", "v y z u", [("r", 1), ("y", 0), ("z", 0)], :reciprocal_rank(4))
   expect comparison.verdict == :undecided and "{comparison.change}" == "-0.500 to +0.500"
-  expect listed(comparison.grade_next(9)) == "v@1 1.000, u@4 0.250"
-  expect listed(comparison.grade_for_sign(9)) == "v@1 1.000, u@4 0.250"
+  expect listed(comparison.grade_next(9)) == "q/v@1 1.000, q/u@4 0.250"
+  expect listed(comparison.grade_for_sign(9)) == "q/v@1 1.000, q/u@4 0.250"
 }
 
 test "a query's sign can be unknown when the comparison's is known" {
@@ -60,7 +56,7 @@ test "a query's sign can be unknown when the comparison's is known" {
 
   last = comparison.queries[3]
   expect "{last.change}" == "-0.500 to +0.500"
-  expect listed(last.grade_for_sign(9)) == "u@1 0.500, v@1 0.500"
+  expect listed(last.grade_for_sign(9)) == "q4/u@1 0.500, q4/v@1 0.500"
 }
 
 test "the mean's list has the items of a query whose own sign is known" {
@@ -71,7 +67,7 @@ test "the mean's list has the items of a query whose own sign is known" {
   expect "{first.change}" == "-0.167 to +0.333"
   expect first.queries[0].change.sign() == :positive
   expect first.queries[0].grade_for_sign(9).is_empty()
-  expect listed(first.grade_for_sign(9)) == "u@2 0.167, v@2 0.167, w@3 0.167"
+  expect listed(first.grade_for_sign(9)) == "q1/u@2 0.167, q2/v@2 0.167, q2/w@3 0.167"
 
   judgments.add("q1", "u", 1)
   second = compare(baseline, candidate, judgments, :precision(3))
@@ -81,45 +77,8 @@ test "the mean's list has the items of a query whose own sign is known" {
   third = compare(baseline, candidate, judgments, :precision(3))
   expect "{third.change}" == "+0.167 to +0.333" and third.change.sign() == :positive
   expect third.grade_for_sign(9).is_empty()
-  expect listed(third.queries[1].grade_for_sign(9)) == "w@3 0.333"
+  expect listed(third.queries[1].grade_for_sign(9)) == "q2/w@3 0.333"
 }
-
-// Lists every suggestion for these queries, by trying each grade for each unjudged item.
-fn plain_suggestions(study: Study, queries: [Query], metric: Metric) -> List<Suggestion> {
-  var rows = List<((i128, Int, Int, Int), Suggestion)>()
-  for query_at, query in queries {
-    width = study.change(query, metric).width()
-    for item in Item.all {
-      if query.grades[Int(item)] is not none { continue }
-      var points: i128 = 0, graded = copy query
-      for grade in [0, study.relevant_from() - 1, study.relevant_from(), Int(study.top_grade)] {
-        graded.grades[Int(item)] = grade
-        points = max(points, width - study.change(graded, metric).width())
-      }
-
-      if points == 0 { continue }
-
-      // Its rank is the highest at which it matters to a version's own score.
-      var places = List<(Int, Int)>()
-      for version, ranking in [query.baseline, query.candidate] {
-        at = ranking.find(item) else continue
-        if study.points(ranking, graded.grades, metric)
-            != study.points(ranking, query.grades, metric) {
-          places.push((at + 1, version))
-        }
-      }
-
-      (rank, version) = places.min() else panic("it moves the change, and so it moves a score")
-      impact = F64(points) / F64(i128(points_in_one(metric)) * queries.size)
-      suggestion = Suggestion { query: Frozen.of(query.name), item: item.name, rank, impact }
-      rows.push(((-points, rank, query_at, version), suggestion))
-    }
-  }
-
-  rows.sorted_by(row => row.0).map(row => row.1)
-}
-
-type Count = Int where 0 <= it <= 10
 
 test "suggestions for the sign have the right ranks and impacts, in order" (
   study: Study,
@@ -129,14 +88,14 @@ test "suggestions for the sign have the right ranks and impacts, in order" (
   for metric in study.metrics() {
     comparison = compare(study.baseline(), study.candidate(), study.judgments(), metric)
     var expected = List<Suggestion>()
-    if comparison.change.sign() is :unknown { expected = plain_suggestions(study, queries, metric) }
+    if comparison.change.sign() is :unknown { expected = study.suggestions(:sign, queries, metric) }
     expect comparison.grade_for_sign(99) == expected
     expect comparison.grade_for_sign(count) == expected.first_items(count)
 
     for at, row in comparison.queries {
       expected.clear()
       if row.change.sign() is :unknown {
-        expected = plain_suggestions(study, queries[at..at + 1], metric)
+        expected = study.suggestions(:sign, queries[at..at + 1], metric)
       }
 
       expect row.grade_for_sign(99) == expected
@@ -164,7 +123,7 @@ test "grading what's suggested settles the sign, and never touches an unchanged 
   }
 }
 
-fn width(change: Change) -> F64 { change.high() - change.low() }
+fn change_width(change: Change) -> F64 { change.high() - change.low() }
 
 // The generated cases have only five items for each query, and seldom the same ones in both.
 test "in a ranking with a few swaps, each impact is the most that a grade narrows the change" (
@@ -181,9 +140,10 @@ test "in a ranking with a few swaps, each impact is the most that a grade narrow
     comparison = compare_one(before, after, [], metric)
     suggestions = comparison.grade_for_sign(99)
     for item in items {
-      widths =
-        [0, 1, 3].map(grade => width(compare_one(before, after, [(item, grade)], metric).change))
-      most = width(comparison.change) - (widths.min() else never)
+      widths = [0, 1, 3].map(
+        grade => change_width(compare_one(before, after, [(item, grade)], metric).change)
+      )
+      most = change_width(comparison.change) - (widths.min() else never)
       found = suggestions.filter(it => it.item == item)
       expect found.size == if is_close(most, 0.0) { 0 } else { 1 }
       expect found.all(it => is_close(it.impact, most))

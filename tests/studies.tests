@@ -1,12 +1,16 @@
 // A second plain model, for what the small worlds in model.tests can't reach: any scale, any number
 // of queries, and ranks whose weights are rounded. It's too large to try every grading, so it takes
 // from those worlds that the extremes are at the grade 0 and the top grade.
-import relevance { Judgments, Metric, Results }
+import relevance { Judgments, Metric, Results, Suggestion }
+import ./helpers { Goal }
 import ./model { Item }
 
 pub type TopGrade = Int where 1 <= it <= 1_000_000
 pub type AnyGrade = Int where 0 <= it <= 1_000_000
 pub type Rank = Int where 1 <= it <= 100
+
+// How many entries of a list to ask for.
+pub type Count = Int where 0 <= it <= 10
 
 // Ranks whose weights are multiples of each other, such as 2, 8 and 26, or 31, 62 and 93.
 const related_ranks: List<Int> = [1, 2, 3, 8, 15, 26, 30, 31, 62, 80, 93]
@@ -118,6 +122,7 @@ pub fn Study.judgments(self) -> Judgments {
   judgments
 }
 
+// This and the weights below are written out again, to check the package's own.
 fn depth_of(metric: Metric) -> Int {
   match metric {
     :precision(depth) | :reciprocal_rank(depth) | :discounted_gain(depth) => depth
@@ -243,4 +248,50 @@ pub fn Study.change(self, query: Query, metric: Metric) -> Points {
   })
 
   Points { low: changes.min() else never, high: changes.max() else never }
+}
+
+// How many points of doubt a query leaves in what's to be settled.
+fn Study.doubt(self, goal: Goal, query: Query, metric: Metric) -> i128 {
+  match goal {
+    :score => @points(query.baseline, query.grades, metric).width()
+    :verdict => @points(query.baseline, query.grades, metric).width()
+      + @points(query.candidate, query.grades, metric).width()
+    :sign => @change(query, metric).width()
+  }
+}
+
+// Lists every suggestion for these queries, by trying grades for each unjudged item. The goal
+// `score` is about the baseline alone.
+pub fn Study.suggestions(self, goal: Goal, queries: [Query], metric: Metric) -> List<Suggestion> {
+  version_count = if goal is :score { 1 } else { 2 }
+  var rows = List<((i128, Int, Int, Int), Suggestion)>()
+  for query_at, query in queries {
+    doubt = @doubt(goal, query, metric)
+    for item in Item.all {
+      if query.grades[Int(item)] is not none { continue }
+      var points: i128 = 0, graded = copy query
+      for grade in [0, @relevant_from() - 1, @relevant_from(), Int(@top_grade)] {
+        graded.grades[Int(item)] = grade
+        points = max(points, doubt - @doubt(goal, graded, metric))
+      }
+
+      if points == 0 { continue }
+
+      // Its rank is the highest at which its top grade matters to a version's own score.
+      var places = List<(Int, Int)>()
+      for version, ranking in [query.baseline, query.candidate].first_items(version_count) {
+        at = ranking.find(item) else continue
+        if @points(ranking, graded.grades, metric) != @points(ranking, query.grades, metric) {
+          places.push((at + 1, version))
+        }
+      }
+
+      (rank, version) = places.min() else panic("it removes some doubt, and so it moves a score")
+      impact = F64(points) / F64(i128(points_in_one(metric)) * queries.size)
+      suggestion = Suggestion { query: Frozen.of(query.name), item: item.name, rank, impact }
+      rows.push(((-points, rank, query_at, version), suggestion))
+    }
+  }
+
+  rows.sorted_by(row => row.0).map(row => row.1)
 }

@@ -1,11 +1,7 @@
 import relevance { Bounds, Judgments, Metric, Results, Suggestion, compare, evaluate }
-import ./helpers { judgments_of, results_of }
+import ./helpers { judgments_of, listed, results_of }
 import ./model { Item, Level, World, is_close }
-import ./studies { Query, Rating, Study, points_in_one }
-
-fn listed(suggestions: [Suggestion]) -> Text {
-  suggestions.map(it => "{it.query}/{it.item}@{it.rank} {it.impact.to_fixed(2)}").join(", ")
-}
+import ./studies { Count, Rating, Study }
 
 test "only unjudged items within the depth are suggested, once each, from the top" {
   results = results_of([("tea", "mug pot pot tin cup"), ("soup", "mug")])
@@ -20,10 +16,10 @@ test "only unjudged items within the depth are suggested, once each, from the to
 test "for reciprocal rank, an item matters less the nearer it is to a relevant one" {
   results = results_of([("tea", "pot mug tin"), ("soup", "pan")])
   evaluation = evaluate(results, judgments_of([("tea", "mug", 1)]), :reciprocal_rank(9))
-  expect listed(evaluation.grade_next(9)) == "soup/pan@1 0.50, tea/pot@1 0.25"
+  expect listed(evaluation.grade_next(9)) == "soup/pan@1 0.500, tea/pot@1 0.250"
 }
 
-fn width(bounds: Bounds) -> F64 { bounds.high() - bounds.low() }
+fn score_width(bounds: Bounds) -> F64 { bounds.high() - bounds.low() }
 
 // Tries every grade for every unjudged item, and expects a suggestion for just those that can
 // narrow something, with the most that they can as its impact.
@@ -58,7 +54,7 @@ test "an item's impact is the most that a grade narrows the mean" (world: World)
     expect_measured_impacts(
       world,
       suggestions,
-      judgments => width(evaluate(results, judgments, metric).mean),
+      judgments => score_width(evaluate(results, judgments, metric).mean),
     )
   }
 }
@@ -68,7 +64,7 @@ test "an item that both versions return comes first, and is suggested once" {
   candidate = results_of([("tea", "cup pot")])
   comparison = compare(baseline, candidate, judgments_of([]), :precision(4))
   expect listed(comparison.grade_next(9))
-    == "tea/pot@2 0.50, tea/mug@1 0.25, tea/cup@1 0.25, tea/tin@2 0.25"
+    == "tea/pot@2 0.500, tea/mug@1 0.250, tea/cup@1 0.250, tea/tin@2 0.250"
 }
 
 test "impacts that are only equal before rounding go by the numbers that are reported" {
@@ -77,7 +73,7 @@ test "impacts that are only equal before rounding go by the numbers that are rep
   candidate = results_of([("tea", "tin tin tin tin tin tin tin pot")])
   judgments = judgments_of([("tea", "tin", 0)])
   next = compare(baseline, candidate, judgments, :discounted_gain(8)).grade_next(9)
-  expect listed(next) == "tea/pot@8 1.89, tea/mug@2 1.89"
+  expect listed(next) == "tea/pot@8 1.893, tea/mug@2 1.893"
   expect 0.0 < next[0].impact - next[1].impact < 1e-11
 }
 
@@ -87,7 +83,7 @@ test "a settled comparison asks for nothing, but its open queries still can" {
   candidate = results_of([("tea", "mug pot cup"), ("soup", "")])
   comparison = compare(baseline, candidate, judgments, :precision(4))
   expect comparison.verdict == :better and comparison.grade_next(9).is_empty()
-  expect comparison.queries.map(row => listed(row.grade_next(9))) == ["", "soup/pan@1 0.25"]
+  expect comparison.queries.map(row => listed(row.grade_next(9))) == ["", "soup/pan@1 0.250"]
 }
 
 test "in a comparison, an item's impact is the most that a grade narrows both means" (
@@ -100,7 +96,7 @@ test "in a comparison, an item's impact is the most that a grade narrows both me
     if comparison.verdict is not :undecided { continue }
     expect_measured_impacts(world, comparison.grade_next(99), judgments => {
       after = compare(baseline, candidate, judgments, metric)
-      width(after.baseline) + width(after.candidate)
+      score_width(after.baseline) + score_width(after.candidate)
     })
   }
 }
@@ -146,50 +142,8 @@ test "the largest scale fits, with an item at the top of both versions" {
   results = results_of([("tea", "mug")])
   comparison = compare(results, results, Judgments.new(1_000_000), :discounted_gain(1))
   expect comparison.baseline.high() == 1e6
-  expect listed(comparison.grade_next(1)) == "tea/mug@1 2000000.00"
+  expect listed(comparison.grade_next(1)) == "tea/mug@1 2000000.000"
 }
-
-// The most points that a grade for this item takes off one version's bounds.
-fn narrowing(study: Study, ranking: [Item?], grades: [Int?], item: Item, metric: Metric) -> i128 {
-  if grades[Int(item)] is not none { return 0 }
-  var most: i128 = 0, graded = copy grades
-  for grade in [0, study.relevant_from() - 1, study.relevant_from(), Int(study.top_grade)] {
-    graded[Int(item)] = grade
-    narrowed = study.points(ranking, graded, metric)
-    most = max(most, study.points(ranking, grades, metric).width() - narrowed.width())
-  }
-
-  most
-}
-
-// Lists every suggestion for these queries, for the baseline alone or for both versions.
-fn plain_suggestions(
-  study: Study,
-  queries: [Query],
-  metric: Metric,
-  version_count: Size,
-) -> List<Suggestion> {
-  var rows = List<((i128, Int, Int, Int), Suggestion)>()
-  for query_at, query in queries {
-    for item in Item.all {
-      var points: i128 = 0, places = List<(Int, Int)>()
-      for version, ranking in [query.baseline, query.candidate].first_items(version_count) {
-        narrowed = narrowing(study, ranking, query.grades, item, metric)
-        points += narrowed
-        if narrowed > 0 and ranking.find(item) is some(at) { places.push((at + 1, version)) }
-      }
-
-      (rank, version) = places.min() else continue
-      impact = F64(points) / F64(i128(points_in_one(metric)) * queries.size)
-      suggestion = Suggestion { query: Frozen.of(query.name), item: item.name, rank, impact }
-      rows.push(((-points, rank, query_at, version), suggestion))
-    }
-  }
-
-  rows.sorted_by(row => row.0).map(row => row.1)
-}
-
-type Count = Int where 0 <= it <= 10
 
 test "one version's suggestions have the right ranks and impacts, in order" (
   study: Study,
@@ -197,7 +151,7 @@ test "one version's suggestions have the right ranks and impacts, in order" (
 ) {
   for metric in study.metrics() {
     evaluation = evaluate(study.baseline(), study.judgments(), metric)
-    expected = plain_suggestions(study, study.queries(), metric, version_count: 1)
+    expected = study.suggestions(:score, study.queries(), metric)
     expect evaluation.grade_next(99) == expected
     expect evaluation.grade_next(count) == expected.first_items(count)
   }
@@ -210,13 +164,13 @@ test "a comparison's suggestions have the right ranks and impacts, in order" (
   queries = study.queries()
   for metric in study.metrics() {
     comparison = compare(study.baseline(), study.candidate(), study.judgments(), metric)
-    var expected = plain_suggestions(study, queries, metric, version_count: 2)
+    var expected = study.suggestions(:verdict, queries, metric)
     if comparison.verdict is not :undecided { expected.clear() }
     expect comparison.grade_next(99) == expected
     expect comparison.grade_next(count) == expected.first_items(count)
 
     for at, row in comparison.queries {
-      expected = plain_suggestions(study, queries[at..at + 1], metric, version_count: 2)
+      expected = study.suggestions(:verdict, queries[at..at + 1], metric)
       if row.verdict is not :undecided { expected.clear() }
       expect row.grade_next(99) == expected
       expect row.grade_next(count) == expected.first_items(count)

@@ -6,7 +6,8 @@ fn u_then_r(u_rank: Int, r_rank: Int) -> Text {
   at_rank(u_rank, "u ") + at_rank(r_rank - u_rank, "r")
 }
 
-fn results_for(q1: Str, q2_rank: Int) -> Results {
+// The query "q1" returns these items, and "q2" returns r at this rank.
+fn two_queries(q1: Str, q2_rank: Int) -> Results {
   results_of([("q1", q1), ("q2", at_rank(q2_rank, "r"))])
 }
 
@@ -20,8 +21,8 @@ fn expect_zero(comparison: Comparison) {
 }
 
 test "a change that's zero under every grading has the sign zero" {
-  baseline = results_for(u_then_r(24, 32), 48)
-  candidate = results_for(u_then_r(32, 48), 32)
+  baseline = two_queries(u_then_r(24, 32), 48)
+  candidate = two_queries(u_then_r(32, 48), 32)
   var judgments = all_but_u()
   before = compare(baseline, candidate, judgments, :reciprocal_rank(50))
   expect_zero(before)
@@ -38,15 +39,15 @@ test "a change that's zero under every grading has the sign zero" {
 }
 
 test "it's zero whichever version rounding favors" {
-  one = results_for(u_then_r(20, 32), 80)
-  other = results_for(u_then_r(32, 80), 32)
+  one = two_queries(u_then_r(20, 32), 80)
+  other = two_queries(u_then_r(32, 80), 32)
   expect_zero(compare(one, other, all_but_u(), :reciprocal_rank(100)))
   expect_zero(compare(other, one, all_but_u(), :reciprocal_rank(100)))
 }
 
 test "a change that's really open by one rank stays unknown" {
-  baseline = results_for(u_then_r(24, 32), 48)
-  candidate = results_for(u_then_r(32, 49), 32)
+  baseline = two_queries(u_then_r(24, 32), 48)
+  candidate = two_queries(u_then_r(32, 49), 32)
   comparison = compare(baseline, candidate, all_but_u(), :reciprocal_rank(50))
   expect "{comparison.change}" == "-0.0002 to 0.000" and comparison.change.sign() == :unknown
 
@@ -56,7 +57,7 @@ test "a change that's really open by one rank stays unknown" {
 }
 
 test "an item that only rounding leaves open is suggested while the sign is unknown anyway" {
-  var baseline = results_for(u_then_r(24, 32), 48), candidate = results_for(u_then_r(32, 48), 32)
+  var baseline = two_queries(u_then_r(24, 32), 48), candidate = two_queries(u_then_r(32, 48), 32)
   baseline.add("q3", [])
   candidate.add("q3", ["new"])
   comparison = compare(baseline, candidate, all_but_u(), :reciprocal_rank(50))
@@ -124,8 +125,8 @@ test "every change in the first 100 reciprocal ranks that's truly zero has the s
   for _, pairs in pairs_by_gain {
     for before in pairs {
       for after in pairs.filter(pair => pair != before) {
-        baseline = results_for(u_then_r(before.0, before.1), after.1)
-        candidate = results_for(u_then_r(after.0, after.1), before.1)
+        baseline = two_queries(u_then_r(before.0, before.1), after.1)
+        candidate = two_queries(u_then_r(after.0, after.1), before.1)
         comparison = compare(baseline, candidate, all_but_u(), :reciprocal_rank(100))
         expect_zero(comparison)
         if not comparison.change.is_exact() { inexact_count += 1 }
