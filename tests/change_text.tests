@@ -1,5 +1,5 @@
 import relevance { Judgments, Metric, Results, compare }
-import ./helpers { at_rank, compare_one }
+import ./helpers { compare_one, named_grades }
 
 test "an exact change prints as one number" {
   metric: Metric = each(:precision(3), :reciprocal_rank(3), :discounted_gain(3))
@@ -69,9 +69,8 @@ test "an end that rounding could explain prints as zero" {
 }
 
 test "each end has its own allowance for rounding" {
-  var baseline = Results.new(), candidate = Results.new(), judgments = Judgments.new(1_000_000)
-  judgments.add("q", "bad", 0)
-  judgments.add("q", "fair", 1)
+  var baseline = Results.new(), candidate = Results.new()
+  judgments = named_grades(["q"], top_grade: 1_000_000)
 
   // The low end is less than the allowance for the unjudged item's top grade.
   baseline.add("q", List.filled(49_999, "bad") + ["fair"])

@@ -1,43 +1,38 @@
-import relevance { Bounds, Judgments, Metric, Results, Suggestion, Verdict, compare, evaluate }
-import ./helpers { at_rank, judgments_of, results_of }
+// Most items here are named for their grades, as `named_grades` says.
+import relevance { Bounds, Metric, Results, Suggestion, Verdict, compare, evaluate }
+import ./helpers { at_rank, compare_named, judgments_of, named_grades, results_of }
 import ./model { World, is_close }
 import ./studies { Rank, Study, TopGrade, TrueBounds, true_mean }
 
-// Compares one query. Its items are named for their grades, and any other item is unjudged.
-fn verdict(baseline: Str, candidate: Str, metric: Metric) -> Verdict {
-  judgments = judgments_of([("q", "bad", 0), ("q", "fair", 1), ("q", "good", 2), ("q", "best", 3)])
-  compare(results_of([("q", baseline)]), results_of([("q", candidate)]), judgments, metric).verdict
-}
-
 test "a verdict is certain when the bounds are apart, even with items unjudged" {
-  expect verdict("bad new", "good best other", :precision(3)) == :better
-  expect verdict("good best other", "bad new", :precision(3)) == :worse
+  expect compare_named("bad new", "good best other", :precision(3)).verdict == :better
+  expect compare_named("good best other", "bad new", :precision(3)).verdict == :worse
 }
 
 test "bounds that overlap or touch leave it undecided" {
-  expect verdict("new other", "good new", :precision(2)) == :undecided
-  expect verdict("good bad", "good new", :precision(2)) == :undecided
-  expect verdict("good new", "good bad", :precision(2)) == :undecided
+  expect compare_named("new other", "good new", :precision(2)).verdict == :undecided
+  expect compare_named("good bad", "good new", :precision(2)).verdict == :undecided
+  expect compare_named("good new", "good bad", :precision(2)).verdict == :undecided
 }
 
 test "an unjudged item that both versions return doesn't cancel out" {
-  expect verdict("bad new", "good new", :precision(2)) == :undecided
-  expect verdict("new", "new", :precision(2)) == :undecided
+  expect compare_named("bad new", "good new", :precision(2)).verdict == :undecided
+  expect compare_named("new", "new", :precision(2)).verdict == :undecided
 }
 
 test "the verdict depends on the metric" {
-  expect verdict("fair best", "best fair", :precision(2)) == :tied
-  expect verdict("fair best", "best fair", :reciprocal_rank(2)) == :tied
-  expect verdict("fair best", "best fair", :discounted_gain(2)) == :better
+  expect compare_named("fair best", "best fair", :precision(2)).verdict == :tied
+  expect compare_named("fair best", "best fair", :reciprocal_rank(2)).verdict == :tied
+  expect compare_named("fair best", "best fair", :discounted_gain(2)).verdict == :better
 }
 
 test "repeating a good result doesn't make a version better" {
   metric: Metric = each(:precision(3), :reciprocal_rank(3), :discounted_gain(3))
-  expect verdict("best bad", "best best best", metric) == :tied
+  expect compare_named("best bad", "best best best", metric).verdict == :tied
 }
 
 test "rounding doesn't break a tie in reciprocal rank" {
-  judgments = judgments_of([("a", "bad", 0), ("a", "good", 2), ("b", "bad", 0), ("b", "good", 2)])
+  judgments = named_grades(["a", "b"])
 
   // One query at rank n scores the same as two at rank 2n.
   n = each(31..50)
@@ -50,44 +45,40 @@ test "rounding doesn't break a tie in discounted gain" {
   // Squaring rank + 1 halves the discount, and cubing it leaves a third.
   n = each(2..12)
   metric: Metric = :discounted_gain(2000)
-  expect verdict(at_rank(n - 1, "fair"), at_rank(n * n - 1, "good"), metric) == :tied
-  expect verdict(at_rank(n - 1, "fair"), at_rank(n * n * n - 1, "best"), metric) == :tied
+  expect compare_named(at_rank(n - 1, "fair"), at_rank(n * n - 1, "good"), metric).verdict == :tied
+  expect compare_named(at_rank(n - 1, "fair"), at_rank(n * n * n - 1, "best"), metric).verdict
+    == :tied
 }
 
 test "a small gain far down the list still counts" {
   metric: Metric = each(:reciprocal_rank(1000), :discounted_gain(1000))
-  expect verdict(at_rank(1000, "fair"), at_rank(999, "fair"), metric) == :better
+  expect compare_named(at_rank(1000, "fair"), at_rank(999, "fair"), metric).verdict == :better
 }
 
 test "a top grade that no item has doesn't turn a gain into a tie" {
-  var judgments = Judgments.new(1_000_000)
-  judgments.add("q", "bad", 0)
-  judgments.add("q", "fair", 1)
-
   // The one good item moves up a rank, which gains 0.0007.
-  lower = results_of([("q", at_rank(60, "fair") + " bad".repeat(940))])
-  higher = results_of([("q", at_rank(59, "fair") + " bad".repeat(941))])
-  expect compare(lower, higher, judgments, :discounted_gain(1000)).verdict == :better
-  expect compare(higher, lower, judgments, :discounted_gain(1000)).verdict == :worse
+  lower = at_rank(60, "fair") + " bad".repeat(940)
+  higher = at_rank(59, "fair") + " bad".repeat(941)
+  expect compare_named(lower, higher, :discounted_gain(1000), top_grade: 1_000_000).verdict
+    == :better
+  expect compare_named(higher, lower, :discounted_gain(1000), top_grade: 1_000_000).verdict
+    == :worse
 }
 
 test "unjudged items don't hold back a verdict that's sure without them" {
-  var judgments = Judgments.new(1_000_000)
-  judgments.add("q", "bad", 0)
-  judgments.add("q", "fair", 1)
-
   unjudged = List.filled_by(2000, n => " new-{n}").join("")
-  lower = results_of([("q", at_rank(60, "fair"))])
-  higher = results_of([("q", at_rank(59, "fair") + unjudged)])
-  expect compare(lower, higher, judgments, :discounted_gain(3000)).verdict == :better
-  expect compare(higher, lower, judgments, :discounted_gain(3000)).verdict == :worse
+  lower = at_rank(60, "fair")
+  higher = at_rank(59, "fair") + unjudged
+  expect compare_named(lower, higher, :discounted_gain(3000), top_grade: 1_000_000).verdict
+    == :better
+  expect compare_named(higher, lower, :discounted_gain(3000), top_grade: 1_000_000).verdict
+    == :worse
 }
 
 test "queries that earn nothing don't hide another's gain" {
-  var baseline = Results.new(), candidate = Results.new(), judgments = Judgments.new(1000)
-  judgments.add("0", "fair", 1)
+  var baseline = Results.new(), candidate = Results.new()
+  judgments = named_grades(List.filled_by(20, n => "{n}"), top_grade: 1000)
   for n in 0..20 {
-    judgments.add("{n}", "bad", 0)
     var items: List<Text> = List.filled(1000, "bad")
     if n == 0 { items[999] = "fair" }
     baseline.add("{n}", items)
@@ -212,8 +203,7 @@ test "on any scale, rounding breaks no tie in discounted gain" (
   top_grade: TopGrade,
 ) {
   // Raising rank + 1 to a power divides the discount by that power.
-  var judgments = Judgments.new(top_grade)
-  judgments.add("q", "bad", 0)
+  var judgments = named_grades(["q"], top_grade)
   judgments.add("q", "near", top_grade / power)
   judgments.add("q", "far", top_grade / power * power)
   near = results_of([("q", at_rank(base - 1, "near"))])
@@ -230,8 +220,7 @@ test "on any scale, rounding doesn't part bounds that touch" (
   grade: ThirdOfScale,
 ) {
   // The unjudged item would tie with the near one if it got the top grade.
-  var judgments = Judgments.new(grade * power)
-  judgments.add("q", "bad", 0)
+  var judgments = named_grades(["q"], top_grade: grade * power)
   judgments.add("q", "near", grade)
   near = results_of([("q", at_rank(base - 1, "near"))])
   far = results_of([("q", at_rank(base.pow(power) - 1, "new"))])
@@ -246,12 +235,11 @@ test "over any number of queries, rounding breaks no tie in reciprocal rank" (
   count: QueryCount,
 ) {
   // One query at some rank scores the same as `count` queries at that many times the rank.
-  var one = Results.new(), all = Results.new(), judgments = Judgments.new(1)
+  var one = Results.new(), all = Results.new()
+  judgments = named_grades(List.filled_by(count, n => "{n}"), top_grade: 1)
   for n in 0..count {
-    judgments.add("{n}", "bad", 0)
-    judgments.add("{n}", "good", 1)
-    one.add("{n}", if n == 0 { List.filled(rank - 1, "bad") + ["good"] } else { [] })
-    all.add("{n}", List.filled(rank * count - 1, "bad") + ["good"])
+    one.add("{n}", if n == 0 { List.filled(rank - 1, "bad") + ["fair"] } else { [] })
+    all.add("{n}", List.filled(rank * count - 1, "bad") + ["fair"])
   }
 
   expect compare(one, all, judgments, :reciprocal_rank(2000)).verdict == :tied

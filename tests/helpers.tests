@@ -1,4 +1,4 @@
-import relevance { Comparison, Judgments, Metric, Results, Suggestion, compare }
+import relevance { Comparison, Grade, Judgments, Metric, Results, Suggestion, compare }
 
 // Takes each query with its items as words, as in ("tea", "mug pot").
 pub fn results_of(rows: [(Str, Str)]) -> Results {
@@ -25,7 +25,31 @@ pub fn compare_one(
   compare(results_of([("q", baseline)]), results_of([("q", candidate)]), judgments, metric)
 }
 
-// Returns a ranking that has only this item, at this rank, after repeats of an irrelevant one.
+// For each of these queries, "bad" has the grade 0, "fair" 1, "good" 2 and "best" 3, as far as the
+// scale goes. Any other item is unjudged.
+pub fn named_grades(queries: [Text], top_grade: Grade = 3, relevant_from: Grade = 1) -> Judgments {
+  var judgments = Judgments.new(top_grade, relevant_from)
+  for query in queries {
+    for grade, item in ["bad", "fair", "good", "best"].first_items(top_grade + 1) {
+      judgments.add(query, item, grade)
+    }
+  }
+
+  judgments
+}
+
+// Compares two versions' items for the one query "q", with those grades.
+pub fn compare_named(
+  baseline: Str,
+  candidate: Str,
+  metric: Metric,
+  top_grade: Grade = 3,
+) -> Comparison {
+  judgments = named_grades(["q"], top_grade)
+  compare(results_of([("q", baseline)]), results_of([("q", candidate)]), judgments, metric)
+}
+
+// Returns a ranking that has only this item, at this rank, after repeats of "bad".
 pub fn at_rank(rank: Int, item: Str) -> Text { "bad ".repeat(rank - 1) + item }
 
 // What a list of suggestions is meant to settle.

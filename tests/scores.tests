@@ -1,12 +1,12 @@
 import relevance { Bounds, Metric, Results, Suggestion, evaluate }
-import ./helpers { judgments_of, results_of }
+import ./helpers { judgments_of, named_grades, results_of }
 import ./model { Item, Level, World, is_close }
 import ./studies { Study, TrueBounds, true_mean }
 
 // Scores one query. Its items are named for their grades, and any other item is unjudged.
 fn score(items: Str, metric: Metric, relevant_from: Int = 1) -> Text {
-  grades = [("q", "bad", 0), ("q", "fair", 1), ("q", "good", 2), ("q", "best", 3)]
-  "{evaluate(results_of([("q", items)]), judgments_of(grades, relevant_from), metric).mean}"
+  judgments = named_grades(["q"], relevant_from: relevant_from)
+  "{evaluate(results_of([("q", items)]), judgments, metric).mean}"
 }
 
 test "precision is the share of the first ranks that are relevant" {
@@ -52,7 +52,7 @@ test "reciprocal rank is open only if an unjudged item is above the first releva
 test "an unjudged item at rank 1,000,000 leaves reciprocal rank open" {
   var results = Results.new()
   results.add("q", List.filled(999_999, "bad") + ["new", "good"])
-  judgments = judgments_of([("q", "bad", 0), ("q", "good", 2)])
+  judgments = named_grades(["q"])
   evaluation = evaluate(results, judgments, :reciprocal_rank(Int.max_value()))
   expect evaluation.mean.low() < evaluation.mean.high()
   expect evaluation.grade_next(9).map(it => it.item) == ["new"]

@@ -1,5 +1,5 @@
-import relevance { Change, Comparison, Judgments, Metric, Sign, Verdict, compare }
-import ./helpers { at_rank, compare_one, results_of }
+import relevance { Change, Comparison, Metric, Sign, Verdict, compare }
+import ./helpers { at_rank, compare_named, compare_one, named_grades, results_of }
 import ./model { Item, World, is_close }
 import ./studies { Rating, Study }
 
@@ -81,41 +81,32 @@ test "as items are graded, a change narrows, and its sign stands and agrees with
 test "rounding gives no sign to a change that's zero, or that could be" {
   n = each(2..12)
   metric: Metric = :discounted_gain(2000)
-  grades: List<(Str, Int)> = [("bad", 0), ("fair", 1), ("good", 2)]
   near = at_rank(n - 1, "fair")
   for (far, sign) in [
     (at_rank(n * n - 1, "good"), Sign.zero),
     (at_rank(n * n * n - 1, "new"), Sign.unknown),
   ] {
-    expect compare_one(near, far, grades, metric).change.sign() == sign
-    expect compare_one(far, near, grades, metric).change.sign() == sign
+    expect compare_named(near, far, metric).change.sign() == sign
+    expect compare_named(far, near, metric).change.sign() == sign
   }
 }
 
 test "rounding gives no sign where an unjudged item that moved could make the change zero" {
   n = each(2..12)
   metric: Metric = :discounted_gain(2000)
-  grades: List<(Str, Int)> = [("bad", 0), ("good", 2)]
   far = at_rank(n - 1, "good ") + at_rank(n * n * n - n, "new")
   near = at_rank(n - 1, "new")
-  expect compare_one(far, near, grades, metric).change.sign() == :unknown
-  expect compare_one(near, far, grades, metric).change.sign() == :unknown
-}
-
-fn fine_judgments() -> Judgments {
-  var judgments = Judgments.new(1_000_000)
-  judgments.add("q", "bad", 0)
-  judgments.add("q", "fair", 1)
-  judgments
+  expect compare_named(far, near, metric).change.sign() == :unknown
+  expect compare_named(near, far, metric).change.sign() == :unknown
 }
 
 test "unjudged items don't hold back a sign that's sure without them" {
   unjudged = List.filled_by(2000, n => " new-{n}").join("")
-  lower = results_of([("q", at_rank(60, "fair"))])
-  higher = results_of([("q", at_rank(59, "fair") + unjudged)])
+  lower = at_rank(60, "fair")
+  higher = at_rank(59, "fair") + unjudged
   metric: Metric = :discounted_gain(3000)
-  expect compare(lower, higher, fine_judgments(), metric).change.sign() == :positive
-  expect compare(higher, lower, fine_judgments(), metric).change.sign() == :negative
+  expect compare_named(lower, higher, metric, top_grade: 1_000_000).change.sign() == :positive
+  expect compare_named(higher, lower, metric, top_grade: 1_000_000).change.sign() == :negative
 }
 
 // This is the one case where a sign differs from a verdict. NOTES.md says why.
@@ -126,7 +117,7 @@ test "an unchanged query's grades never alter the sign, even where they tie the 
   candidate = results_of([("q", at_rank(59, "fair")), ("same", same.join(" "))])
   metric: Metric = :discounted_gain(1000)
 
-  var judgments = fine_judgments()
+  var judgments = named_grades(["q"], top_grade: 1_000_000)
   before = compare(baseline, candidate, judgments, metric)
   expect before.change.sign() == :positive and before.verdict == :undecided
 
