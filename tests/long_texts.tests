@@ -1,16 +1,11 @@
-// In a search for similar documents, each query is a document. These tests fail if the work inside
-// `within_room` takes more memory than it's given. stet notes that the first test copies many large
-// values, which is right, since each call copies each of its 1,000 queries.
+// A query or an item may be a whole document, as in a search for similar ones. These tests check
+// that one isn't copied or read again for each result.
 import relevance { Comparison, Evaluation, Judgments, Metric, Results, Suggestion }
 import relevance { compare, evaluate }
 import tasks
 import ./helpers { Goal }
 
 const megabyte = 1_000_000
-
-fn within_room<E: Copy>(bytes: Int, work: concurrent fn() fails E) {
-  tasks.isolated(limits: tasks.Limits { memory: bytes }, work)
-}
 
 // Returns different queries that are all this long.
 fn documents(count: Size, length: Size) -> List<Text> {
@@ -25,6 +20,15 @@ fn numbered_results(queries: [Text], prefix: Str, depth: Size) -> Results {
   results
 }
 
+// ## Memory
+
+// Fails if the work takes more memory than this.
+fn within_room<E: Copy>(bytes: Int, work: concurrent fn() fails E) {
+  tasks.isolated(limits: tasks.Limits { memory: bytes }, work)
+}
+
+// stet notes that this copies many large values, which is right, since each call copies each of its
+// 1,000 queries.
 test "a whole list for 1,000 queries of 20 KB takes under 400 MB" {
   goal = each(Goal.all)
   within_room(400 * megabyte, () => {
@@ -111,6 +115,55 @@ test "any list takes room for each of its queries once, and a little for each it
   }
 }
 
+// ## Work
+// It has to grow with the size of the input, and not with the product of two sizes. These inputs
+// are large enough that a product would pass the limit on a test's steps.
+
+type LongText = query | judged_item | unjudged_item
+
+test "no call reads a long text again for each result or query" {
+  long = each(LongText.all)
+  depth = 50_000
+  metric: Metric = each(:precision(depth), :reciprocal_rank(depth), :discounted_gain(depth))
+
+  document = "x".repeat(4_000_000)
+  query = if long is :query { document[..] } else { "tea" }
+  var items = List.filled_by(depth, n => "item {n}")
+  if long is not :query { items[0] = document }
+
+  var baseline = Results.new(), candidate = Results.new(), judgments = Judgments.new(3)
+  baseline.add(query, items)
+  candidate.add(query, items.reversed())
+  judgments.add(query, items[1], 0)
+  if long is :judged_item { judgments.add(query, items[0], 0) }
+  for n in 0..depth {
+    baseline.add("query {n}", [])
+    candidate.add("query {n}", [])
+    judgments.add("query {n}", "mug", 1)
+  }
+
+  evaluation = evaluate(baseline, judgments, metric)
+  if metric is :precision(_) {
+    irrelevant_count = if long is :judged_item { 2 } else { 1 }
+    expect evaluation.queries[0].score.high() == F64(depth - irrelevant_count) / F64(depth)
+  }
+
+  expect evaluation.weakest_queries(1)[0].query == "query 0"
+  expect evaluation.grade_next(1)[0].query.value == query
+
+  comparison = compare(baseline, candidate, judgments, metric)
+  expect comparison.gains(1).is_empty() and comparison.losses(1).is_empty()
+  expect comparison.open_queries(1)[0].query == query
+  expect comparison.grade_next(1)[0].query.value == query
+  expect comparison.queries[0].grade_next(1)[0].query.value == query
+  expect comparison.rises(1).is_empty() and comparison.falls(1).is_empty()
+
+  // Reversing the items can't change precision.
+  expected = if metric is :precision(_) { 0 } else { 1 }
+  expect comparison.grade_for_sign(1).size == expected
+  expect comparison.queries[0].grade_for_sign(1).size == expected
+}
+
 // Reading the query again, even without keeping it, would pass the test's limit on time.
 test "no whole list reads a long query again for each of its items" {
   depth = 20_000
@@ -125,6 +178,23 @@ test "no whole list reads a long query again for each of its items" {
     })
   }
 }
+
+test "a renaming doesn't read a long query for each result, or a long pair for each query" {
+  count = 50_000
+  document = "x".repeat(4_000_000)
+  items = List.filled_by(count, n => "item {n}")
+  var results = Results.new()
+  results.add(document, items)
+  for item in items { results.add(item, [item]) }
+
+  var pairs = items.map(item => (copy item, "new {item}"))
+  pairs.push((document, document))
+  results.rename(pairs)
+  next = evaluate(results, Judgments.new(3), :precision(1)).grade_next(3)
+  expect next.map(it => it.item) == ["new item 0", "new item 0", "new item 1"]
+}
+
+// ## Using a query that's shared
 
 fn first_suggestions() -> List<Suggestion> {
   results = numbered_results(["teapot", "mug"], "item", 2)
