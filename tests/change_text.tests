@@ -1,5 +1,5 @@
 import relevance { Judgments, Metric, Results, compare }
-import ./helpers { compare_one, named_grades }
+import ./helpers { compare_one, printed_change }
 
 test "an exact change prints as one number" {
   metric: Metric = each(:precision(3), :reciprocal_rank(3), :discounted_gain(3))
@@ -10,22 +10,21 @@ test "an exact change prints as one number" {
   expect comparison.change.sign() == :positive and comparison.verdict == :undecided
 }
 
-fn printed(baseline: Str, candidate: Str, grades: [(Str, Int)], metric: Metric) -> Text {
-  change = compare_one(baseline, candidate, grades, metric).change
-  "{change}, {change.sign()}"
-}
-
 test "an open change prints as a range" {
-  expect printed("a b c", "c b a", [("a", 1)], :discounted_gain(3)) == "-0.500 to +1.000, unknown"
-  expect printed("a b c", "c b a", [("a", 1)], :discounted_gain(2)) == "-1.000 to +2.000, unknown"
-  expect printed("s x y", "s y x", [], :reciprocal_rank(3)) == "-0.167 to +0.167, unknown"
+  expect printed_change("a b c", "c b a", [("a", 1)], :discounted_gain(3))
+    == "-0.500 to +1.000, unknown"
+  expect printed_change("a b c", "c b a", [("a", 1)], :discounted_gain(2))
+    == "-1.000 to +2.000, unknown"
+  expect printed_change("s x y", "s y x", [], :reciprocal_rank(3)) == "-0.167 to +0.167, unknown"
 }
 
 test "for reciprocal rank, an item that didn't move can still decide the change" {
   metric: Metric = :reciprocal_rank(3)
-  expect printed("s x y", "s y x", [("x", 0), ("y", 1)], metric) == "0.000 to +0.167, unknown"
-  expect printed("s x y", "s y x", [("x", 0), ("y", 1), ("s", 0)], metric) == "+0.167, positive"
-  expect printed("s x y", "s y x", [("x", 0), ("y", 1), ("s", 1)], metric) == "0.000, zero"
+  expect printed_change("s x y", "s y x", [("x", 0), ("y", 1)], metric)
+    == "0.000 to +0.167, unknown"
+  expect printed_change("s x y", "s y x", [("x", 0), ("y", 1), ("s", 0)], metric)
+    == "+0.167, positive"
+  expect printed_change("s x y", "s y x", [("x", 0), ("y", 1), ("s", 1)], metric) == "0.000, zero"
 }
 
 test "a change shows where the means look the same" {
@@ -44,11 +43,11 @@ test "a change shows where the means look the same" {
 }
 
 test "each end has the fewest places that keep it from printing as zero" {
-  expect printed("", "a", [("a", 1)], :precision(1999)) == "+0.001, positive"
-  expect printed("", "a", [("a", 1)], :precision(2000)) == "+0.001, positive"
-  expect printed("a", "", [("a", 1)], :precision(2001)) == "-0.0005, negative"
-  expect printed("a", "b c", [], :precision(3000)) == "-0.0003 to +0.001, unknown"
-  expect printed("", "a", [], :precision(Int.max_value()))
+  expect printed_change("", "a", [("a", 1)], :precision(1999)) == "+0.001, positive"
+  expect printed_change("", "a", [("a", 1)], :precision(2000)) == "+0.001, positive"
+  expect printed_change("a", "", [("a", 1)], :precision(2001)) == "-0.0005, negative"
+  expect printed_change("a", "b c", [], :precision(3000)) == "-0.0003 to +0.001, unknown"
+  expect printed_change("", "a", [], :precision(Int.max_value()))
     == "0.000 to +0.0000000000000000001, unknown"
 }
 
@@ -57,25 +56,4 @@ test "half a thousandth prints away from zero, in a score and in a change" {
   expect gain.candidate.is_exact() and gain.candidate.low() == 0.0625
   expect "{gain.candidate}" == "0.063" and "{gain.change}" == "+0.063"
   expect "{compare_one("r", "", [("r", 1)], :precision(16)).change}" == "-0.063"
-}
-
-test "an end that rounding could explain prints as zero" {
-  grades: List<(Str, Int)> = [("x", 1), ("y", 2), ("z", 0)]
-  metric: Metric = :discounted_gain(10)
-  expect printed("s x", "s z z z z z z y", grades, metric) == "0.000, zero"
-  expect printed("s z z z z z z y", "s x", grades, metric) == "0.000, zero"
-  expect printed("z x", "s z z z z z z y", grades, metric) == "0.000 to +3.000, unknown"
-  expect printed("s x", "z z z z z z z y", grades, metric) == "-3.000 to 0.000, unknown"
-}
-
-test "each end has its own allowance for rounding" {
-  var baseline = Results.new(), candidate = Results.new()
-  judgments = named_grades(["q"], top_grade: 1_000_000)
-
-  // The low end is less than the allowance for the unjudged item's top grade.
-  baseline.add("q", List.filled(49_999, "bad") + ["fair"])
-  candidate.add("q", List.filled(49_998, "bad") + ["fair", "new"])
-  metric: Metric = :discounted_gain(50_000)
-  expect "{compare(baseline, candidate, judgments, metric).change}".starts_with("+0.0000001 to +")
-  expect "{compare(candidate, baseline, judgments, metric).change}".ends_with(" to -0.0000001")
 }

@@ -25,6 +25,12 @@ pub fn compare_one(
   compare(results_of([("q", baseline)]), results_of([("q", candidate)]), judgments, metric)
 }
 
+// Prints the change that `compare_one` gives, and its sign.
+pub fn printed_change(baseline: Str, candidate: Str, grades: [(Str, Int)], metric: Metric) -> Text {
+  change = compare_one(baseline, candidate, grades, metric).change
+  "{change}, {change.sign()}"
+}
+
 // For each of these queries, "bad" has the grade 0, "fair" 1, "good" 2 and "best" 3, as far as the
 // scale goes. Any other item is unjudged.
 pub fn named_grades(queries: [Text], top_grade: Grade = 3, relevant_from: Grade = 1) -> Judgments {

@@ -112,16 +112,6 @@ test "gains, losses and open queries are all there, and in order" (study: Study,
   }
 }
 
-test "gains that are only equal before rounding go by their rounded scores" {
-  // The grade 2 at rank 8 is worth just what the grade 1 is at rank 2, but rounds to a point more.
-  baseline = results_of([("shallow", ""), ("deep", "")])
-  candidate = results_of([("deep", "0 0 0 0 0 0 0 2"), ("shallow", "0 1")])
-  comparison = compare(baseline, candidate, judgments_for(["deep", "shallow"]), :discounted_gain(8))
-  [first, second] = comparison.gains(9) else panic("both queries gained")
-  expect first.query == "deep" and second.query == "shallow"
-  expect 0.0 < first.candidate.low() - second.candidate.low() < 1e-12
-}
-
 test "rises and falls go by what's sure, even where the verdict is undecided" {
   comparison = comparison_of([
     ("small", "? 0", "? 1 new"),

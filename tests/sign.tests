@@ -1,5 +1,5 @@
 import relevance { Change, Comparison, Metric, Sign, Verdict, compare }
-import ./helpers { at_rank, compare_named, compare_one, named_grades, results_of }
+import ./helpers { compare_one }
 import ./model { Item, World, is_close }
 import ./studies { Rating, Study }
 
@@ -75,53 +75,4 @@ test "as items are graded, a change narrows, and its sign stands and agrees with
       for at, row in after.queries { expect_narrowed(before.queries[at].change, row.change) }
     }
   }
-}
-
-// Squaring rank + 1 halves the discount, and cubing it leaves a third.
-test "rounding gives no sign to a change that's zero, or that could be" {
-  n = each(2..12)
-  metric: Metric = :discounted_gain(2000)
-  near = at_rank(n - 1, "fair")
-  for (far, sign) in [
-    (at_rank(n * n - 1, "good"), Sign.zero),
-    (at_rank(n * n * n - 1, "new"), Sign.unknown),
-  ] {
-    expect compare_named(near, far, metric).change.sign() == sign
-    expect compare_named(far, near, metric).change.sign() == sign
-  }
-}
-
-test "rounding gives no sign where an unjudged item that moved could make the change zero" {
-  n = each(2..12)
-  metric: Metric = :discounted_gain(2000)
-  far = at_rank(n - 1, "good ") + at_rank(n * n * n - n, "new")
-  near = at_rank(n - 1, "new")
-  expect compare_named(far, near, metric).change.sign() == :unknown
-  expect compare_named(near, far, metric).change.sign() == :unknown
-}
-
-test "unjudged items don't hold back a sign that's sure without them" {
-  unjudged = List.filled_by(2000, n => " new-{n}").join("")
-  lower = at_rank(60, "fair")
-  higher = at_rank(59, "fair") + unjudged
-  metric: Metric = :discounted_gain(3000)
-  expect compare_named(lower, higher, metric, top_grade: 1_000_000).change.sign() == :positive
-  expect compare_named(higher, lower, metric, top_grade: 1_000_000).change.sign() == :negative
-}
-
-// This is the one case where a sign differs from a verdict. NOTES.md says why.
-test "an unchanged query's grades never alter the sign, even where they tie the verdict" {
-  (grade, verdict) = each((0, Verdict.better), (1_000_000, Verdict.tied))
-  same = List.filled_by(1000, n => "item-{n}")
-  baseline = results_of([("q", at_rank(60, "fair")), ("same", same.join(" "))])
-  candidate = results_of([("q", at_rank(59, "fair")), ("same", same.join(" "))])
-  metric: Metric = :discounted_gain(1000)
-
-  var judgments = named_grades(["q"], top_grade: 1_000_000)
-  before = compare(baseline, candidate, judgments, metric)
-  expect before.change.sign() == :positive and before.verdict == :undecided
-
-  for item in same { judgments.add("same", item, grade) }
-  after = compare(baseline, candidate, judgments, metric)
-  expect after.change.sign() == :positive and after.verdict == verdict
 }

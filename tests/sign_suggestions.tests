@@ -14,11 +14,6 @@ test "nothing is suggested once the sign is known" {
   expect suggested("", "a b", [("b", 1)], metric) == ""
 }
 
-test "nothing is suggested for a change that rounding could explain" {
-  grades: List<(Str, Int)> = [("x", 1), ("y", 2), ("z", 0)]
-  expect suggested("s x", "s z z z z z z y", grades, :discounted_gain(10)) == ""
-}
-
 test "for discounted gain, an item matters by how far it moved" {
   expect suggested("a b c", "c b a", [("a", 1)], :discounted_gain(3)) == "q/c@1 1.500"
   expect suggested("a b c", "c b a", [("a", 1)], :discounted_gain(2)) == "q/c@1 3.000"

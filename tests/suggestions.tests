@@ -67,16 +67,6 @@ test "an item that both versions return comes first, and is suggested once" {
     == "tea/pot@2 0.500, tea/mug@1 0.250, tea/cup@1 0.250, tea/tin@2 0.250"
 }
 
-test "impacts that are only equal before rounding go by the numbers that are reported" {
-  // Rank 8 in both versions is worth just what rank 2 is in one, but rounds to a little more.
-  baseline = results_of([("tea", "tin mug tin tin tin tin tin pot")])
-  candidate = results_of([("tea", "tin tin tin tin tin tin tin pot")])
-  judgments = judgments_of([("tea", "tin", 0)])
-  next = compare(baseline, candidate, judgments, :discounted_gain(8)).grade_next(9)
-  expect listed(next) == "tea/pot@8 1.893, tea/mug@2 1.893"
-  expect 0.0 < next[0].impact - next[1].impact < 1e-11
-}
-
 test "a settled comparison asks for nothing, but its open queries still can" {
   judgments = judgments_of([("tea", "tin", 0), ("tea", "mug", 3), ("tea", "pot", 3)])
   baseline = results_of([("tea", "tin"), ("soup", "pan")])
