@@ -26,9 +26,3 @@ None.
 - Among suggestions of equal impact, the higher rank comes first, then the earlier query, and then the item that the baseline has at that rank.
 - Each suggestion's impact is worked out as if it alone were graded. For reciprocal rank, one grade can make the other suggestions for its query needless.
 - A comparison's suggestions for the change include items of queries whose own sign is known, since those still narrow the mean.
-- A sign's allowance for rounding is a verdict's, except that in discounted gain an item at the same rank in both versions adds nothing to it. A verdict's grows with the scores, so there an unchanged query's grades can decide between better and tied. By rules 7 and 9, the sign is known without those grades and then stays, so it may show a real change where the verdict is tied.
-- A mean's allowance covers all of its queries, so its sign may be zero while a query's own is unknown, or turns out positive or negative.
-- A gain in about the 11th digit of a mean may be called tied, though `gains` lists the query.
-- A version's bounds print with three places, so two that are apart may look the same.
-- Reciprocal rank doesn't tell neighboring ranks apart from rank 1,526,174 on. An unjudged item there that can't move the rounded score isn't suggested, and leaves the score exact.
-- Past a billion ranks in one query, neighboring ranks' discounts can be within rounding of each other, so grading an item that moved between them could alter a sign whose change is at the very edge of its allowance.

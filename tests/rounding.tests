@@ -156,7 +156,7 @@ test "unjudged items don't hold back a sign that's sure without them" {
   expect compare_named(higher, lower, metric, top_grade: 1_000_000).change.sign() == :negative
 }
 
-// This is the one case where a sign differs from a verdict. NOTES.md says why.
+// This is the one case where a sign differs from a verdict. README.md says why, under Rounding.
 test "an unchanged query's grades never alter the sign, even where they tie the verdict" {
   (grade, verdict) = each((0, Verdict.better), (1_000_000, Verdict.tied))
   same = List.filled_by(1000, n => "item-{n}")

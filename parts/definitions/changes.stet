@@ -153,7 +153,8 @@ spec fn Change.could_be_rounding(self) -> Bool {
     and -@points.high_rounding <= @points.high <= @points.high_rounding
 }
 
-// For discounted gain, a tied verdict can hide a change that the sign shows. See NOTES.md.
+// For discounted gain, a tied verdict can hide a change that the sign shows. README.md says why,
+// under Rounding.
 spec fn Sign.agrees_with(self, verdict: Verdict, metric: Metric) -> Bool {
   match verdict {
     :better => self is :positive
