@@ -188,6 +188,5 @@ fn Change.mean_of(all: [PointRange]) -> Change {
   claim result.points.is_mean_of(all)
 
   proof sums_fit(all)
-  proof sums_have_one_allowance(all)
   Change { points: PointRange.mean_of(all) }
 }

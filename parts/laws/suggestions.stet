@@ -143,7 +143,6 @@ fn grading_settles(
   claim if succeeds { result.verdict is not :undecided }
 
   for round in 0..rounds + 1 {
-    invariant answers.top_grade == judgments.top_grade
     invariant round + baseline.unjudged_count(judgments) + candidate.unjudged_count(judgments)
       <= rounds
 

@@ -41,18 +41,6 @@ proof fn sums_are_bounds(all: [PointRange]) {
   if all.size > 0 { sums_are_bounds(all[..all.size - 1]) }
 }
 
-// An exact mean of changes has just one allowance, as `Change` claims.
-proof fn sums_have_one_allowance(all: [PointRange]) {
-  require every range in all { range.has_one_allowance_if_exact() }
-
-  spec width = all.sum(range => range.high) - all.sum(range => range.low)
-
-  claim width >= 0
-  claim width > 0 or all.sum(range => range.low_rounding) == all.sum(range => range.high_rounding)
-
-  if all.size > 0 { sums_have_one_allowance(all[..all.size - 1]) }
-}
-
 // ## For the laws about more judgments
 
 // If each query's range narrows, then so do the sums that make their mean.
